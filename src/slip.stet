@@ -23,6 +23,10 @@ pub fn Slip.player(self, color: Color) -> PupilId {
   if color is :black { @black } else { @white }
 }
 
+pub fn Slip.opponent(self, color: Color) -> PupilId {
+  if color is :black { @white } else { @black }
+}
+
 pub fn Slip.involves(self, pupil: PupilId) -> Bool { pupil == @black or pupil == @white }
 
 // Nobody can start two games in one minute. If they could, only the order in which the slips were

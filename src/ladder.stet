@@ -1,0 +1,58 @@
+// The academy's ladder: what one game does to a pair's handicap, and to the winner's rank.
+import ./handicap { Step, nearest_step }
+import ./rank { Rank, top_rank }
+import ./seoul_time { SeoulTime }
+
+pub type WinCount = Size where it >= 1
+
+pub data Rules { streak_length: WinCount = 3, wins_to_promote: WinCount = 8 }
+
+// A pair of pupils, as one of them sees it.
+pub data Pairing {
+  step: Step,
+  // Wins in a row at this step. It's negative if they're the opponent's.
+  streak: Int = 0,
+}
+
+pub fn Pairing.for_opponent(self) -> Pairing { Pairing { step: -@step, streak: -@streak } }
+
+// A win that isn't counted adds nothing to the winner's streak, but still ends the loser's.
+pub fn Pairing.after_win(self, is_counted: Bool, rules: Rules) -> Pairing {
+  // Winning never gets a pupil more help, or costs them more than one step.
+  claim @step - 1 <= result.step <= @step
+  claim (result.step != @step)
+    == (is_counted and max(@streak, 0) + 1 >= rules.streak_length and @step > -9)
+
+  // No win is used for two changes.
+  claim if result.step != @step { result.streak == 0 }
+  claim 0 <= result.streak <= max(@streak, 0) + 1
+
+  wins = max(@streak, 0)
+  if not is_counted { return Pairing { step: @step, streak: wins } }
+  if wins + 1 < rules.streak_length { return Pairing { step: @step, streak: wins + 1 } }
+  Pairing { step: nearest_step(@step - 1) }
+}
+
+pub data Promotion { rank: Rank, earned: SeoulTime }
+
+// What a pupil's games have earned, whether or not it has been announced.
+pub data Progress {
+  rank: Rank,
+  // Qualifying wins since the last promotion.
+  wins: Size = 0,
+  promotions: List<Promotion> = [],
+}
+
+pub fn Progress.add_qualifying_win(edit self, played: SeoulTime, rules: Rules) {
+  require @wins < rules.wins_to_promote and @rank < top_rank
+
+  // Each win is counted once: none is lost at a promotion, and none pays for two.
+  claim @rank * rules.wins_to_promote + @wins == old @rank * rules.wins_to_promote + old @wins + 1
+  claim @wins < rules.wins_to_promote
+
+  @wins += 1
+  if @wins < rules.wins_to_promote { return }
+  @wins = 0
+  @rank += 1
+  @promotions.push(Promotion { rank: @rank, earned: played })
+}
