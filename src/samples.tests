@@ -1,6 +1,9 @@
 // Pupils and slips that several modules' tests share.
+import ./book { Book }
 import ./handicap { Step, head_start_for }
 import ./history { History }
+import ./ladder { Rules }
+import ./pupil { Profile }
 import ./score { Color }
 import ./seoul_time { SeoulTime }
 import ./slip { PupilId, Slip }
@@ -31,4 +34,24 @@ pub fn history_of(slips: [Slip]) -> History {
   var history = History.new()
   for slip in slips { history.add(slip) }
   history
+}
+
+// Mina and Jun are 20k, 서연 is 17k and Minho is 1d. Three qualifying wins earn a promotion.
+pub fn book_with(slips: [Slip]) -> Book {
+  var book = Book.new().after(:set_rules(Rules { wins_to_promote: 3 }))
+  for (name, starting_rank) in [("Mina", 10), ("Jun", 10), ("서연", 13), ("Minho", 30)] {
+    book = book.after(:enroll(Profile { name, starting_rank }))
+  }
+
+  for slip in slips { book = book.after(:record(slip)) }
+  book
+}
+
+// Mina beats Jun on 1, 3 and 5 December, which moves their handicap and earns her 19k.
+pub fn book_with_streak() -> Book {
+  book_with([1, 3, 5].map(day => game(day, mina, jun, :black)))
+}
+
+pub fn book_with_announcement() -> Book {
+  book_with_streak().after(:announce(mina, december(6).date()))
 }

@@ -1,0 +1,38 @@
+// A pupil, and the promotions that have been announced for them.
+import time
+import ./rank { Rank }
+
+pub type Name = Text where not it.is_empty() and not it.chars.any(char => char.is_unsafe_to_print())
+
+// What a teacher can correct about a pupil.
+pub data Profile { name: Name, starting_rank: Rank, is_attending: Bool = true }
+
+pub data Announcement { rank: Rank, date: time.Date }
+
+pub type Pupil { pub profile: Profile, pub readonly announcements: List<Announcement> = [] }
+  // Nobody is given the same promotion twice.
+  claim every j in 0..@announcements.size {
+    every i in 0..j { @announcements[i].rank < @announcements[j].rank }
+  }
+
+pub fn Pupil.new(take profile: Profile) -> Pupil { Pupil { profile } }
+
+// The rank that the academy has given the pupil. Their games may have earned more, or less.
+pub fn Pupil.rank(self) -> Rank {
+  claim every announcement in @announcements { result >= announcement.rank }
+
+  latest = @announcements.last() else return @profile.starting_rank
+  max(latest.rank, @profile.starting_rank)
+}
+
+pub fn Pupil.announce_next(edit self, earned: Rank, date: time.Date) {
+  require @rank() < earned
+
+  @announcements.push(Announcement { rank: @rank() + 1, date })
+}
+
+pub fn Pupil.withdraw_latest(edit self) {
+  require not @announcements.is_empty()
+
+  _ = @announcements.pop()
+}
