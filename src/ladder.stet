@@ -3,7 +3,8 @@ import ./handicap { Step, nearest_step }
 import ./rank { Rank, top_rank }
 import ./seoul_time { SeoulTime }
 
-pub type WinCount = Size where it >= 1
+pub const max_win_count = 9999
+pub type WinCount = Int where 1 <= it <= max_win_count
 
 pub data Rules { streak_length: WinCount = 3, wins_to_promote: WinCount = 8 }
 

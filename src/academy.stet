@@ -1,0 +1,57 @@
+// A book together with its standings, so that the history is replayed once for each change.
+import unicode
+import ./book { Book }
+import ./handicap { step_text }
+import ./rank { Rank }
+import ./slip { PupilId, Slip }
+import ./standings { Standings }
+
+pub type Academy { pub readonly book: Book, pub readonly standings: Standings }
+  // The standings are never out of date.
+  claim identical(@standings, @book.standings())
+
+// How the rank that a pupil holds compares with the one that their games have earned.
+pub type RankStatus = settled | promotion_due(Rank) | unsupported(wins_short: Int)
+
+pub fn Academy.new(take book: Book) -> Academy {
+  standings = book.standings()
+  Academy { book, standings }
+}
+
+pub fn Academy.rank_status(self, pupil: PupilId) -> RankStatus {
+  held = @book.pupils[pupil].rank()
+  earned = @standings.progress[pupil]
+  if earned.rank == held { return :settled }
+  if earned.rank > held { return :promotion_due(held + 1) }
+  :unsupported((held - earned.rank) * @book.rules.wins_to_promote - earned.wins)
+}
+
+// Returns the pupils by name, with those who have left at the end.
+pub fn Academy.roster(self) -> List<PupilId> {
+  var keyed = List<(Bool, Text, PupilId)>()
+  for id, pupil in @book.pupils {
+    keyed.push((not pupil.profile.is_attending, unicode.name_key(pupil.profile.name), id))
+  }
+
+  keyed.sorted().map(((_, _, id)) => id)
+}
+
+pub fn Academy.attending(self) -> List<PupilId> {
+  @roster().filter(pupil => @book.pupils[pupil].profile.is_attending)
+}
+
+pub fn Academy.handicap_text(self, pupil: PupilId, opponent: PupilId) -> Text {
+  step_text(@standings.pairing(pupil, opponent).step, @book.name(pupil), @book.name(opponent))
+}
+
+pub fn Academy.streak_text(self, pupil: PupilId, opponent: PupilId) -> Text {
+  if not @standings.have_played(pupil, opponent) { return "no games yet" }
+  streak = @standings.pairing(pupil, opponent).streak
+  if streak == 0 { return "no streak" }
+  leader = if streak > 0 { pupil } else { opponent }
+  "{@book.name(leader)} {streak.abs()} of {@book.rules.streak_length}"
+}
+
+pub fn Academy.game_text(self, slip: Slip) -> Text {
+  "{slip.played} {@book.name(slip.black)} (B) v {@book.name(slip.white)} (W)"
+}
