@@ -2,7 +2,7 @@
 import unicode
 import ./book { Book }
 import ./handicap { step_text }
-import ./rank { Rank }
+import ./rank { Rank, rank_text, top_rank }
 import ./slip { PupilId, Slip }
 import ./standings { Standings }
 
@@ -54,4 +54,26 @@ pub fn Academy.streak_text(self, pupil: PupilId, opponent: PupilId) -> Text {
 
 pub fn Academy.game_text(self, slip: Slip) -> Text {
   "{slip.played} {@book.name(slip.black)} (B) v {@book.name(slip.white)} (W)"
+}
+
+pub fn Academy.progress_text(self, pupil: PupilId) -> Text {
+  earned = @standings.progress[pupil]
+  if earned.rank == top_rank { return "top rank" }
+  "{earned.wins} of {@book.rules.wins_to_promote} toward {rank_text(earned.rank + 1)}"
+}
+
+// Says how the ladder judged the slip at this position in the history.
+pub fn Academy.ruling_text(self, index: Size) -> Text {
+  slip = @book.history.slips[index]
+  ruling = @standings.rulings[index]
+  due = step_text(ruling.due, @book.name(slip.black), @book.name(slip.white))
+  if slip.winner() is none { return "Ladder: {due}. A draw ends any streak." }
+  "Ladder: {due}. Counts for {credit_text(ruling.adds_to_streak, ruling.qualifies)}."
+}
+
+table credit_text(adds_to_streak: Bool, qualifies: Bool) -> Str {
+  true  | true  => "streak and promotion"
+  true  | false => "streak, not promotion"
+  false | true  => "promotion, not streak"
+  false | false => "neither streak nor promotion"
 }

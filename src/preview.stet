@@ -1,0 +1,207 @@
+// Tries a change on a copy of the book, and says what would come of it.
+import ./academy { Academy }
+import ./book { Change }
+import ./ladder { Promotion, Rules }
+import ./pupil { Profile }
+import ./rank { rank_text }
+import ./slip { PupilId, Slip }
+
+pub type Tone = heading | plain | good | warning
+
+pub data Line { text: Text, tone: Tone = :plain }
+
+pub type Preview {
+  pub readonly change: Change,
+  pub readonly outcome: Frozen<Academy>,
+  pub readonly lines: Frozen<List<Line>>,
+}
+
+pub fn Preview.new(before: Academy, take change: Change) -> Preview {
+  after = Academy(before.book.after(change))
+  lines = section("Change", describe(change, before, after))
+    + section("Promotions", promotion_changes(before, after))
+    + section("Handicaps", handicap_changes(before, after))
+    + section("Other games, judged again", ruling_changes(before, after))
+    + section("Pairs that haven't played yet", first_game_changes(before, after))
+
+  Preview { change, outcome: Frozen.of(after), lines: Frozen.of(lines) }
+}
+
+fn section(title: Str, take lines: List<Line>) -> List<Line> {
+  if lines.is_empty() { return [] }
+  [Line { text: title, tone: :heading }] + lines + [Line { text: "" }]
+}
+
+fn describe(change: Change, before: Academy, after: Academy) -> List<Line> {
+  texts: List<Text> = match change {
+    :enroll(profile) => ["Enroll {profile_text(profile)}"]
+    :amend(pupil, profile) => [
+      "Was: {profile_text(before.book.pupils[pupil].profile)}",
+      "Now: {profile_text(profile)}",
+    ]
+    :record(slip) => ["Add: {slip_text(after, slip)}"] + placement(after, slip)
+    :correct(index, slip) => [
+      "Was: {slip_text(before, before.book.history.slips[index])}",
+      "Now: {slip_text(after, slip)}",
+    ] + placement(after, slip)
+    :remove(index) => ["Remove: {slip_text(before, before.book.history.slips[index])}"]
+    :announce(pupil, _) => ["Announce {promotion_text(after, pupil)}"]
+    :withdraw(pupil) => ["Withdraw {promotion_text(before, pupil)}"]
+    :set_rules(rules) => ["Was: {rules_text(before.book.rules)}", "Now: {rules_text(rules)}"]
+  }
+
+  texts.map(text => Line { text })
+}
+
+fn profile_text(profile: Profile) -> Text {
+  attendance = if profile.is_attending { "attending" } else { "has left" }
+  "{profile.name}, starting at {rank_text(profile.starting_rank)}, {attendance}"
+}
+
+fn slip_text(academy: Academy, slip: Slip) -> Text {
+  "{academy.game_text(slip)}, {slip.head_start.text()}, {slip.notation()}"
+}
+
+fn promotion_text(academy: Academy, pupil: PupilId) -> Text {
+  latest = academy.book.pupils[pupil].announcements.last() else panic("one was announced")
+  "{academy.book.name(pupil)}'s promotion to {rank_text(latest.rank)}"
+}
+
+fn rules_text(rules: Rules) -> Text {
+  "{rules.streak_length} in a row to move a handicap, {rules.wins_to_promote} qualifying to promote"
+}
+
+// Says how a new or corrected slip is judged, and whether it's late.
+fn placement(academy: Academy, slip: Slip) -> List<Text> {
+  index = academy.book.history.find(slip) else panic("the change recorded this slip")
+  var texts: List<Text> = [academy.ruling_text(index)]
+  later = academy.book.history.slips[index..].count(other => other.played != slip.played)
+  if later > 0 {
+    texts.push("Replayed {later.with_noun("later game", "later games")}.")
+  }
+
+  texts
+}
+
+fn promotion_changes(before: Academy, after: Academy) -> List<Line> {
+  var lines = List<Line>()
+  for pupil in 0..before.book.pupils.size {
+    name = after.book.name(pupil)
+    was = before.standings.progress[pupil]
+    now = after.standings.progress[pupil]
+    if (was.rank, was.wins) != (now.rank, now.wins) {
+      lines.push(Line {
+        text: "{name}: {before.progress_text(pupil)} → {after.progress_text(pupil)}",
+      })
+    }
+
+    lines += earned_changes(name, was.promotions, now.promotions)
+    if support_change(before, after, pupil) is some(line) { lines.push(line) }
+  }
+
+  lines
+}
+
+fn earned_changes(name: Str, was: [Promotion], now: [Promotion]) -> List<Line> {
+  var lines = List<Line>()
+  for promotion in now {
+    earns = "{name} earns {rank_text(promotion.rank)} on {promotion.earned}"
+    match was.first_where(other => other.rank == promotion.rank) {
+      none => lines.push(Line { text: earns, tone: :good })
+      some(other) => if other != promotion {
+        lines.push(Line { text: "{earns}, not {other.earned}" })
+      }
+    }
+  }
+
+  for promotion in was {
+    if now.any(other => other.rank == promotion.rank) { continue }
+    text = "{name} no longer earns {rank_text(promotion.rank)} on {promotion.earned}"
+    lines.push(Line { text, tone: :warning })
+  }
+
+  lines
+}
+
+// Reports an announced promotion that loses the support of the games, or gets it back.
+fn support_change(before: Academy, after: Academy, pupil: PupilId) -> Line? {
+  (was, now) = (before.rank_status(pupil), after.rank_status(pupil))
+  held = after.book.pupils[pupil].rank()
+  announced = "{after.book.name(pupil)}'s announced {rank_text(held)}"
+  if now != was and now is :unsupported(short) {
+    wins = short.with_noun("qualifying win", "qualifying wins")
+    return Line { text: "{announced} stands, but is {wins} short", tone: :warning }
+  }
+
+  if now != was and was is :unsupported(_) and held == before.book.pupils[pupil].rank() {
+    return Line { text: "{announced} is supported by the games again", tone: :good }
+  }
+
+  none
+}
+
+fn handicap_changes(before: Academy, after: Academy) -> List<Line> {
+  var lines = List<Line>()
+  for (pupil, opponent) in changed_pairs(before, after) {
+    if not have_played(before, after, pupil, opponent) { continue }
+    lines.push(handicap_line(before, after, pupil, opponent))
+    (was, now) = (before.streak_text(pupil, opponent), after.streak_text(pupil, opponent))
+    if was != now { lines.push(Line { text: "  streak: {was} → {now}" }) }
+  }
+
+  lines
+}
+
+// A promotion changes many of these, so they come last.
+fn first_game_changes(before: Academy, after: Academy) -> List<Line> {
+  var lines = List<Line>()
+  for (pupil, opponent) in changed_pairs(before, after) {
+    is_listed = [pupil, opponent].all(id => after.book.pupils[id].profile.is_attending)
+    if is_listed and not have_played(before, after, pupil, opponent) {
+      lines.push(Line { ..handicap_line(before, after, pupil, opponent), tone: :plain })
+    }
+  }
+
+  lines
+}
+
+fn changed_pairs(before: Academy, after: Academy) -> List<(PupilId, PupilId)> {
+  var pairs = List<(PupilId, PupilId)>()
+  for pupil in 0..before.book.pupils.size {
+    for opponent in pupil + 1..before.book.pupils.size {
+      if before.standings.pairing(pupil, opponent) != after.standings.pairing(pupil, opponent) {
+        pairs.push((pupil, opponent))
+      }
+    }
+  }
+
+  pairs
+}
+
+fn have_played(before: Academy, after: Academy, pupil: PupilId, opponent: PupilId) -> Bool {
+  before.standings.have_played(pupil, opponent) or after.standings.have_played(pupil, opponent)
+}
+
+fn handicap_line(before: Academy, after: Academy, pupil: PupilId, opponent: PupilId) -> Line {
+  pair = "{after.book.name(pupil)} and {after.book.name(opponent)}"
+  now = after.handicap_text(pupil, opponent)
+  was_step = before.standings.pairing(pupil, opponent).step
+  if was_step == after.standings.pairing(pupil, opponent).step {
+    return Line { text: "{pair}: {now}, as before" }
+  }
+
+  Line { text: "{pair}: {before.handicap_text(pupil, opponent)} → {now}", tone: :good }
+}
+
+fn ruling_changes(before: Academy, after: Academy) -> List<Line> {
+  var lines = List<Line>()
+  for index, slip in after.book.history.slips {
+    old_index = before.book.history.find(slip) else continue
+    if before.standings.rulings[old_index] == after.standings.rulings[index] { continue }
+    lines.push(Line { text: slip_text(after, slip) })
+    lines.push(Line { text: "  was: {before.ruling_text(old_index)}" })
+    lines.push(Line { text: "  now: {after.ruling_text(index)}" })
+  }
+
+  lines
+}
