@@ -1,5 +1,6 @@
 // All that teachers have entered, and the changes that they can make to it. Standings aren't kept
 // here. They're replayed from it.
+import json { Json }
 import time
 import unicode
 import ./history { History }
@@ -14,6 +15,8 @@ pub type Book {
   pub readonly history: History,
 }
   claim every slip in @history.slips { slip.black < @pupils.size and slip.white < @pupils.size }
+
+pub Book is Json { is_saved = true }
 
 // A slip is named by its position in the history.
 pub type Change =

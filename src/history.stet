@@ -40,6 +40,23 @@ pub fn History.find(self, slip: Slip) -> Size? {
   if @slips.get(index) == some(slip) { index } else { none }
 }
 
+// A history is saved as its slips. They're checked one by one as they're read, since testing the
+// claim on History would compare every slip with every other.
+pub History is StandIn {
+  rejection = "must not have a pupil in two games at once"
+
+  fn stand_in(self) -> List<Slip> { @slips }
+
+  fn from_stand_in(take slips: List<Slip>) -> History? {
+    var history = History.new()
+    for slip in slips {
+      history.add(slip) catch Clash(_) { return none }
+    }
+
+    history
+  }
+}
+
 // However two histories were entered and corrected, if they have the same slips, they're the same.
 pub proof fn entry_order_is_forgotten(one: History, other: History) {
   require every slip in one.slips { other.slips.has(slip) }

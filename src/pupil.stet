@@ -1,4 +1,5 @@
 // A pupil, and the promotions that have been announced for them.
+import json { Json }
 import time
 import ./rank { Rank }
 
@@ -14,6 +15,8 @@ pub type Pupil { pub profile: Profile, pub readonly announcements: List<Announce
   claim every j in 0..@announcements.size {
     every i in 0..j { @announcements[i].rank < @announcements[j].rank }
   }
+
+pub Pupil is Json
 
 pub fn Pupil.new(take profile: Profile) -> Pupil { Pupil { profile } }
 

@@ -1,0 +1,32 @@
+// The academy's folder. The book is the only record, and is replaced whole or not at all. The
+// handicap list is made from it, so a list that a crash left stale can always be written again.
+import io
+import json
+import ./academy { Academy }
+import ./book { Book }
+import ./handicap_list
+
+pub fn load_book(folder: Path) -> Book {
+  saved = io.read("{folder}/book.json") catch io.Error { reason: :missing, .. } {
+    return Book.new()
+  }
+
+  json.decode_saved<Book>(saved)
+}
+
+pub fn save_handicap_list(folder: Path, academy: Academy) {
+  io.save("{folder}/handicaps.txt", handicap_list.render(academy))
+}
+
+pub type SaveResult = saved | book_failed(Text) | list_failed(Text)
+
+pub fn save(folder: Path, academy: Academy) -> SaveResult {
+  // The list is never ahead of the book.
+  claim before save_handicap_list(_, _) { save_book returned _ }
+
+  save_book(folder, academy.book) catch e { return :book_failed("{e}") }
+  save_handicap_list(folder, academy) catch e { return :list_failed("{e}") }
+  :saved
+}
+
+fn save_book(folder: Path, book: Book) { io.save("{folder}/book.json", json.encode(book)) }

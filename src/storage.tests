@@ -1,0 +1,49 @@
+import system { FakeDisk }
+import ./samples { book_with_announcement, book_with_streak }
+
+with Fs, Disk, FileInfo, FileControl = FakeDisk.new()
+
+test "a folder with no book starts a new one" { expect load_book(".") == Book.new() }
+
+test "a saved book reads back, beside its handicap list" {
+  academy = Academy(book_with_announcement())
+  expect save(".", academy) == :saved
+  expect load_book(".") == academy.book
+  expect io.read_text("handicaps.txt") == handicap_list.render(academy)
+}
+
+test "a full disk leaves the old book and list" {
+  academy = Academy(book_with_streak())
+  expect save(".", academy) == :saved
+  Fs.free_bytes = 0
+  expect save(".", Academy(book_with_announcement())) is :book_failed(_)
+  expect load_book(".") == academy.book
+  expect io.read_text("handicaps.txt") == handicap_list.render(academy)
+}
+
+test "a power cut leaves a whole book, and never a list that's ahead of it" {
+  expect save(".", Academy(book_with_streak())) == :saved
+  Disk.power_loss_after = each(0..14)
+  result = save(".", Academy(book_with_announcement()))
+  Disk.restart(each(0..6))
+
+  if result is :book_failed(_) and load_book(".") == book_with_streak() {
+    expect io.read_text("handicaps.txt").contains("Mina, 20k")
+  } else {
+    expect load_book(".") == book_with_announcement()
+  }
+}
+
+test "a damaged book is refused" {
+  (good, bad) = each(
+    (`"white":1`, `"white":0`),
+    (`"white":1`, `"white":4`),
+    ("2026-12-03", "2026-12-01"),
+    (`"stones":0`, `"stones":1`),
+    (`"streak_length":3`, `"streak_length":0`),
+    (`"announcements"`, `"announced"`),
+  )
+
+  io.save("book.json", json.encode(book_with_announcement()).replace(good, bad))
+  expect load_book(".") fails json.Error { .. }
+}
