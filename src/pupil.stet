@@ -12,6 +12,7 @@ pub data Announcement { rank: Rank, date: time.Date }
 
 pub type Pupil { pub profile: Profile, pub readonly announcements: List<Announcement> = [] }
   // Nobody is given the same promotion twice.
+  // allow(slow-guard): there are only 39 ranks, so a longer list fails the test early.
   claim every j in 0..@announcements.size {
     every i in 0..j { @announcements[i].rank < @announcements[j].rank }
   }
