@@ -1,7 +1,7 @@
 // A book together with its standings, so that the history is replayed once for each change.
 import unicode
 import ./book { Book }
-import ./handicap { step_text }
+import ./handicap { head_start_for, step_text }
 import ./rank { Rank, rank_text, top_rank }
 import ./slip { PupilId, Slip }
 import ./standings { Standings }
@@ -60,6 +60,12 @@ pub fn Academy.progress_text(self, pupil: PupilId) -> Text {
   earned = @standings.progress[pupil]
   if earned.rank == top_rank { return "top rank" }
   "{earned.wins} of {@book.rules.wins_to_promote} toward {rank_text(earned.rank + 1)}"
+}
+
+// Says whether the slip at this position in the history has the head start that was due.
+pub fn Academy.followed_ladder(self, index: Size) -> Bool {
+  due = @standings.rulings[index].due
+  due >= 0 and @book.history.slips[index].head_start == head_start_for(due)
 }
 
 // Says how the ladder judged the slip at this position in the history.

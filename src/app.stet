@@ -4,29 +4,41 @@ import ./book { Change, Refusal }
 import ./form { Field }
 import ./preview { Line, Preview }
 import ./pupil_form { PupilForm }
+import ./seoul_time { SeoulTime }
+import ./slip_form { SlipForm }
 import ./storage
 
-pub type OpenForm = pupil(PupilForm)
+pub table Page | title: Str | key: Char {
+  slips        | "Slips"    | '1'
+  pupils       | "Pupils"   | '2'
+}
+
+pub type OpenForm = slip(SlipForm) | pupil(PupilForm)
 
 pub type App {
   folder: Path,
   // The state is copied at each key, so the large part is shared.
   pub readonly academy: Frozen<Academy>,
   pub readonly preview: Preview? = none,
+  pub page: Page,
   pub form: OpenForm? = none,
   pub notice: Line? = none,
+  // A position in the history, counted back from the latest game.
+  pub slip_row: Size = 0,
   // A position in the academy's roster.
   pub pupil_row: Size = 0,
 }
 
 pub fn App.new(take folder: Path, take academy: Academy) -> App {
-  App { folder, academy: Frozen.of(academy) }
+  page: Page = if academy.book.pupils.size < 2 { :pupils } else { :slips }
+  App { folder, academy: Frozen.of(academy), page }
 }
 
 // Previews the open form's change. If a field is wrong, this returns it instead.
-pub fn App.submit(edit self) -> Field? {
+pub fn App.submit(edit self, now: SeoulTime) -> Field? {
   form = @form else panic("only an open form is submitted")
   change = match form {
+    :slip(slip) => slip.to_change(@academy.book, now)
     :pupil(pupil) => pupil.to_change()
   } catch problem {
     @warn(problem.message)
@@ -66,6 +78,12 @@ pub fn App.confirm(edit self) {
 
 // Moves the selection to what was just saved.
 fn App.select_subject(edit self, change: Change) {
+  if change.new_slip() is some(slip) {
+    history = @academy.book.history
+    index = history.find(slip) else panic("the change recorded this slip")
+    @slip_row = history.slips.size - 1 - index
+  }
+
   if change is :enroll(_) { @select_pupil(@academy.book.pupils.size - 1) }
   if change is :amend(pupil, _) { @select_pupil(pupil) }
 }

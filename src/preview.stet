@@ -75,6 +75,10 @@ fn rules_text(rules: Rules) -> Text {
 fn placement(academy: Academy, slip: Slip) -> List<Text> {
   index = academy.book.history.find(slip) else panic("the change recorded this slip")
   var texts: List<Text> = [academy.ruling_text(index)]
+  if not academy.followed_ladder(index) {
+    texts.push("The head start isn't the ladder's. It's recorded as it was played.")
+  }
+
   later = academy.book.history.slips[index..].count(other => other.played != slip.played)
   if later > 0 {
     texts.push("Replayed {later.with_noun("later game", "later games")}.")

@@ -55,7 +55,7 @@ fn status(academy: Academy, pupil: PupilId) -> Line {
 }
 
 // Returns true when the form is submitted.
-pub fn form(edit typed: PupilForm) -> Bool {
+pub fn show_form(edit typed: PupilForm) -> Bool {
   widgets.text_field(:pupil_name, edit typed.name)
   widgets.text_field(:starting_rank, edit typed.starting_rank, "before any slip, as in 18k or 1d")
   chosen = if typed.is_attending { 0 } else { 1 }

@@ -1,47 +1,69 @@
 // Chooses the screen: a preview if there is one, or else an open form, or else a page.
 import extra/term_ui as ui
-import ./app { App }
+import ./app { App, Page }
 import ./pupils_view
+import ./seoul_time { SeoulTime }
+import ./slips_view
 import ./widgets
 
-pub fn show(edit app: App) {
+pub fn show(edit app: App, now: SeoulTime) {
   // A notice lasts until the next key.
   ui.intercept_keys(_ => {
     app.notice = none
     false
   })
 
-  ui.label(" Go academy", style: widgets.accent)
+  header(app)
   ui.panel(title(app), height: :fill, padding: (1, 0), () => {
     if app.preview is not none { return preview(edit app) }
-    if app.form is not none { return form(edit app) }
-    page(edit app)
+    if app.form is not none { return form(edit app, now) }
+    page(edit app, now)
   })
 
   if app.notice is some(notice) { widgets.line(notice) }
   ui.key_help()
 }
 
+fn header(app: App) {
+  ui.row(gap: 3, padding: (1, 0), () => {
+    ui.label("Go academy")
+    for tab in Page.all {
+      style = if tab == app.page { widgets.accent } else { widgets.muted }
+      ui.label("{tab.key} {tab.title}", style: style)
+    }
+  })
+}
+
 fn title(app: App) -> Text {
   if app.preview is not none { return "Preview: nothing is saved yet" }
   match app.form {
+    some(:slip(typed)) => if typed.correcting is none { "New slip" } else { "Correct a slip" }
     some(:pupil(_)) => "Pupil"
-    none => "Pupils"
+    none => app.page.title
   }
 }
 
-fn page(edit app: App) {
-  pupils_view.page(edit app)
+fn page(edit app: App, now: SeoulTime) {
+  match app.page {
+    :slips => slips_view.page(edit app, now)
+    :pupils => pupils_view.page(edit app)
+  }
+
+  for tab in Page.all {
+    if ui.is_pressed(:char(tab.key)) { app.page = tab }
+  }
+
   if widgets.is_pressed(:quit, "quit") { ui.quit() }
 }
 
-fn form(edit app: App) {
+fn form(edit app: App, now: SeoulTime) {
   edit open = app.form else return
   is_submitted = match edit open {
-    :pupil(typed) => pupils_view.form(edit typed)
+    :slip(typed) => slips_view.show_form(edit typed, app.academy.book)
+    :pupil(typed) => pupils_view.show_form(edit typed)
   }
 
-  if is_submitted and app.submit() is some(field) { ui.focus(field.name) }
+  if is_submitted and app.submit(now) is some(field) { ui.focus(field.name) }
   if ui.is_pressed(:escape, help: "discard") { app.form = none }
 }
 

@@ -2,7 +2,7 @@
 import system { FakeDisk }
 import ./academy { Academy }
 import ./book { Book }
-import ./samples { book_with }
+import ./samples { book_with, book_with_streak, december, game, jun, mina }
 import ./storage
 
 with Fs, Disk, FileInfo, FileControl = FakeDisk.new()
@@ -21,7 +21,9 @@ fn Desk.new(take book: Book) -> Desk {
 // Returns the screen after these keys.
 fn Desk.press(edit self, keys: Str) -> Text {
   @session.send_keys(keys, uses_alt: false)
-  @session.render((edit provider) => with ui.View = edit provider { show(edit @app) }).text()
+  @session
+    .render((edit provider) => with ui.View = edit provider { show(edit @app, december(20)) })
+    .text()
 }
 
 test "a pupil is saved only when the preview is confirmed" {
@@ -40,14 +42,14 @@ test "Esc goes back to the form, and then discards it" {
 
 test "a mistake takes the cursor to its field" {
   var desk = Desk(book_with([]))
-  expect desk.press("njun\r40k\r\r").contains("A rank is 30k to 1k")
+  expect desk.press("2njun\r40k\r\r").contains("A rank is 30k to 1k")
   expect desk.session.focused_name() == "starting_rank"
   expect desk.press("{erase}4k{submit}").contains("Another pupil has that name")
 }
 
 test "a pupil who leaves comes off the handicap list" {
   var desk = Desk(book_with([]))
-  expect desk.press("{down}\r\r\rh\ry").contains("has left")
+  expect desk.press("2{down}\r\r\rh\ry").contains("has left")
   expect not Fs.files["handicaps.txt"].contains("Mina")
 }
 
@@ -58,4 +60,35 @@ test "a save that fails changes nothing, and can be tried again" {
   expect desk.app.academy.book == Book.new()
   Fs.free_bytes = 1_000_000
   expect desk.press("y").contains("Saved")
+}
+
+test "a counted slip is added up as it's typed, and its winner is checked" {
+  var desk = Desk(book_with([]))
+  sum = "Black 45 + 5 = 50    White 41 + 3 + 6.5 = 50.5    W+0.5"
+  expect desk.press("n\r1530\rmina\rj\r0\r6.5\r\r45\r5\r41\r3\r").contains(sum)
+  expect desk.press("b\r\r").contains("The slip says Black, but the result is W+0.5.")
+  expect desk.press("w\r\r").contains("no games yet → Jun 1 of 3")
+  expect desk.press("y").contains("2026-12-20 15:30")
+  expect Fs.files["handicaps.txt"].contains("Jun 1 of 3")
+}
+
+test "a late slip is previewed, and then listed where it was played" {
+  var desk = Desk(book_with_streak())
+  screen = desk.press("n{erase}2026-12-02\r1600\rmina\rj\r2\r0.5\rb\rw\r")
+  expect screen.contains("Replayed 2 later games") and screen.contains("Jun takes Black → even")
+  expect screen.contains("recorded as it was played") and Fs.files.is_empty()
+  expect desk.press("y").contains("2 stones, komi 0.5 *") and desk.app.slip_row == 2
+}
+
+test "the selected slip is the one that's corrected or deleted" {
+  var desk = Desk(book_with_streak())
+  _ = desk.press("\r{down.repeat(6)}b\rw\ry{down}{down}dy")
+  expect storage.load_book(".").history.slips
+    == [game(3, mina, jun, :black), game(5, mina, jun, :white)]
+}
+
+test "the second player's copy of a slip is refused" {
+  var desk = Desk(book_with_streak())
+  screen = desk.press("n{erase}2026-12-03\r1600\rmina\rj\r0\r6.5\rw\rb\r")
+  expect screen.contains("already has a slip for that minute") and desk.app.preview is none
 }
