@@ -5,6 +5,7 @@ import ./app { App }
 import ./preview { Line }
 import ./pupil_form { PupilForm }
 import ./rank { rank_text }
+import ./seoul_time { SeoulTime }
 import ./slip { PupilId }
 import ./widgets
 
@@ -15,7 +16,7 @@ const columns = [
   ui.TableColumn { title: "Promotion", width: :fixed(28) },
 ]
 
-pub fn page(edit app: App) {
+pub fn page(edit app: App, now: SeoulTime) {
   roster = app.academy.value.roster()
   if widgets.is_pressed(:add, "new") { app.form = :pupil(PupilForm {}) }
   if roster.is_empty() {
@@ -28,9 +29,29 @@ pub fn page(edit app: App) {
   })
 
   pupil = roster[app.pupil_row]
+  promotions(app.academy.value, pupil)
   if ui.is_pressed(:enter, help: "edit") {
     app.form = :pupil(PupilForm.to_amend(app.academy.book, pupil))
   }
+
+  if widgets.is_pressed(:announce, "announce") { app.propose(:announce(pupil, now.date())) }
+  if widgets.is_pressed(:withdraw, "withdraw") { app.propose(:withdraw(pupil)) }
+}
+
+// The latest promotions come first, since a long line is cut off.
+fn promotions(academy: Academy, id: PupilId) {
+  pupil = academy.book.pupils[id]
+  earned = academy.standings.progress[id].promotions.reversed()
+  announced = pupil.announcements.reversed()
+  ui.separator()
+  ui.label("Started at {rank_text(pupil.profile.starting_rank)}")
+  dated_ranks("Earned", earned.map(step => "{rank_text(step.rank)} on {step.earned.date()}"))
+  dated_ranks("Announced", announced.map(step => "{rank_text(step.rank)} on {step.date}"))
+}
+
+fn dated_ranks(title: Str, ranks: [Text]) {
+  list: Text = if ranks.is_empty() { "nothing yet" } else { ranks.join(", ") }
+  ui.label("{title.pad_end(10)} {list}")
 }
 
 fn cell(academy: Academy, pupil: PupilId, column: Size) -> Line {

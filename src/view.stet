@@ -46,7 +46,7 @@ fn title(app: App) -> Text {
 fn page(edit app: App, now: SeoulTime) {
   match app.page {
     :slips => slips_view.page(edit app, now)
-    :pupils => pupils_view.page(edit app)
+    :pupils => pupils_view.page(edit app, now)
   }
 
   for tab in Page.all {

@@ -92,3 +92,17 @@ test "the second player's copy of a slip is refused" {
   screen = desk.press("n{erase}2026-12-03\r1600\rmina\rj\r0\r6.5\rw\rb\r")
   expect screen.contains("already has a slip for that minute") and desk.app.preview is none
 }
+
+test "an announced promotion survives a deleted slip, until the teacher withdraws it" {
+  var desk = Desk(book_with_streak())
+  expect desk.press("2a").contains("no promotion to announce")
+  expect desk.press(down).contains("19k is ready to announce")
+  expect desk.press("ay").contains("Announced  19k on 2026-12-20")
+
+  expect desk.press("1d").contains("announced 19k stands")
+  expect desk.press("y2").contains("stands, 1 win short")
+  expect Fs.files["handicaps.txt"].contains("Mina, 19k")
+
+  expect desk.press("wy").contains("Announced  nothing yet")
+  expect Fs.files["handicaps.txt"].contains("Mina, 20k")
+}

@@ -20,6 +20,8 @@ pub fn line(content: Line) { ui.text(content.text, style: tone_style(content.ton
 // answers to the letter that shares its key on a Korean keyboard.
 pub table Shortcut | latin: Char | hangul: Char {
   add              | 'n'         | 'ㅜ'
+  announce         | 'a'         | 'ㅁ'
+  withdraw         | 'w'         | 'ㅈ'
   delete           | 'd'         | 'ㅇ'
   save             | 'y'         | 'ㅛ'
   quit             | 'q'         | 'ㅂ'
