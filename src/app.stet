@@ -8,9 +8,10 @@ import ./seoul_time { SeoulTime }
 import ./slip_form { SlipForm }
 import ./storage
 
-pub table Page | title: Str | key: Char {
-  slips        | "Slips"    | '1'
-  pupils       | "Pupils"   | '2'
+pub table Page | title: Str  | key: Char {
+  slips        | "Slips"     | '1'
+  pupils       | "Pupils"    | '2'
+  handicaps    | "Handicaps" | '3'
 }
 
 pub type OpenForm = slip(SlipForm) | pupil(PupilForm)
@@ -27,6 +28,7 @@ pub type App {
   pub slip_row: Size = 0,
   // A position in the academy's roster.
   pub pupil_row: Size = 0,
+  pub opponent_row: Size = 0,
 }
 
 pub fn App.new(take folder: Path, take academy: Academy) -> App {

@@ -6,6 +6,7 @@ import unicode
 import ./history { History }
 import ./ladder { Rules }
 import ./pupil { Profile, Pupil }
+import ./rank { rank_text }
 import ./slip { PupilId, Slip }
 import ./standings { Standings }
 
@@ -34,6 +35,10 @@ pub type Refusal = name_taken | unknown_pupil | clash(Slip) | not_earned | not_a
 pub fn Book.new() -> Book { Book { rules: Rules {}, pupils: [], history: History.new() } }
 
 pub fn Book.name(self, pupil: PupilId) -> Str { @pupils[pupil].profile.name }
+
+pub fn Book.name_and_rank(self, pupil: PupilId) -> Text {
+  "{@name(pupil)}, {rank_text(@pupils[pupil].rank())}"
+}
 
 pub fn Book.find_pupil(self, name: Str) -> PupilId? {
   key = unicode.name_key(name)

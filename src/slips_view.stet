@@ -4,7 +4,6 @@ import ./academy { Academy }
 import ./app { App }
 import ./book { Book }
 import ./form { Field }
-import ./rank { rank_text }
 import ./score { points_text }
 import ./seoul_time { SeoulTime }
 import ./slip_form { EndingChoice, SlipForm, WinnerChoice, read_player }
@@ -107,7 +106,7 @@ fn player_field(field: Field, edit typed: Text, book: Book) {
 fn player_hint(field: Field, typed: Str, book: Book) -> Text {
   if typed.is_empty() { return "a name, or the start of one" }
   pupil = read_player(field, typed, book) catch problem { return problem.message }
-  "{book.name(pupil)}, {rank_text(book.pupils[pupil].rank())}"
+  book.name_and_rank(pupil)
 }
 
 fn score_text(typed: SlipForm) -> Text {

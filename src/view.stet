@@ -1,6 +1,7 @@
 // Chooses the screen: a preview if there is one, or else an open form, or else a page.
 import extra/term_ui as ui
 import ./app { App, Page }
+import ./handicaps_view
 import ./pupils_view
 import ./seoul_time { SeoulTime }
 import ./slips_view
@@ -47,6 +48,7 @@ fn page(edit app: App, now: SeoulTime) {
   match app.page {
     :slips => slips_view.page(edit app, now)
     :pupils => pupils_view.page(edit app, now)
+    :handicaps => handicaps_view.page(edit app)
   }
 
   for tab in Page.all {

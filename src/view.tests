@@ -9,6 +9,7 @@ with Fs, Disk, FileInfo, FileControl = FakeDisk.new()
 
 const escape = "\x1b"
 const down = "\x1b[B"
+const left = "\x1b[D"
 const submit = "\x13"
 const erase = "\x15"
 
@@ -105,4 +106,12 @@ test "an announced promotion survives a deleted slip, until the teacher withdraw
 
   expect desk.press("wy").contains("Announced  nothing yet")
   expect Fs.files["handicaps.txt"].contains("Mina, 20k")
+}
+
+test "the handicaps page goes from pupil to pupil" {
+  var desk = Desk(book_with_streak())
+  first = desk.press("3")
+  expect first.contains("Jun, 20k") and first.contains("Jun takes Black")
+  last = desk.press(left)
+  expect last.contains("서연, 17k") and last.contains("서연 takes 9 stones")
 }
