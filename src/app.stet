@@ -4,6 +4,7 @@ import ./book { Change, Refusal }
 import ./form { Field }
 import ./preview { Line, Preview }
 import ./pupil_form { PupilForm }
+import ./rules_form { RulesForm }
 import ./seoul_time { SeoulTime }
 import ./slip_form { SlipForm }
 import ./storage
@@ -12,9 +13,10 @@ pub table Page | title: Str  | key: Char {
   slips        | "Slips"     | '1'
   pupils       | "Pupils"    | '2'
   handicaps    | "Handicaps" | '3'
+  ladder       | "Ladder"    | '4'
 }
 
-pub type OpenForm = slip(SlipForm) | pupil(PupilForm)
+pub type OpenForm = slip(SlipForm) | pupil(PupilForm) | rules(RulesForm)
 
 pub type App {
   folder: Path,
@@ -42,6 +44,7 @@ pub fn App.submit(edit self, now: SeoulTime) -> Field? {
   change = match form {
     :slip(slip) => slip.to_change(@academy.book, now)
     :pupil(pupil) => pupil.to_change()
+    :rules(rules) => rules.to_change()
   } catch problem {
     @warn(problem.message)
     return problem.field

@@ -2,6 +2,7 @@
 import extra/term_ui as ui
 import ./app { App, Page }
 import ./handicaps_view
+import ./ladder_view
 import ./pupils_view
 import ./seoul_time { SeoulTime }
 import ./slips_view
@@ -40,6 +41,7 @@ fn title(app: App) -> Text {
   match app.form {
     some(:slip(typed)) => if typed.correcting is none { "New slip" } else { "Correct a slip" }
     some(:pupil(_)) => "Pupil"
+    some(:rules(_)) => "The ladder's numbers"
     none => app.page.title
   }
 }
@@ -49,6 +51,7 @@ fn page(edit app: App, now: SeoulTime) {
     :slips => slips_view.page(edit app, now)
     :pupils => pupils_view.page(edit app, now)
     :handicaps => handicaps_view.page(edit app)
+    :ladder => ladder_view.page(edit app)
   }
 
   for tab in Page.all {
@@ -63,6 +66,7 @@ fn form(edit app: App, now: SeoulTime) {
   is_submitted = match edit open {
     :slip(typed) => slips_view.show_form(edit typed, app.academy.book)
     :pupil(typed) => pupils_view.show_form(edit typed)
+    :rules(typed) => ladder_view.show_form(edit typed)
   }
 
   if is_submitted and app.submit(now) is some(field) { ui.focus(field.name) }

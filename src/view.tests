@@ -115,3 +115,30 @@ test "the handicaps page goes from pupil to pupil" {
   last = desk.press(left)
   expect last.contains("서연, 17k") and last.contains("서연 takes 9 stones")
 }
+
+test "new numbers for the ladder are previewed against the whole history" {
+  var desk = Desk(book_with_streak())
+  expect desk.press("4\r{erase}0\r\r").contains("must be a whole number from 1")
+  expect desk.press("{erase}4\r\r").contains("Jun takes Black → even")
+  expect desk.press("y").contains("after 4 wins in a row")
+}
+
+test "whatever is pressed, the book changes only to what was previewed" (choices: List<u8>) {
+  var desk = Desk(book_with_streak())
+  expect storage.save(".", desk.app.academy.value) == :saved
+  _ = desk.press("")
+  for choice in choices.first_items(60) {
+    (book, previewed) = (desk.app.academy.book, desk.app.preview?.outcome.book)
+    events = desk.session.active_events()
+    desk.session.send_event(events[choice % events.size])
+    _ = desk.press("")
+    expect desk.app.academy.book == book or desk.app.academy.book == previewed
+    expect storage.load_book(".") == desk.app.academy.book
+  }
+}
+
+test "every screen can be drawn at any size" (columns: u8, rows: u8) {
+  var desk = Desk(book_with_streak())
+  desk.session.resize((Int(columns), Int(rows)))
+  for keys in ["2", "3", "4", "1", "\r", submit] { _ = desk.press(keys) }
+}

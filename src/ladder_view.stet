@@ -1,0 +1,46 @@
+// The page that explains the ladder, and the form for its numbers.
+import extra/term_ui as ui
+import ./app { App }
+import ./rules_form { RulesForm }
+import ./widgets
+
+pub fn page(edit app: App) {
+  rules = app.academy.book.rules
+  streak = rules.streak_length.with_noun("win", "wins in a row")
+  quota = rules.wins_to_promote.with_noun("qualifying win", "qualifying wins")
+  ui.scroll("ladder", () => {
+    topic("Handicaps", [
+      "The steps are even (komi 6.5), Black (komi 0.5), and then 2 to 9 stones.",
+      "A pair starts with one step for each rank between them.",
+    ])
+
+    topic("Streaks", [
+      "A pair moves one step against the winner after {streak}.",
+      "A win counts unless the winner had more help than the pair's handicap.",
+      "A loss or a draw ends a streak.",
+    ])
+
+    topic("Promotions", [
+      "A pupil earns the next rank with {quota}.",
+      "A win qualifies unless the winner had more help than the ranks call for.",
+      "Once a promotion is announced, only a teacher can withdraw it.",
+    ])
+  })
+
+  if ui.is_pressed(:enter, help: "change the numbers") { app.form = :rules(RulesForm(rules)) }
+}
+
+fn topic(title: Str, sentences: [Text]) {
+  ui.label(title, style: widgets.accent)
+  for sentence in sentences { ui.text(sentence) }
+  ui.label("")
+}
+
+// Returns true when the form is submitted.
+pub fn show_form(edit typed: RulesForm) -> Bool {
+  widgets.text_field(:streak_length, edit typed.streak_length)
+  widgets.text_field(:wins_to_promote, edit typed.wins_to_promote)
+  ui.separator()
+  ui.text("These apply to every game, including those that were already played.")
+  widgets.navigate([:streak_length, :wins_to_promote])
+}
