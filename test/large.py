@@ -1,0 +1,70 @@
+#!/usr/bin/env python3
+"""Enters a very late slip into a book of 200 pupils and 100,000 games, using the built program."""
+import datetime
+import fcntl
+import json
+import os
+import pty
+import random
+import signal
+import struct
+import subprocess
+import termios
+import time
+
+PUPILS = 200
+GAMES = 100_000
+
+
+def make_book():
+    rng = random.Random(1)
+    pupils = [{"profile": {"name": f"학생{i}", "starting_rank": i % 20}} for i in range(PUPILS)]
+    slips = []
+    for i in range(GAMES):
+        played = datetime.datetime(2010, 1, 1) + datetime.timedelta(minutes=50 * i)
+        black, white = rng.sample(range(PUPILS), 2)
+        slips.append({
+            "played": f"{played:%Y-%m-%d %H:%M}",
+            "black": black,
+            "white": white,
+            "head_start": {"stones": rng.choice([0, 2, 5]), "komi_halves": 1},
+            "ending": {"resigned": rng.choice(["black", "white"])},
+        })
+    return {"rules": {}, "pupils": pupils, "history": slips}
+
+
+def press(keys, expected):
+    started = time.monotonic()
+    os.write(keyboard, keys.encode())
+    screen = b""
+    while expected.encode() not in screen:
+        screen += os.read(keyboard, 65536)
+    print(f"{expected}: {time.monotonic() - started:.2f} s")
+
+
+book = make_book()
+os.mkdir("academy")
+with open("academy/book.json", "w") as file:
+    json.dump(book, file)
+
+signal.alarm(120)
+keyboard, terminal = pty.openpty()
+fcntl.ioctl(terminal, termios.TIOCSWINSZ, struct.pack("4H", 24, 80, 0, 0))
+program = subprocess.Popen([os.environ["PROGRAM"], "academy"], stdin=terminal, stdout=terminal)
+os.close(terminal)
+
+press("", "Played")
+press("n\x152009-12-31\r1600\r학생0\r학생20\r0\r6.5\rw\rb\r", "100,000 later games")
+press("y", "Saved")
+os.write(keyboard, b"q")
+try:
+    while os.read(keyboard, 65536):
+        pass
+except OSError:
+    pass  # Linux reports a closed terminal as an error.
+
+assert program.wait() == 0
+with open("academy/book.json", encoding="utf-8") as file:
+    history = json.load(file)["history"]
+assert history[0]["played"] == "2009-12-31 16:00"
+assert history[1:] == book["history"]
