@@ -170,12 +170,15 @@ fn first_game_changes(before: Academy, after: Academy) -> List<Line> {
 }
 
 fn changed_pairs(before: Academy, after: Academy) -> List<(PupilId, PupilId)> {
+  was = before.standings
+  now = after.standings
   var pairs = List<(PupilId, PupilId)>()
   for pupil in 0..before.book.pupils.size {
     for opponent in pupil + 1..before.book.pupils.size {
-      if before.standings.pairing(pupil, opponent) != after.standings.pairing(pupil, opponent) {
-        pairs.push((pupil, opponent))
-      }
+      has_changed = was.pairing(pupil, opponent) != now.pairing(pupil, opponent)
+        or was.have_played(pupil, opponent) != now.have_played(pupil, opponent)
+
+      if has_changed { pairs.push((pupil, opponent)) }
     }
   }
 

@@ -67,3 +67,8 @@ test "a late win brings a promotion forward" {
   text = previewed(book_with_streak(), :record(game(2, mina, jun, :black)))
   expect text.contains("Mina earns 19k on 2026-12-03 16:00, not 2026-12-05 16:00")
 }
+
+test "a pair's first game is shown even if it counts for nothing, since it fixes their handicap" {
+  text = previewed(book_with([]), :record(game(1, mina, jun, :black, 5)))
+  expect text.contains("Mina and Jun: even, as before\n  streak: no games yet → no streak")
+}
