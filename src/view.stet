@@ -23,7 +23,11 @@ pub fn show(edit app: App, now: SeoulTime) {
   })
 
   if app.notice is some(notice) { widgets.line(notice) }
-  ui.key_help()
+  ui.row(gap: 2, () => {
+    // The library's help leaves out keys that an input would take.
+    if app.form is not none and app.preview is none { widgets.key_hint("enter", "next") }
+    ui.key_help()
+  })
 }
 
 fn header(app: App) {

@@ -142,3 +142,8 @@ test "every screen can be drawn at any size" (columns: u8, rows: u8) {
   desk.session.resize((Int(columns), Int(rows)))
   for keys in ["2", "3", "4", "1", "\r", submit] { _ = desk.press(keys) }
 }
+
+test "a form says how to move on" {
+  var desk = Desk(book_with([]))
+  expect desk.press("n").contains("enter next")
+}

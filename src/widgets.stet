@@ -31,6 +31,13 @@ pub fn is_pressed(shortcut: Shortcut, help: Str) -> Bool {
   ui.is_pressed(:char(shortcut.latin), help: help) or ui.is_pressed(:char(shortcut.hangul))
 }
 
+pub fn key_hint(key: Str, action: Str) {
+  ui.styled_text([
+    Run { text: key, style: Style { bold: true } },
+    Run { text: " {action}", style: muted },
+  ])
+}
+
 fn field_title(field: Field) {
   style = if ui.has_focus(field.name) { accent } else { Style {} }
   ui.label(field.title, style: style, width: :fixed(18))
