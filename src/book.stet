@@ -75,6 +75,11 @@ pub fn Book.after(self, change: Change) -> Book fails Refusal {
     }
   }
 
+  // A slip is never refused for being late.
+  claim if change is :record(slip) and max(slip.black, slip.white) < @pupils.size {
+    fails == @history.slips.any(recorded => recorded.clashes_with(slip))
+  }
+
   var book = copy self
   match change {
     :enroll(profile) => book.enroll(Pupil.new(profile))

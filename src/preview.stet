@@ -17,6 +17,10 @@ pub type Preview {
 }
 
 pub fn Preview.new(before: Academy, take change: Change) -> Preview {
+  claim if succeeds {
+    before.book.after(change) returns changed and identical(result.outcome.book, changed)
+  }
+
   after = Academy(before.book.after(change))
   lines = section("Change", describe(change, before, after))
     + section("Promotions", promotion_changes(before, after))

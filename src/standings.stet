@@ -1,7 +1,7 @@
 // Replays the history up the ladder. Announcements play no part in this, because they depend on
 // when slips came in.
 import ./handicap { Step, is_within, step_for_ranks }
-import ./history { History }
+import ./history { History, entry_order_is_forgotten }
 import ./ladder { Pairing, Progress, Rules }
 import ./rank { Rank, top_rank }
 import ./slip { PupilId, Slip }
@@ -31,6 +31,19 @@ pub fn Standings.replay(starting_ranks: [Rank], history: History, rules: Rules) 
   }
 
   standings
+}
+
+pub proof fn same_slips_give_same_standings(
+  ranks: [Rank],
+  one: History,
+  other: History,
+  rules: Rules,
+) {
+  require is_permutation(one.slips, other.slips)
+
+  claim identical(Standings.replay(ranks, one, rules), Standings.replay(ranks, other, rules))
+
+  entry_order_is_forgotten(one, other)
 }
 
 pub fn Standings.have_played(self, pupil: PupilId, opponent: PupilId) -> Bool {
