@@ -1,4 +1,5 @@
 // These tests type into the whole interface, with no terminal.
+import io
 import system { FakeDisk }
 import ./academy { Academy }
 import ./book { Book }
@@ -146,4 +147,12 @@ test "every screen can be drawn at any size" (columns: u8, rows: u8) {
 test "a form says how to move on" {
   var desk = Desk(book_with([]))
   expect desk.press("n").contains("enter next")
+}
+
+test "if only the list can't be written, the change is kept and the teacher is told" {
+  var desk = Desk(book_with_streak())
+  io.make_folders("handicaps.txt")
+  expect desk.press("dy").contains("the handicap list is out of date")
+  expect desk.app.academy.book.history.slips.size == 2
+  expect storage.load_book(".") == desk.app.academy.book
 }
