@@ -14,3 +14,20 @@ SPEC.md names the academy's own ladder, but doesn't give it. These are guesses, 
 4. A game's recorded handicap is the one actually used. Nothing but correcting that slip changes it.
 5. A pair's handicap moves only after a full winning streak, by one step, against the winner.
 6. Nothing is saved before the teacher has seen its consequences, and what's saved is what was previewed.
+
+## Other rules
+- A slip needs the date and the minute that the game started, in Seoul's time, and can't be in the future.
+- A pupil can't have two games that start in the same minute, which also stops a slip from being entered twice.
+- A new slip has today's date filled in. Its time, head start and winner are always typed.
+- The two territories must fit on a 19 by 19 board. Komi is at most 361 either way, and captures and the ladder's two numbers are at most 9,999.
+- The margin is optional, and is checked if it's given. A whole komi can give a draw.
+- To compare an unusual head start with the ladder's, each stone after the first is worth 13 points of komi.
+- The replay uses the ranks that games have earned, whether or not they've been announced. So does the handicap of a pair that hasn't played, which may therefore differ from the gap between their listed ranks.
+- Once a pair has played, only streaks move its handicap. A promotion doesn't.
+- Handicaps stop at nine stones, and ranks run from 30k to 9d. Nobody is demoted for losing.
+- Promotions are announced one rank at a time. One that's withdrawn but still earned becomes ready to announce again.
+- A change to a starting rank or to the ladder's numbers applies to the whole history.
+- Names must differ by more than case. A pupil is never deleted. One who has left comes off the handicap list, and needs their full name on a late slip.
+- The pages' letter keys and `y` also answer to the Hangul letters on the same keys.
+- Only one copy of the program can have a folder open. Ctrl-C discards an open form or preview.
+- The handicap list is written again at each start, so edits to that file are lost.
