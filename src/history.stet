@@ -63,6 +63,4 @@ pub proof fn entry_order_is_forgotten(one: History, other: History) {
   require every slip in other.slips { one.slips.has(slip) }
 
   claim identical(one, other)
-
-  same_members_sorted(one.slips, other.slips, (a, b) => a.is_before(b))
 }
