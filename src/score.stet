@@ -82,8 +82,25 @@ pub fn points_text(halves: Int) -> Text {
   "{sign}{(halves / 2).abs()}{half}"
 }
 
+// What a text means in half points, if it's an optional minus, digits, and an optional .0 or .5.
+pub spec fn written_halves(text: [u8]) -> Int? {
+  unsigned = if text.starts_with("-") { text[1..] } else { text }
+  has_half = unsigned.ends_with(".5")
+  has_fraction = has_half or unsigned.ends_with(".0")
+  digits = if has_fraction { unsigned[..unsigned.size - 2] } else { unsigned }
+  if digits.size == 0 or any byte in digits { not '0' <= byte <= '9' } { return none }
+  halves = 2 * value_of_digits(digits, 10) + Int(has_half)
+  if text.starts_with("-") { -halves } else { halves }
+}
+
 // Reads points such as 6.5, 7 or -0.5, and returns them as half points.
 pub fn parse_points(text: Str) -> Int? {
+  // Nothing is rounded or misread, and points are refused only if they don't fit in an Int.
+  claim if result is some(halves) { written_halves(text) == some(halves) }
+  claim if written_halves(text) is some(halves) and -(1 << 63) < halves < 1 << 63 {
+    result is not none
+  }
+
   (digits, fraction) = text.trim_prefix("-").cut('.')
   whole = try Int.of(try digits.to_u64())
   half = match fraction else "0" {
@@ -94,4 +111,9 @@ pub fn parse_points(text: Str) -> Int? {
 
   halves = (try whole.checked_mul(2)) + half
   if text.starts_with("-") { -halves } else { halves }
+}
+
+// Points are shown as exactly what they are.
+pub proof fn points_are_shown_exactly(halves: Int) {
+  claim written_halves(points_text(halves)) == some(halves)
 }
