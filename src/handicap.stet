@@ -16,10 +16,18 @@ pub type Step = Int where -max_stones <= it <= max_stones
 // The ladder ends at nine stones, however far apart two pupils are.
 pub fn nearest_step(steps: Int) -> Step { steps.clamp(-max_stones, max_stones) }
 
-pub fn step_for_ranks(own: Rank, opponent: Rank) -> Step { nearest_step(opponent - own) }
+pub fn step_for_ranks(own: Rank, opponent: Rank) -> Step {
+  // The weaker pupil gets a step for each rank between them.
+  claim result == max(-9, min(opponent - own, 9))
+
+  nearest_step(opponent - own)
+}
 
 // Whoever gets the help plays Black.
 pub fn head_start_for(step: Step) -> HeadStart {
+  claim result.stones == if -1 <= step <= 1 { 0 } else { max(step, -step) }
+  claim result.komi_halves == if step == 0 { 13 } else { 1 }
+
   HeadStart {
     stones: if step.abs() < 2 { 0 } else { step.abs() },
     komi_halves: if step == 0 { even_komi } else { handicap_komi },
@@ -33,8 +41,27 @@ fn worth(head_start: HeadStart, player: Color) -> Int {
   if player is :black { to_black } else { -to_black }
 }
 
+// The komi that makes a game with these stones as good for Black as the step `due`. It's 6.5 at
+// even and 0.5 one step up, and after that 13 points pay for each step or stone. Steps below even
+// mirror those above it.
+spec fn fair_komi_halves(stones: Int, due: Int) -> Int {
+  for_stones = if stones == 0 { 0 } else { 26 * (stones - 1) }
+  if due > 0 { return for_stones + 1 - 26 * (due - 1) }
+  if due < 0 { return for_stones + 25 + 26 * (-due - 1) }
+  for_stones + 13
+}
+
+pub spec fn gave_no_extra_help(used: HeadStart, player: Color, due: Int) -> Bool {
+  match player {
+    :black => used.komi_halves >= fair_komi_halves(used.stones, due)
+    :white => used.komi_halves <= fair_komi_halves(used.stones, -due)
+  }
+}
+
 // Says whether a player had no more help in a game than the step that they were due.
 pub fn is_within(used: HeadStart, player: Color, due: Step) -> Bool {
+  claim result == gave_no_extra_help(used, player, due)
+
   worth(used, player) <= worth(head_start_for(due), if due < 0 { :white } else { :black })
 }
 

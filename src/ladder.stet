@@ -28,6 +28,10 @@ pub fn Pairing.after_win(self, is_counted: Bool, rules: Rules) -> Pairing {
   claim if result.step != @step { result.streak == 0 }
   claim 0 <= result.streak <= max(@streak, 0) + 1
 
+  // A counted win lengthens the streak or completes it, and any other win leaves it as it was.
+  spec in_a_row = max(@streak, 0) + Int(is_counted)
+  claim result.streak == if is_counted and in_a_row >= rules.streak_length { 0 } else { in_a_row }
+
   wins = max(@streak, 0)
   if not is_counted { return Pairing { step: @step, streak: wins } }
   if wins + 1 < rules.streak_length { return Pairing { step: @step, streak: wins + 1 } }
@@ -50,6 +54,14 @@ pub fn Progress.add_qualifying_win(edit self, played: SeoulTime, rules: Rules) {
   // Each win is counted once: none is lost at a promotion, and none pays for two.
   claim @rank * rules.wins_to_promote + @wins == old @rank * rules.wins_to_promote + old @wins + 1
   claim @wins < rules.wins_to_promote
+
+  // The win that completes the quota earns one rank, which is dated by its game.
+  claim if old @wins + 1 == rules.wins_to_promote {
+    @rank == old @rank + 1
+      and @promotions == old @promotions + [Promotion { rank: @rank, earned: played }]
+  } else {
+    @rank == old @rank and @promotions == old @promotions
+  }
 
   @wins += 1
   if @wins < rules.wins_to_promote { return }
