@@ -3,6 +3,7 @@
 import ./handicap { Step, is_within, step_for_ranks }
 import ./history { History, entry_order_is_forgotten }
 import ./ladder { Pairing, Progress, Rules }
+import ./ladder_spec { Earned, Pair, is_between, qualifies, rank_gap, won, won_within }
 import ./rank { Rank, top_rank }
 import ./slip { PupilId, Slip }
 
@@ -25,11 +26,7 @@ pub type Standings {
 
 pub fn Standings.replay(starting_ranks: [Rank], history: History, rules: Rules) -> Standings {
   var standings = Standings { progress: starting_ranks.map(rank => Progress { rank }) }
-  for slip in history.slips {
-    ruling = standings.judge(slip)
-    standings.play(slip, ruling, rules)
-  }
-
+  for slip in history.slips { standings.play(slip, rules) }
   standings
 }
 
@@ -46,12 +43,34 @@ pub proof fn same_slips_give_same_standings(
   entry_order_is_forgotten(one, other)
 }
 
+// These three give the standings in the terms of ladder_spec.
+pub spec fn Standings.earned(self, pupil: Int) -> Earned {
+  progress = @progress.get(pupil) else return Earned { rank: 0, wins: 0, promotions: [] }
+  promotions = progress.promotions.map(promotion => (Int(promotion.rank), promotion.earned))
+  Earned { rank: progress.rank, wins: progress.wins, promotions }
+}
+
+pub spec fn Standings.played_pair(self, pupil: PupilId, opponent: PupilId) -> Pair? {
+  stored = @pairings.get((min(pupil, opponent), max(pupil, opponent))) else return none
+  if pupil < opponent { return Pair { step: stored.step, streak: stored.streak } }
+  Pair { step: -stored.step, streak: -stored.streak }
+}
+
+pub spec fn Standings.pair(self, pupil: PupilId, opponent: PupilId) -> Pair {
+  @played_pair(pupil, opponent)
+    else Pair { step: rank_gap(@earned(pupil).rank, @earned(opponent).rank), streak: 0 }
+}
+
 pub fn Standings.have_played(self, pupil: PupilId, opponent: PupilId) -> Bool {
+  claim result == (@played_pair(pupil, opponent) is not none)
+
   @pairings.has((min(pupil, opponent), max(pupil, opponent)))
 }
 
 // Until a pair has played, its handicap follows the two ranks.
 pub fn Standings.pairing(self, pupil: PupilId, opponent: PupilId) -> Pairing {
+  claim @pair(pupil, opponent) == Pair { step: result.step, streak: result.streak }
+
   stored = @pairings.get((min(pupil, opponent), max(pupil, opponent)))
     else return Pairing { step: @rank_step(pupil, opponent) }
 
@@ -71,6 +90,14 @@ fn Standings.rank_step(self, pupil: PupilId, opponent: PupilId) -> Step {
 }
 
 fn Standings.judge(self, slip: Slip) -> Ruling {
+  spec black_due = @pair(slip.black, slip.white).step
+  claim result.due == black_due
+  claim result.adds_to_streak
+    == (won_within(slip, slip.black, black_due) or won_within(slip, slip.white, -black_due))
+  claim result.qualifies == any pupil in [slip.black, slip.white] {
+    qualifies(slip, pupil, @earned(slip.black).rank, @earned(slip.white).rank)
+  }
+
   due = @pairing(slip.black, slip.white).step
   color = slip.winner() else return Ruling { due }
   (winner, loser) = (slip.player(color), slip.opponent(color))
@@ -82,7 +109,40 @@ fn Standings.judge(self, slip: Slip) -> Ruling {
   }
 }
 
-fn Standings.play(edit self, slip: Slip, ruling: Ruling, rules: Rules) {
+fn Standings.play(edit self, slip: Slip, rules: Rules) {
+  require slip.black < @progress.size and slip.white < @progress.size
+
+  spec was = old self
+  spec black_rank = was.progress[slip.black].rank
+  spec white_rank = was.progress[slip.white].rank
+
+  // A qualifying win is credited to its winner, and nobody else's progress changes.
+  claim @progress.size == was.progress.size
+  claim every pupil in 0..@progress.size {
+    @earned(pupil)
+      == if qualifies(slip, pupil, black_rank, white_rank) {
+        was.earned(pupil).after_win(slip, rules)
+      } else {
+        was.earned(pupil)
+      }
+  }
+
+  // The game moves its own pair, and no other that has played, even if it promotes one of them.
+  claim every pupil in 0..@progress.size {
+    every opponent in 0..@progress.size {
+      @played_pair(pupil, opponent)
+        == if is_between(slip, pupil, opponent) {
+          some(was.pair(pupil, opponent).after(slip, pupil, opponent, rules))
+        } else {
+          was.played_pair(pupil, opponent)
+        }
+    }
+  }
+
+  // The ruling that the teacher is shown is the one that was applied.
+  claim @rulings == was.rulings + [was.judge(slip)]
+
+  ruling = @judge(slip)
   @rulings.push(ruling)
   color =
     slip.winner() else return @set_pairing(slip.black, slip.white, Pairing { step: ruling.due })
