@@ -5,6 +5,7 @@ import time
 import unicode
 import ./history { History }
 import ./ladder { Rules }
+import ./ladder_spec { Record }
 import ./pupil { Profile, Pupil }
 import ./rank { rank_text }
 import ./slip { PupilId, Slip }
@@ -46,6 +47,13 @@ pub fn Book.find_pupil(self, name: Str) -> PupilId? {
 }
 
 pub fn Book.standings(self) -> Standings {
+  // Every slip is replayed from the starting ranks, whatever was announced and whoever has left.
+  spec starting_ranks = @pupils.map(pupil => pupil.profile.starting_rank)
+  claim result.follow(
+    Record { starting_ranks, games: @history.slips, rules: @rules },
+    @history.slips.size,
+  )
+
   Standings.replay(@pupils.map(pupil => pupil.profile.starting_rank), @history, @rules)
 }
 

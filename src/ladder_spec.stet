@@ -60,3 +60,89 @@ pub spec fn Earned.after_win(self, game: Slip, rules: Rules) -> Earned {
   if @wins + 1 < rules.wins_to_promote { return Earned { ..self, wins: @wins + 1 } }
   Earned { rank: @rank + 1, wins: 0, promotions: @promotions + [(@rank + 1, game.played)] }
 }
+
+// All that standings may depend on, with the games in the order that they were played. Its methods
+// describe the academy after the first `count` games.
+pub spec data Record { starting_ranks: List<Rank>, games: List<Slip>, rules: Rules }
+
+pub spec fn Record.earned(self, pupil: Int, count: Int) -> Earned {
+  decreases max(count, 0)
+
+  game = @games.get(count - 1)
+    else return Earned { rank: @starting_ranks.get(pupil) else 0, wins: 0, promotions: [] }
+
+  was = @earned(pupil, count - 1)
+  (black, white) = (@earned(game.black, count - 1), @earned(game.white, count - 1))
+  if qualifies(game, pupil, black.rank, white.rank) { was.after_win(game, @rules) } else { was }
+}
+
+// Returns none for a pair that hasn't played.
+pub spec fn Record.played_pair(self, pupil: Int, opponent: Int, count: Int) -> Pair? {
+  decreases max(count, 0)
+  claim if result is some(pair) { -9 <= pair.step <= 9 }
+
+  game = try @games.get(count - 1)
+  was = @played_pair(pupil, opponent, count - 1)
+  if not is_between(game, pupil, opponent) { return was }
+  (was else @new_pair(pupil, opponent, count - 1)).after(game, pupil, opponent, @rules)
+}
+
+spec fn Record.new_pair(self, pupil: Int, opponent: Int, count: Int) -> Pair {
+  Pair { step: rank_gap(@earned(pupil, count).rank, @earned(opponent, count).rank), streak: 0 }
+}
+
+pub spec fn Record.pair(self, pupil: Int, opponent: Int, count: Int) -> Pair {
+  @played_pair(pupil, opponent, count) else @new_pair(pupil, opponent, count)
+}
+
+// Whichever wins qualify, nobody is demoted, and nobody is promoted on games that they didn't win.
+pub proof fn promotions_are_won(record: Record, pupil: Int, count: Int) {
+  require 0 <= pupil < record.starting_ranks.size and 0 <= count <= record.games.size
+
+  spec earned = record.earned(pupil, count)
+  spec gained = earned.rank - record.starting_ranks[pupil]
+  claim gained == earned.promotions.size and 0 <= earned.wins < record.rules.wins_to_promote
+  claim gained * record.rules.wins_to_promote + earned.wins
+    <= record.games[..count].count(game => won(game, pupil))
+
+  if count > 0 { promotions_are_won(record, pupil, count - 1) }
+}
+
+// How many of their latest games with this opponent a pupil has won, at any head start.
+spec fn Record.wins_in_a_row(self, pupil: Int, opponent: Int, count: Int) -> Int {
+  decreases max(count, 0)
+  claim result >= 0
+
+  game = @games.get(count - 1) else return 0
+  earlier = @wins_in_a_row(pupil, opponent, count - 1)
+  if not is_between(game, pupil, opponent) {
+    earlier
+  } else if won(game, pupil) {
+    earlier + 1
+  } else {
+    0
+  }
+}
+
+proof fn streaks_are_won(record: Record, pupil: Int, opponent: Int, count: Int) {
+  require 0 <= count <= record.games.size
+
+  claim record.pair(pupil, opponent, count).streak <= record.wins_in_a_row(pupil, opponent, count)
+  claim -record.pair(pupil, opponent, count).streak <= record.wins_in_a_row(opponent, pupil, count)
+
+  if count > 0 { streaks_are_won(record, pupil, opponent, count - 1) }
+}
+
+// From a pair's first game on, their handicap moves only by one step, and only against a pupil who
+// has just won a full streak of games against the other.
+pub proof fn handicaps_move_by_streaks(record: Record, pupil: Int, opponent: Int, count: Int) {
+  require 0 < count <= record.games.size and record.played_pair(pupil, opponent, count) is not none
+
+  spec moved =
+    record.pair(pupil, opponent, count).step - record.pair(pupil, opponent, count - 1).step
+  claim moved == 0
+    or (moved == -1 and record.wins_in_a_row(pupil, opponent, count) >= record.rules.streak_length)
+    or (moved == 1 and record.wins_in_a_row(opponent, pupil, count) >= record.rules.streak_length)
+
+  streaks_are_won(record, pupil, opponent, count - 1)
+}

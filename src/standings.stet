@@ -3,7 +3,7 @@
 import ./handicap { Step, is_within, step_for_ranks }
 import ./history { History, entry_order_is_forgotten }
 import ./ladder { Pairing, Progress, Rules }
-import ./ladder_spec { Earned, Pair, is_between, qualifies, rank_gap, won, won_within }
+import ./ladder_spec { Earned, Pair, Record, is_between, qualifies, rank_gap, won, won_within }
 import ./rank { Rank, top_rank }
 import ./slip { PupilId, Slip }
 
@@ -25,8 +25,17 @@ pub type Standings {
 }
 
 pub fn Standings.replay(starting_ranks: [Rank], history: History, rules: Rules) -> Standings {
+  // Every pupil's progress, and every pair's handicap and streak, is what the ladder says.
+  spec record = Record { starting_ranks, games: history.slips, rules }
+  claim result.follow(record, history.slips.size)
+
   var standings = Standings { progress: starting_ranks.map(rank => Progress { rank }) }
-  for slip in history.slips { standings.play(slip, rules) }
+  for count, slip in history.slips {
+    invariant standings.follow(record, count)
+
+    standings.play(slip, rules)
+  }
+
   standings
 }
 
@@ -41,6 +50,18 @@ pub proof fn same_slips_give_same_standings(
   claim identical(Standings.replay(ranks, one, rules), Standings.replay(ranks, other, rules))
 
   entry_order_is_forgotten(one, other)
+}
+
+// The standings are the ones that the record's first `count` games give.
+pub spec fn Standings.follow(self, record: Record, count: Int) -> Bool {
+  @progress.size == record.starting_ranks.size
+    and @rulings.size == count
+    and (every pupil in 0..@progress.size { @earned(pupil) == record.earned(pupil, count) })
+    and every pupil in 0..@progress.size {
+      every opponent in 0..@progress.size {
+        @played_pair(pupil, opponent) == record.played_pair(pupil, opponent, count)
+      }
+    }
 }
 
 // These three give the standings in the terms of ladder_spec.
