@@ -70,53 +70,130 @@ test "there's no promotion past 9 dan" {
   expect series("W".repeat(9), 0, [38, 38]).progress[mina] == Progress { rank: 38 }
 }
 
-type ThirdPupil = Int where 0 <= it <= 2
-type SmallStep = Int where 0 <= it <= 3
-data Played { black: ThirdPupil, faces_next: Bool, step: SmallStep, winner: Color? }
+const class_size = 4
 
-// The model follows README.md, with streaks of two and a promotion for every three wins. It keeps a
-// square table for each fact, and never resets a pupil's total of wins.
-test "the replay agrees with a plain model" (start: [SmallStep; 3], games: List<Played>) {
-  var help: [[Int?; 3]; 3] = [[none; 3]; 3]
-  var in_a_row = [[0; 3]; 3], total = [0; 3], slips = List<Slip>()
-  for index, played in games {
-    black = played.black
-    white = (black + if played.faces_next { 1 } else { 2 }) % 3
-    gap = (start[white] + total[white] / 3 - start[black] - total[black] / 3).clamp(-9, 9)
-    due = help[black][white] else gap
-    (help[black][white], help[white][black]) = (due, -due)
+type Classmate = Int where 0 <= it < class_size
+type SeatsAway = Int where 1 <= it < class_size
+type FewWins = Int where 1 <= it <= 3
+type FewRanks = Int where 0 <= it <= 3
+type Nudge = Int where -2 <= it <= 2
 
-    color = played.winner else {
-      slips.push(drawn(game(index, black, white, :black)))
-      (in_a_row[black][white], in_a_row[white][black]) = (0, 0)
-      continue
-    }
+// Pupils start close together, about nine stones apart, close to 9d, or anywhere.
+type Start = beginner(FewRanks) | far_ahead(FewRanks) | near_top(FewRanks) | anywhere(Rank)
 
-    slips.push(game(index, black, white, color, played.step))
-    (winner, loser, sign) = if color is :black { (black, white, 1) } else { (white, black, -1) }
-    if sign * played.step <= sign * gap and start[winner] + total[winner] / 3 < 38 {
-      total[winner] += 1
-    }
+// The nudge is in half points of komi, so that games fall on both sides of each limit.
+type Setup = at_step(Step) | near_handicap(Nudge) | near_ranks(Nudge) | unusual(HeadStart)
 
-    if sign * played.step <= sign * due { in_a_row[winner][loser] += 1 }
-    in_a_row[loser][winner] = 0
-    if in_a_row[winner][loser] == 2 {
-      in_a_row[winner][loser] = 0
-      next = (due - sign).clamp(-9, 9)
-      (help[black][white], help[white][black]) = (next, -next)
-    }
+data Played { black: Classmate, seats_away: SeatsAway, setup: Setup, winner: Color? }
+
+fn Start.rank(self) -> Rank {
+  match self {
+    :beginner(above) => above
+    :far_ahead(above) => 8 + above
+    :near_top(below) => 38 - below
+    :anywhere(rank) => rank
+  }
+}
+
+// What 0 to 9 stones, or steps, are worth to Black at komi 0.5, in half points.
+const stones_worth = [12, 12, 38, 64, 90, 116, 142, 168, 194, 220]
+
+fn step_worth(step: Int) -> Int { step.sign() * stones_worth[step.abs()] }
+
+// Returns a head start that's worth this step to Black, but for the nudge.
+fn nudged(step: Int, nudge: Nudge) -> HeadStart {
+  if step >= 2 { return HeadStart { stones: step, komi_halves: 1 + nudge } }
+  HeadStart { stones: 0, komi_halves: 13 - step_worth(step) + nudge }
+}
+
+// The model follows README.md. It keeps a square table for each fact, and never resets a pupil's
+// total of wins.
+type Model {
+  start: List<Rank>,
+  rules: Rules,
+  help: [[Int?; class_size]; class_size] = [[none; class_size]; class_size],
+  in_a_row: [[Int; class_size]; class_size] = [[0; class_size]; class_size],
+  total: [Int; class_size] = [0; class_size],
+}
+
+fn Model.rank(self, pupil: Int) -> Int { @start[pupil] + @total[pupil] / @rules.wins_to_promote }
+
+fn Model.gap(self, pupil: Int, opponent: Int) -> Int {
+  (@rank(opponent) - @rank(pupil)).clamp(-9, 9)
+}
+
+fn Model.due(self, pupil: Int, opponent: Int) -> Int {
+  @help[pupil][opponent] else @gap(pupil, opponent)
+}
+
+fn Model.slip(self, day: Int, played: Played) -> Slip {
+  (black, white) = (played.black, (played.black + played.seats_away) % class_size)
+  color = played.winner else return drawn(game(day, black, white, :black))
+  head_start = match played.setup {
+    :at_step(step) => nudged(step, 0)
+    :near_handicap(nudge) => nudged(@due(black, white), nudge)
+    :near_ranks(nudge) => nudged(@gap(black, white), nudge)
+    :unusual(used) => used
+  }
+
+  Slip { ..game(day, black, white, color), head_start }
+}
+
+fn Model.play(edit self, slip: Slip, won_by: Color?) -> Ruling {
+  Slip { black, white, head_start, .. } = slip
+  (gap, due) = (@gap(black, white), @due(black, white))
+  (@help[black][white], @help[white][black]) = (due, -due)
+  color = won_by else {
+    (@in_a_row[black][white], @in_a_row[white][black]) = (0, 0)
+    return Ruling { due }
+  }
+
+  (winner, loser, sign) = if color is :black { (black, white, 1) } else { (white, black, -1) }
+  used = stones_worth[head_start.stones] + 1 - head_start.komi_halves
+  ruling = Ruling {
+    due,
+    adds_to_streak: sign * used <= sign * step_worth(due),
+    qualifies: sign * used <= sign * step_worth(gap) and @rank(winner) < 38,
+  }
+
+  if ruling.qualifies { @total[winner] += 1 }
+  if ruling.adds_to_streak { @in_a_row[winner][loser] += 1 }
+  @in_a_row[loser][winner] = 0
+  if @in_a_row[winner][loser] == @rules.streak_length {
+    @in_a_row[winner][loser] = 0
+    next = (due - sign).clamp(-9, 9)
+    (@help[black][white], @help[white][black]) = (next, -next)
+  }
+
+  ruling
+}
+
+test "the replay agrees with a plain model" (
+  starts: [Start; class_size],
+  streak_length: FewWins,
+  wins_to_promote: FewWins,
+  games: List<Played>,
+) {
+  rules = Rules { streak_length, wins_to_promote }
+  var model = Model { start: starts.map(start => start.rank()), rules }
+  var slips = List<Slip>(), rulings = List<Ruling>()
+  for day, played in games {
+    slip = model.slip(day, played)
+    slips.push(slip)
+    rulings.push(model.play(slip, played.winner))
   }
 
   // Every slip but the last game's comes in late.
-  rules = Rules { streak_length: 2, wins_to_promote: 3 }
-  standings = Standings.replay([start[0], start[1], start[2]], history_of(slips.reversed()), rules)
-  for pupil in 0..3 {
-    expect standings.progress[pupil].rank == start[pupil] + total[pupil] / 3
-    expect standings.progress[pupil].wins == total[pupil] % 3
-    for opponent in 0..3 {
-      step = help[pupil][opponent] else continue
-      streak = in_a_row[pupil][opponent] - in_a_row[opponent][pupil]
-      expect standings.pairing(pupil, opponent) == Pairing { step, streak }
+  standings = Standings.replay(model.start, history_of(slips.reversed()), rules)
+  expect standings.rulings == rulings
+  for pupil in 0..class_size {
+    expect standings.progress[pupil].rank == model.rank(pupil)
+    expect standings.progress[pupil].wins == model.total[pupil] % wins_to_promote
+    for opponent in 0..class_size {
+      streak = model.in_a_row[pupil][opponent] - model.in_a_row[opponent][pupil]
+      expect standings.pairing(pupil, opponent)
+        == Pairing { step: model.due(pupil, opponent), streak }
+      expect standings.have_played(pupil, opponent) == (model.help[pupil][opponent] is not none)
     }
   }
 }
