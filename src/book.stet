@@ -6,7 +6,7 @@ import unicode
 import ./history { History }
 import ./ladder { Rules }
 import ./ladder_spec { Record }
-import ./pupil { Profile, Pupil }
+import ./pupil { Announcement, Profile, Pupil }
 import ./rank { rank_text }
 import ./slip { PupilId, Slip }
 import ./standings { Standings }
@@ -42,6 +42,14 @@ pub fn Book.name_and_rank(self, pupil: PupilId) -> Text {
 }
 
 pub fn Book.find_pupil(self, name: Str) -> PupilId? {
+  claim match result {
+    some(id) =>
+      id < @pupils.size and unicode.name_key(@pupils[id].profile.name) == unicode.name_key(name)
+    none => every pupil in @pupils {
+      unicode.name_key(pupil.profile.name) != unicode.name_key(name)
+    }
+  }
+
   key = unicode.name_key(name)
   @pupils.find_where(pupil => unicode.name_key(pupil.profile.name) == key)
 }
@@ -68,6 +76,43 @@ pub fn Book.after(self, change: Change) -> Book fails Refusal {
     }
   }
 
+  // Announcing adds just the next rank, and withdrawing takes back just the latest. Nothing else
+  // touches a pupil's announcements.
+  claim if succeeds {
+    every id, pupil in @pupils {
+      (was, now) = (pupil.announcements, result.pupils[id].announcements)
+      match change {
+        :announce(target, date) if target == id =>
+          now == was + [Announcement { rank: pupil.rank() + 1, date }]
+        :withdraw(target) if target == id => now == was[..was.size - 1]
+        else => now == was
+      }
+    }
+  }
+
+  // A name, a starting rank or attendance changes only when that pupil is amended.
+  claim if succeeds {
+    every id, pupil in @pupils {
+      result.pupils[id].profile
+        == if change is :amend(target, profile) and target == id { profile } else { pupil.profile }
+    }
+  }
+
+  // Only enrolling adds a pupil, who has no announcements.
+  claim if succeeds {
+    added = result.pupils[@pupils.size..]
+    if change is :enroll(profile) {
+      added is [pupil] and pupil.profile == profile and pupil.announcements.is_empty()
+    } else {
+      added.is_empty()
+    }
+  }
+
+  // The ladder's numbers change only when they're set.
+  claim if succeeds {
+    result.rules == if change is :set_rules(rules) { rules } else { @rules }
+  }
+
   // A slip stays exactly as it was entered, unless the change is to correct or remove that slip.
   claim if succeeds {
     every index in 0..@history.slips.size {
@@ -83,9 +128,37 @@ pub fn Book.after(self, change: Change) -> Book fails Refusal {
     }
   }
 
+  // A corrected or removed slip is gone, unless it was corrected to itself.
+  claim if succeeds and change.target_slip() is some(index) {
+    target = @history.slips[index]
+    change.new_slip() == some(target) or not result.history.slips.has(target)
+  }
+
   // A slip is never refused for being late.
   claim if change is :record(slip) and max(slip.black, slip.white) < @pupils.size {
     fails == @history.slips.any(recorded => recorded.clashes_with(slip))
+  }
+
+  // Nor is a correction, which can clash only with the other slips.
+  claim if change is :correct(index, slip) and max(slip.black, slip.white) < @pupils.size {
+    fails == any at, recorded in @history.slips { at != index and recorded.clashes_with(slip) }
+  }
+
+  // A promotion can be announced just when the games have earned it, and withdrawn once it has
+  // been.
+  claim if change is :announce(id, _) {
+    succeeds == (@standings().progress[id].rank > @pupils[id].rank())
+  }
+
+  claim if change is :withdraw(id) { fails == @pupils[id].announcements.is_empty() }
+
+  // Deleting a slip or setting the numbers is never refused, even if a promotion rests on it.
+  claim if change is :remove(_) | :set_rules(_) { succeeds }
+
+  // A pupil's details are refused only if the name is another pupil's.
+  claim if change is :enroll(profile) { fails == (@find_pupil(profile.name) is not none) }
+  claim if change is :amend(id, profile) {
+    fails == (@find_pupil(profile.name) is some(holder) and holder != id)
   }
 
   var book = copy self

@@ -24,6 +24,9 @@ pub fn Pupil.new(take profile: Profile) -> Pupil { Pupil { profile } }
 // The rank that the academy has given the pupil. Their games may have earned more, or less.
 pub fn Pupil.rank(self) -> Rank {
   claim every announcement in @announcements { result >= announcement.rank }
+  claim result >= @profile.starting_rank
+  claim result == @profile.starting_rank
+    or any announcement in @announcements { result == announcement.rank }
 
   latest = @announcements.last() else return @profile.starting_rank
   max(latest.rank, @profile.starting_rank)

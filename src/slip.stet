@@ -32,6 +32,12 @@ pub fn Slip.involves(self, pupil: PupilId) -> Bool { pupil == @black or pupil ==
 // Nobody can start two games in one minute. If they could, only the order in which the slips were
 // entered would say which came first.
 pub fn Slip.clashes_with(self, other: Slip) -> Bool {
+  spec shares_a_player = any pupil in [@black, @white] {
+    pupil == other.black or pupil == other.white
+  }
+
+  claim result == (@played.minutes == other.played.minutes and shares_a_player)
+
   @played == other.played and (@involves(other.black) or @involves(other.white))
 }
 
