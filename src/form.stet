@@ -23,6 +23,8 @@ pub table Field   | title: Str {
 
 pub data Problem { field: Field, message: Text }
 
+pub spec fn spells(typed: Str, number: Int) -> Bool { parsed_int(typed.trim()) == some(number) }
+
 pub fn read_number(field: Field, typed: Str, low: Int, high: Int) -> Int {
   if typed.trim().to_int() is some(number) and low <= number <= high { return number }
   fail Problem { field, message: "{field.title} must be a whole number from {low} to {high}." }

@@ -28,8 +28,22 @@ pub fn SeoulTime.clock_text(self) -> Text {
   "{(since_midnight / 60).zero_pad(2)}:{(since_midnight % 60).zero_pad(2)}"
 }
 
+// The minutes since midnight, if a text is an hour's digits, an optional colon and two more digits.
+pub spec fn written_minutes(text: [u8]) -> Int? {
+  if text.size < 3 { return none }
+  minute_digits = text[text.size - 2..]
+  hour_digits = text[..text.size - if text[text.size - 3] == ':' { 3 } else { 2 }]
+  (hour, minute) = (try hour_digits.parse_digits(10), try minute_digits.parse_digits(10))
+  if hour < 24 and minute < 60 { 60 * hour + minute } else { none }
+}
+
 // Reads a time such as 16:30, 9:05 or 1630.
 pub fn parse_clock(text: Str) -> time.TimeOfDay? {
+  claim match result {
+    some(clock) => written_minutes(text) == some(60 * clock.hour + clock.minute)
+    none => written_minutes(text) is none
+  }
+
   minute = text.last_bytes(2)
   hour = text.trim_suffix(minute).trim_suffix(":")
   time.TimeOfDay.of(try Int.of(try hour.to_u64()), try Int.of(try minute.to_u64()), 0)

@@ -2,9 +2,12 @@
 import time
 import unicode
 import ./book { Book, Change }
-import ./form { Field, Problem, read_number }
-import ./score { Color, Count, Ending, HeadStart, Komi, Stones, Tally, parse_points, points_text }
-import ./seoul_time { SeoulTime, parse_clock }
+import ./form { Field, Problem, read_number, spells }
+import ./pupil { Profile }
+import ./score {
+  Color, Count, Ending, HeadStart, Komi, Stones, Tally, parse_points, points_text, written_halves,
+}
+import ./seoul_time { SeoulTime, parse_clock, written_minutes }
 import ./slip { PupilId, Slip }
 
 pub table EndingChoice | title: Str {
@@ -67,8 +70,78 @@ pub fn SlipForm.to_correct(book: Book, index: Size) -> SlipForm {
 }
 
 pub fn SlipForm.to_change(self, book: Book, now: SeoulTime) -> Change {
+  // The change has the slip that was typed, and replaces only the one that's being corrected.
+  claim if succeeds {
+    result.new_slip() is some(slip) and @describes(slip, book, now)
+  }
+
+  claim if succeeds { result.target_slip() == @correcting }
+
+  // A form that's filled in properly is never refused.
+  claim every slip: Slip {
+    if @describes(slip, book, now) { succeeds }
+  }
+
   slip = @read_slip(book, now)
   if @correcting is some(index) { :correct(index, slip) } else { :record(slip) }
+}
+
+spec fn SlipForm.describes(self, slip: Slip, book: Book, now: SeoulTime) -> Bool {
+  @has_time(slip.played)
+    and slip.played.minutes <= now.minutes
+    and names(@black, book, slip.black)
+    and names(@white, book, slip.white)
+    and @has_head_start(slip.head_start)
+    and @has_ending(slip.ending)
+    and @has_result(slip)
+}
+
+spec fn SlipForm.has_time(self, played: SeoulTime) -> Bool {
+  date = time.Date.parse(@date.trim()) else return false
+  minutes = written_minutes(@clock.trim()) else return false
+  played.minutes == date.day_number() * 24 * 60 + minutes
+}
+
+// A whole name wins. Otherwise the text has to begin the name of just one attending pupil.
+spec fn names(typed: Str, book: Book, pupil: PupilId) -> Bool {
+  if book.find_pupil(typed) is some(named) { return pupil == named }
+  pupil < book.pupils.size
+    and not unicode.name_key(typed).is_empty()
+    and every id, other in book.pupils { is_short_for(typed, other.profile) == (id == pupil) }
+}
+
+spec fn is_short_for(typed: Str, profile: Profile) -> Bool {
+  profile.is_attending and unicode.name_key(profile.name).starts_with(unicode.name_key(typed))
+}
+
+spec fn SlipForm.has_head_start(self, used: HeadStart) -> Bool {
+  spells(@stones, used.stones) and written_halves(@komi.trim()) == some(used.komi_halves)
+}
+
+spec fn SlipForm.has_ending(self, ending: Ending) -> Bool {
+  match ending {
+    :resigned(:black) => @ending is :black_resigned
+    :resigned(:white) => @ending is :white_resigned
+    :counted(count) => @ending is :counted
+      and spells(@black_territory, count.black.territory)
+      and spells(@black_captures, count.black.captures)
+      and spells(@white_territory, count.white.territory)
+      and spells(@white_captures, count.white.captures)
+  }
+}
+
+// The written winner is right, and so is a counted game's margin unless it's blank.
+spec fn SlipForm.has_result(self, slip: Slip) -> Bool {
+  is_right_winner = match slip.winner() {
+    some(:black) => @winner == some(:black)
+    some(:white) => @winner == some(:white)
+    none => @winner == some(:draw)
+  }
+
+  :counted(count) = slip.ending else return is_right_winner
+  lead = count.black_lead(slip.head_start.komi_halves)
+  margin = @margin.trim()
+  is_right_winner and (margin.is_empty() or written_halves(margin) == some(max(lead, -lead)))
 }
 
 fn SlipForm.read_slip(self, book: Book, now: SeoulTime) -> Slip {
@@ -122,12 +195,27 @@ pub fn SlipForm.read_players(self, book: Book) -> (PupilId, PupilId) {
 
 // The start of a name is enough, if it fits just one of the pupils who still attend.
 pub fn read_player(field: Field, typed: Str, book: Book) -> PupilId {
+  claim if succeeds { names(typed, book, result) }
+  claim every pupil: PupilId {
+    if names(typed, book, pupil) { succeeds and result == pupil }
+  }
+
   if book.find_pupil(typed) is some(pupil) { return pupil }
   start = unicode.name_key(typed)
   if start.is_empty() { fail Problem { field, message: "Who played {field.title}?" } }
 
   var matches = List<PupilId>()
   for id, pupil in book.pupils {
+    invariant every found in matches {
+      found < id and is_short_for(typed, book.pupils[found].profile)
+    }
+
+    invariant every seen in 0..id {
+      if is_short_for(typed, book.pupils[seen].profile) { matches.has(seen) }
+    }
+
+    invariant matches.size < 2 or matches[0] != matches[1]
+
     if pupil.profile.is_attending and unicode.name_key(pupil.profile.name).starts_with(start) {
       matches.push(id)
     }
