@@ -77,6 +77,10 @@ pub fn HeadStart.text(self) -> Text {
 }
 
 pub fn points_text(halves: Int) -> Text {
+  // Points are shown as exactly what they are.
+  claim written_halves(result) == some(halves)
+  claim result.trim() == result
+
   sign = if halves < 0 { "-" } else { "" }
   half = if halves % 2 != 0 { ".5" } else { "" }
   "{sign}{(halves / 2).abs()}{half}"
@@ -111,9 +115,4 @@ pub fn parse_points(text: Str) -> Int? {
 
   halves = (try whole.checked_mul(2)) + half
   if text.starts_with("-") { -halves } else { halves }
-}
-
-// Points are shown as exactly what they are.
-pub proof fn points_are_shown_exactly(halves: Int) {
-  claim written_halves(points_text(halves)) == some(halves)
 }

@@ -24,6 +24,8 @@ pub fn SeoulTime.date(self) -> time.Date {
 }
 
 pub fn SeoulTime.clock_text(self) -> Text {
+  claim written_minutes(result) == some(@minutes.floor_mod(24 * 60))
+
   since_midnight = @minutes.floor_mod(minutes_per_day)
   "{(since_midnight / 60).zero_pad(2)}:{(since_midnight % 60).zero_pad(2)}"
 }
@@ -58,6 +60,10 @@ pub SeoulTime is FromText {
     (date, clock) = text.cut(' ')
     SeoulTime.on(try time.Date.parse(date), try parse_clock(try clock))
   }
+}
+
+pub proof fn time_reads_back(played: SeoulTime) {
+  claim SeoulTime.read(played.text()) == some(played)
 }
 
 test "a time reads back as it's written" (played: SeoulTime) {
