@@ -21,6 +21,22 @@ pub fn Preview.new(before: Academy, take change: Change) -> Preview {
     before.book.after(change) returns changed and identical(result.outcome.book, changed)
   }
 
+  // Every handicap that moves is shown, unless the pair has never played and one of them has left.
+  claim if succeeds {
+    (saved, shown) = (result.outcome.value, result.lines.value)
+    every pupil in 0..before.book.pupils.size {
+      every opponent in pupil + 1..before.book.pupils.size {
+        if handicap_moves(before, saved, pupil, opponent) {
+          if have_played(before, saved, pupil, opponent) {
+            shown.has(handicap_line(before, saved, pupil, opponent))
+          } else if attends(saved, pupil) and attends(saved, opponent) {
+            shown.has(first_game_line(before, saved, pupil, opponent))
+          }
+        }
+      }
+    }
+  }
+
   after = Academy(before.book.after(change))
   lines = section("Change", describe(change, before, after))
     + section("Promotions", promotion_changes(before, after))
@@ -31,7 +47,17 @@ pub fn Preview.new(before: Academy, take change: Change) -> Preview {
   Preview { change, outcome: Frozen.of(after), lines: Frozen.of(lines) }
 }
 
+spec fn handicap_moves(before: Academy, after: Academy, pupil: PupilId, opponent: PupilId) -> Bool {
+  before.standings.pair(pupil, opponent).step != after.standings.pair(pupil, opponent).step
+}
+
+spec fn attends(academy: Academy, id: PupilId) -> Bool {
+  academy.book.pupils.get(id) is some(pupil) and pupil.profile.is_attending
+}
+
 fn section(title: Str, take lines: List<Line>) -> List<Line> {
+  claim every line in lines { result.has(line) }
+
   if lines.is_empty() { return [] }
   [Line { text: title, tone: :heading }] + lines + [Line { text: "" }]
 }
@@ -149,6 +175,15 @@ fn support_change(before: Academy, after: Academy, pupil: PupilId) -> Line? {
 }
 
 fn handicap_changes(before: Academy, after: Academy) -> List<Line> {
+  claim every pupil in 0..before.book.pupils.size {
+    every opponent in pupil + 1..before.book.pupils.size {
+      if handicap_moves(before, after, pupil, opponent)
+          and have_played(before, after, pupil, opponent) {
+        result.has(handicap_line(before, after, pupil, opponent))
+      }
+    }
+  }
+
   var lines = List<Line>()
   for (pupil, opponent) in changed_pairs(before, after) {
     if not have_played(before, after, pupil, opponent) { continue }
@@ -162,11 +197,22 @@ fn handicap_changes(before: Academy, after: Academy) -> List<Line> {
 
 // A promotion changes many of these, so they come last.
 fn first_game_changes(before: Academy, after: Academy) -> List<Line> {
+  claim every pupil in 0..before.book.pupils.size {
+    every opponent in pupil + 1..before.book.pupils.size {
+      if handicap_moves(before, after, pupil, opponent)
+          and not have_played(before, after, pupil, opponent)
+          and attends(after, pupil)
+          and attends(after, opponent) {
+        result.has(first_game_line(before, after, pupil, opponent))
+      }
+    }
+  }
+
   var lines = List<Line>()
   for (pupil, opponent) in changed_pairs(before, after) {
     is_listed = [pupil, opponent].all(id => after.book.pupils[id].profile.is_attending)
     if is_listed and not have_played(before, after, pupil, opponent) {
-      lines.push(Line { ..handicap_line(before, after, pupil, opponent), tone: :plain })
+      lines.push(first_game_line(before, after, pupil, opponent))
     }
   }
 
@@ -174,11 +220,31 @@ fn first_game_changes(before: Academy, after: Academy) -> List<Line> {
 }
 
 fn changed_pairs(before: Academy, after: Academy) -> List<(PupilId, PupilId)> {
+  claim every one in 0..before.book.pupils.size {
+    every other in one + 1..before.book.pupils.size {
+      if handicap_moves(before, after, one, other) { result.has((one, other)) }
+    }
+  }
+
   was = before.standings
   now = after.standings
   var pairs = List<(PupilId, PupilId)>()
   for pupil in 0..before.book.pupils.size {
+    invariant every one in 0..pupil {
+      every other in one + 1..before.book.pupils.size {
+        if handicap_moves(before, after, one, other) { pairs.has((one, other)) }
+      }
+    }
+
     for opponent in pupil + 1..before.book.pupils.size {
+      invariant every one in 0..=pupil {
+        every other in one + 1..before.book.pupils.size {
+          if (one < pupil or other < opponent) and handicap_moves(before, after, one, other) {
+            pairs.has((one, other))
+          }
+        }
+      }
+
       has_changed = was.pairing(pupil, opponent) != now.pairing(pupil, opponent)
         or was.have_played(pupil, opponent) != now.have_played(pupil, opponent)
 
@@ -194,6 +260,14 @@ fn have_played(before: Academy, after: Academy, pupil: PupilId, opponent: PupilI
 }
 
 fn handicap_line(before: Academy, after: Academy, pupil: PupilId, opponent: PupilId) -> Line {
+  // A move names both pupils, and ends with their old handicap and their new one.
+  claim result.text.starts_with("{after.book.name(pupil)} and {after.book.name(opponent)}")
+  claim if handicap_moves(before, after, pupil, opponent) {
+    result.text.ends_with(
+      "{before.handicap_text(pupil, opponent)} → {after.handicap_text(pupil, opponent)}"
+    )
+  }
+
   pair = "{after.book.name(pupil)} and {after.book.name(opponent)}"
   now = after.handicap_text(pupil, opponent)
   was_step = before.standings.pairing(pupil, opponent).step
@@ -202,6 +276,10 @@ fn handicap_line(before: Academy, after: Academy, pupil: PupilId, opponent: Pupi
   }
 
   Line { text: "{pair}: {before.handicap_text(pupil, opponent)} → {now}", tone: :good }
+}
+
+fn first_game_line(before: Academy, after: Academy, pupil: PupilId, opponent: PupilId) -> Line {
+  Line { ..handicap_line(before, after, pupil, opponent), tone: :plain }
 }
 
 fn ruling_changes(before: Academy, after: Academy) -> List<Line> {
