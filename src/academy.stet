@@ -19,6 +19,14 @@ pub fn Academy.new(take book: Book) -> Academy {
 }
 
 pub fn Academy.rank_status(self, pupil: PupilId) -> RankStatus {
+  spec lead = @standings.earned(pupil).rank - @book.pupils[pupil].rank()
+  claim match result {
+    :settled => lead == 0
+    :promotion_due(next) => lead > 0 and next == @book.pupils[pupil].rank() + 1
+    :unsupported(short) =>
+      lead < 0 and @standings.earned(pupil).wins + short == -lead * @book.rules.wins_to_promote
+  }
+
   held = @book.pupils[pupil].rank()
   earned = @standings.progress[pupil]
   if earned.rank == held { return :settled }

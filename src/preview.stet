@@ -37,12 +37,27 @@ pub fn Preview.new(before: Academy, take change: Change) -> Preview {
     }
   }
 
+  // So is each change to a pupil's promotions. The claims on pupil_changes say which those are.
+  claim if succeeds {
+    every pupil in 0..before.book.pupils.size {
+      every line in pupil_changes(before, result.outcome.value, pupil) {
+        result.lines.value.has(line)
+      }
+    }
+  }
+
   after = Academy(before.book.after(change))
   lines = section("Change", describe(change, before, after))
     + section("Promotions", promotion_changes(before, after))
     + section("Handicaps", handicap_changes(before, after))
     + section("Other games, judged again", ruling_changes(before, after))
     + section("Pairs that haven't played yet", first_game_changes(before, after))
+
+  prove every pupil in 0..before.book.pupils.size {
+    every line in pupil_changes(before, after, pupil) { lines.has(line) }
+  } by {
+    prove promotion_changes(before, after).has(line)
+  }
 
   Preview { change, outcome: Frozen.of(after), lines: Frozen.of(lines) }
 }
@@ -118,28 +133,74 @@ fn placement(academy: Academy, slip: Slip) -> List<Text> {
 }
 
 fn promotion_changes(before: Academy, after: Academy) -> List<Line> {
-  var lines = List<Line>()
-  for pupil in 0..before.book.pupils.size {
-    name = after.book.name(pupil)
-    was = before.standings.progress[pupil]
-    now = after.standings.progress[pupil]
-    if (was.rank, was.wins) != (now.rank, now.wins) {
-      lines.push(Line {
-        text: "{name}: {before.progress_text(pupil)} → {after.progress_text(pupil)}",
-      })
-    }
-
-    lines += earned_changes(name, was.promotions, now.promotions)
-    if support_change(before, after, pupil) is some(line) { lines.push(line) }
+  claim every pupil in 0..before.book.pupils.size {
+    every line in pupil_changes(before, after, pupil) { result.has(line) }
   }
 
+  var lines = List<Line>()
+  for pupil in 0..before.book.pupils.size { lines += pupil_changes(before, after, pupil) }
   lines
 }
 
+fn pupil_changes(before: Academy, after: Academy, pupil: PupilId) -> List<Line> {
+  spec who = after.book.name(pupil)
+  spec had = before.standings.progress[pupil]
+  spec has = after.standings.progress[pupil]
+
+  // A change in the pupil's earned rank or count of wins is shown.
+  claim if had.rank != has.rank or had.wins != has.wins {
+    result.has(progress_line(before, after, pupil))
+  }
+
+  // So is each promotion that's new, dated differently or lost.
+  claim every promotion in has.promotions {
+    had.promotions.has(promotion) or has_line_starting(result, earns_text(who, promotion))
+  }
+
+  claim every promotion in had.promotions {
+    has.promotions.any(other => other.rank == promotion.rank)
+      or result.has(lost_line(who, promotion))
+  }
+
+  // The teacher is warned whenever an announced rank falls short, or by a different amount.
+  spec status = after.rank_status(pupil)
+  claim if status is :unsupported(short) and status != before.rank_status(pupil) {
+    result.has(shortfall_line(after, pupil, short))
+  }
+
+  was = before.standings.progress[pupil]
+  now = after.standings.progress[pupil]
+  var lines = List<Line>()
+  if (was.rank, was.wins) != (now.rank, now.wins) {
+    lines.push(progress_line(before, after, pupil))
+  }
+
+  lines += earned_changes(after.book.name(pupil), was.promotions, now.promotions)
+  if support_change(before, after, pupil) is some(line) { lines.push(line) }
+  lines
+}
+
+spec fn has_line_starting(lines: [Line], start: [u8]) -> Bool {
+  any line in lines { line.text.bytes.starts_with(start) }
+}
+
+fn progress_line(before: Academy, after: Academy, pupil: PupilId) -> Line {
+  name = after.book.name(pupil)
+  Line { text: "{name}: {before.progress_text(pupil)} → {after.progress_text(pupil)}" }
+}
+
 fn earned_changes(name: Str, was: [Promotion], now: [Promotion]) -> List<Line> {
+  claim every promotion in now {
+    was.has(promotion) or has_line_starting(result, earns_text(name, promotion))
+  }
+
+  claim every promotion in was {
+    now.any(other => other.rank == promotion.rank) or result.has(lost_line(name, promotion))
+  }
+
   var lines = List<Line>()
   for promotion in now {
-    earns = "{name} earns {rank_text(promotion.rank)} on {promotion.earned}"
+    earns = earns_text(name, promotion)
     match was.first_where(other => other.rank == promotion.rank) {
       none => lines.push(Line { text: earns, tone: :good })
       some(other) => if other != promotion {
@@ -150,28 +211,44 @@ fn earned_changes(name: Str, was: [Promotion], now: [Promotion]) -> List<Line> {
 
   for promotion in was {
     if now.any(other => other.rank == promotion.rank) { continue }
-    text = "{name} no longer earns {rank_text(promotion.rank)} on {promotion.earned}"
-    lines.push(Line { text, tone: :warning })
+    lines.push(lost_line(name, promotion))
   }
 
   lines
 }
 
+fn earns_text(name: Str, promotion: Promotion) -> Text {
+  "{name} earns {rank_text(promotion.rank)} on {promotion.earned}"
+}
+
+fn lost_line(name: Str, promotion: Promotion) -> Line {
+  text = "{name} no longer earns {rank_text(promotion.rank)} on {promotion.earned}"
+  Line { text, tone: :warning }
+}
+
 // Reports an announced promotion that loses the support of the games, or gets it back.
 fn support_change(before: Academy, after: Academy, pupil: PupilId) -> Line? {
   (was, now) = (before.rank_status(pupil), after.rank_status(pupil))
-  held = after.book.pupils[pupil].rank()
-  announced = "{after.book.name(pupil)}'s announced {rank_text(held)}"
-  if now != was and now is :unsupported(short) {
-    wins = short.with_noun("qualifying win", "qualifying wins")
-    return Line { text: "{announced} stands, but is {wins} short", tone: :warning }
-  }
-
-  if now != was and was is :unsupported(_) and held == before.book.pupils[pupil].rank() {
-    return Line { text: "{announced} is supported by the games again", tone: :good }
+  if now == was { return none }
+  if now is :unsupported(short) { return shortfall_line(after, pupil, short) }
+  if was is :unsupported(_)
+      and after.book.pupils[pupil].rank() == before.book.pupils[pupil].rank() {
+    return Line {
+      text: "{announced_text(after, pupil)} is supported by the games again",
+      tone: :good,
+    }
   }
 
   none
+}
+
+fn shortfall_line(academy: Academy, pupil: PupilId, wins_short: Int) -> Line {
+  wins = wins_short.with_noun("qualifying win", "qualifying wins")
+  Line { text: "{announced_text(academy, pupil)} stands, but is {wins} short", tone: :warning }
+}
+
+fn announced_text(academy: Academy, pupil: PupilId) -> Text {
+  "{academy.book.name(pupil)}'s announced {rank_text(academy.book.pupils[pupil].rank())}"
 }
 
 fn handicap_changes(before: Academy, after: Academy) -> List<Line> {
