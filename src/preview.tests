@@ -1,5 +1,6 @@
 import ./book { Book }
-import ./samples { book_with, book_with_announcement, book_with_streak, game, jun, mina }
+import ./edits { Edit, saves }
+import ./samples { book_with, book_with_announcement, book_with_streak, game, jun, mina, seoyeon }
 
 fn previewed(book: Book, change: Change) -> Text {
   Preview(Academy(book), change).lines.value.map(line => line.text).join("\n").trim()
@@ -71,4 +72,88 @@ test "a late win brings a promotion forward" {
 test "a pair's first game is shown even if it counts for nothing, since it fixes their handicap" {
   text = previewed(book_with([]), :record(game(1, mina, jun, :black, 5)))
   expect text.contains("Mina and Jun: even, as before\n  streak: no games yet → no streak")
+}
+
+test "a pupil who has left is shown only against those that they've played" {
+  book = book_with_streak()
+    .after(:amend(jun, Profile { name: "Jun", starting_rank: 10, is_attending: false }))
+    .after(:amend(seoyeon, Profile { name: "서연", starting_rank: 13, is_attending: false }))
+
+  text = previewed(book, :remove(0))
+  expect text.contains("Mina and Jun: Jun takes Black → even") and not text.contains("서연")
+}
+
+fn handicap_words(step: Int, pupil: Str, opponent: Str) -> Text {
+  if step < 0 { return handicap_words(-step, opponent, pupil) }
+  if step == 0 {
+    "even"
+  } else if step == 1 {
+    "{pupil} takes Black"
+  } else {
+    "{pupil} takes {step} stones"
+  }
+}
+
+fn streak_words(book: Book, pupil: PupilId, opponent: PupilId) -> Text {
+  if not book.standings().have_played(pupil, opponent) { return "no games yet" }
+  streak = book.standings().pairing(pupil, opponent).streak
+  if streak < 0 { return streak_words(book, opponent, pupil) }
+  if streak == 0 {
+    "no streak"
+  } else {
+    "{book.name(pupil)} {streak} of {book.rules.streak_length}"
+  }
+}
+
+test "a preview gives each handicap and streak that moves, and no other" (edits: List<Edit>) {
+  for saved in saves(edits) {
+    lines = previewed(saved.before, saved.change).lines()
+    (before, after) = (saved.before.standings(), saved.after.standings())
+    for (pupil, opponent) in [(0, 1), (0, 2), (0, 3), (1, 2), (1, 3), (2, 3)] {
+      (one, other) = (saved.after.name(pupil), saved.after.name(opponent))
+      (was, now) = (before.pairing(pupil, opponent), after.pairing(pupil, opponent))
+      (had_met, have_met) =
+        (before.have_played(pupil, opponent), after.have_played(pupil, opponent))
+      both_attend = [pupil, opponent].all(id => saved.after.pupils[id].profile.is_attending)
+      found = lines.find_where(line => line.starts_with("{one} and {other}: "))
+      expect (found is not none)
+        == (had_met != have_met or (was != now and (have_met or both_attend)))
+
+      at = found else continue
+      (from, to) = (handicap_words(was.step, one, other), handicap_words(now.step, one, other))
+      expect lines[at]
+        == "{one} and {other}: " + if from == to { "{to}, as before" } else { "{from} → {to}" }
+      if was.streak != now.streak {
+        old_streak = streak_words(saved.before, pupil, opponent)
+        expect lines[at + 1]
+          == "  streak: {old_streak} → {streak_words(saved.after, pupil, opponent)}"
+      }
+    }
+  }
+}
+
+test "a preview gives each promotion that changes, and no other" (edits: List<Edit>) {
+  for saved in saves(edits) {
+    lines = previewed(saved.before, saved.change).lines()
+    for pupil in 0..4 {
+      name = saved.after.name(pupil)
+      was = Map.of(saved.before.standings().progress[pupil].promotions, it => (it.rank, it.earned))
+      now = Map.of(saved.after.standings().progress[pupil].promotions, it => (it.rank, it.earned))
+      var expected = List<Text>()
+      for rank in 0..=38 {
+        match (was.get(rank), now.get(rank)) {
+          (none, some(on)) => expected.push("{name} earns {rank_text(rank)} on {on}")
+          (some(on), none) => expected.push("{name} no longer earns {rank_text(rank)} on {on}")
+          (some(earlier), some(on)) if on != earlier =>
+            expected.push("{name} earns {rank_text(rank)} on {on}, not {earlier}")
+          else => {}
+        }
+      }
+
+      shown = lines.filter(
+        line => line.starts_with("{name} earns ") or line.starts_with("{name} no longer earns ")
+      )
+      expect shown.sorted().join("\n") == expected.sorted().join("\n")
+    }
+  }
 }

@@ -1,5 +1,9 @@
 import system { FakeDisk }
-import ./samples { book_with_announcement, book_with_streak }
+import ./edits { Edit, saves }
+import ./samples { book_with, book_with_announcement, book_with_streak, mina, seoyeon }
+import ./score { Ending, HeadStart }
+import ./seoul_time { SeoulTime }
+import ./slip { Slip }
 
 with Fs, Disk, FileInfo, FileControl = FakeDisk.new()
 
@@ -10,6 +14,19 @@ test "a saved book reads back, beside its handicap list" {
   expect save(".", academy) == :saved
   expect load_book(".") == academy.book
   expect io.read_text("handicaps.txt") == handicap_list.render(academy)
+}
+
+test "a book reads back after any changes" (edits: List<Edit>) {
+  for saved in saves(edits) {
+    expect save(".", Academy(saved.after)) == :saved
+    expect load_book(".") == saved.after
+  }
+}
+
+test "any slip reads back" (played: SeoulTime, head_start: HeadStart, ending: Ending) {
+  slip = Slip { played, black: seoyeon, white: mina, head_start, ending }
+  expect save(".", Academy(book_with([slip]))) == :saved
+  expect load_book(".").history.slips == [slip]
 }
 
 test "a full disk leaves the old book and list" {
