@@ -32,6 +32,10 @@ pub type App {
   pub pupil_row: Size = 0,
   pub opponent_row: Size = 0,
 }
+  // An open preview is never stale: it's the one that its change gives on the current book.
+  claim if @preview is some(shown) {
+    Preview(@academy.value, shown.change) returns fresh and identical(shown, fresh)
+  }
 
 pub fn App.new(take folder: Path, take academy: Academy) -> App {
   page: Page = if academy.book.pupils.size < 2 { :pupils } else { :slips }
@@ -40,6 +44,13 @@ pub fn App.new(take folder: Path, take academy: Academy) -> App {
 
 // Previews the open form's change. If a field is wrong, this returns it instead.
 pub fn App.submit(edit self, now: SeoulTime) -> Field? {
+  // A slip's form is previewed as the change that it was checked to be.
+  claim before App.propose(_, proposed) {
+    if old @form is some(:slip(typed)) {
+      typed.to_change(old @academy.book, now) returns checked and proposed == checked
+    }
+  }
+
   form = @form else panic("only an open form is submitted")
   change = match form {
     :slip(slip) => slip.to_change(@academy.book, now)
@@ -55,6 +66,8 @@ pub fn App.submit(edit self, now: SeoulTime) -> Field? {
 }
 
 pub fn App.propose(edit self, take change: Change) {
+  claim if old @preview is none and @preview is some(shown) { shown.change == change }
+
   @preview = Preview(@academy.value, change) catch refusal {
     return @warn(refusal_text(refusal, @academy.value))
   }
@@ -66,6 +79,13 @@ pub fn App.close_preview(edit self) { @preview = none }
 pub fn App.confirm(edit self) {
   claim before storage.save(_, saved) {
     old @preview is some(shown) and identical(saved, shown.outcome.value)
+  }
+
+  // The screens move on to the previewed book just when it has been saved.
+  claim if storage.save returned :book_failed(_) {
+    identical(@academy, old @academy) and identical(@preview, old @preview)
+  } else {
+    storage.save called and old @preview is some(shown) and identical(@academy, shown.outcome)
   }
 
   preview = @preview else panic("only an open preview is confirmed")

@@ -20,6 +20,10 @@ Options is cli.Cli { folder as "FOLDER" }
 // How long the program has to finish after a signal such as SIGTERM.
 const time_to_stop = 5s
 
+// The book is written only by confirming a preview, and nothing else is written but its list.
+claim never uses storage.save except [App.confirm]
+claim never uses files except [files.read, lock_folder, storage.save, storage.save_handicap_list]
+
 // Takes over the terminal, runs the view until it ends, and then puts the terminal back.
 fn run_on_screen(edit app: App) -> ui.Ending {
   options = ui.Options { uses_alt: false }

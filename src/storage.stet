@@ -15,6 +15,8 @@ pub fn load_book(folder: Path) -> Book {
 }
 
 pub fn save_handicap_list(folder: Path, academy: Academy) {
+  claim before io.save(_, written, _) { written == handicap_list.render(academy).bytes }
+
   io.save("{folder}/handicaps.txt", handicap_list.render(academy))
 }
 
@@ -24,9 +26,20 @@ pub fn save(folder: Path, academy: Academy) -> SaveResult {
   // The list is never ahead of the book.
   claim before save_handicap_list(_, _) { save_book returned _ }
 
+  // Both files are made from this academy, and a failure is never passed off as a save.
+  claim before save_book(_, book) { identical(book, academy.book) }
+  claim before save_handicap_list(_, listed) { identical(listed, academy) }
+  claim (result is :book_failed(_)) == not save_book returned _
+  claim (result is :saved) == save_handicap_list returned _
+
   save_book(folder, academy.book) catch e { return :book_failed("{e}") }
   save_handicap_list(folder, academy) catch e { return :list_failed("{e}") }
   :saved
 }
 
-fn save_book(folder: Path, book: Book) { io.save("{folder}/book.json", json.encode(book)) }
+fn save_book(folder: Path, book: Book) {
+  claim before io.save(_, written, _) { written == json.encode(book).bytes }
+  claim if succeeds { io.save returned _ }
+
+  io.save("{folder}/book.json", json.encode(book))
+}
