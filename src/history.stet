@@ -17,6 +17,9 @@ pub fn History.add(edit self, slip: Slip) {
   claim fails == (old @slips).any(recorded => recorded.clashes_with(slip))
   claim if fails { @slips == old @slips }
   claim if succeeds { is_permutation(@slips, old @slips + [slip]) }
+  claim if succeeds and (old @slips).all(recorded => recorded.is_before(slip)) {
+    @slips == old @slips + [slip]
+  }
 
   start = @slips.partition_point(recorded => recorded.played.minutes < slip.played.minutes)
   end = @slips.partition_point(recorded => recorded.played.minutes <= slip.played.minutes)
@@ -48,8 +51,16 @@ pub History is StandIn {
   fn stand_in(self) -> List<Slip> { @slips }
 
   fn from_stand_in(take slips: List<Slip>) -> History? {
+    claim every saved: History {
+      if saved.slips == old slips { result == some(saved) }
+    }
+
     var history = History.new()
     for slip in slips {
+      invariant every saved: History {
+        if saved.slips == slips { history.slips.is_prefix_of(slips) }
+      }
+
       history.add(slip) catch Clash(_) { return none }
     }
 

@@ -43,5 +43,7 @@ pub fn Slip.clashes_with(self, other: Slip) -> Bool {
 
 // Games that start in the same minute have different players, so Black's id settles the tie.
 pub fn Slip.is_before(self, other: Slip) -> Bool {
+  claim if @played != other.played { result == (@played.minutes < other.played.minutes) }
+
   @played.minutes < other.played.minutes or (@played == other.played and @black < other.black)
 }

@@ -43,3 +43,8 @@ fn save_book(folder: Path, book: Book) {
 
   io.save("{folder}/book.json", json.encode(book))
 }
+
+// No slip, head start or announcement is lost or altered by the book's format.
+pub proof fn book_reads_back(book: Book) {
+  claim json.decode_saved<Book>(json.encode(book)) == book
+}
