@@ -1,4 +1,4 @@
-import ./samples { book_with, december, jun, mina, minho, seoyeon }
+import ./samples { book_with, december, game, jun, mina, minho, seoyeon }
 
 // White wins by half a point.
 const filled = SlipForm {
@@ -65,6 +65,15 @@ test "the start of a name is enough unless two pupils share it" {
   book = book_with([])
   expect read_player(:black, "서", book) == seoyeon and read_player(:black, "minh", book) == minho
   expect read_player(:black, "min", book) fails Problem { message: "Mina or Minho?", .. }
+}
+
+test "a pupil who has left needs their whole name, even if it begins another" {
+  book = book_with([])
+    .after(:amend(mina, Profile { name: "Min", starting_rank: 10, is_attending: false }))
+    .after(:record(game(1, mina, jun, :black)))
+
+  expect read_player(:black, "mi", book) == minho and read_player(:black, " MIN ", book) == mina
+  expect SlipForm.to_correct(book, 0).read_players(book) == (mina, jun)
 }
 
 test "opening a slip to correct it changes nothing" (head_start: HeadStart, ending: Ending) {

@@ -3,13 +3,15 @@ import io
 import system { FakeDisk }
 import ./academy { Academy }
 import ./book { Book }
-import ./samples { book_with, book_with_streak, december, game, jun, mina }
+import ./pupil { Profile }
+import ./samples { book_with, book_with_streak, december, game, jun, mina, seoyeon }
 import ./storage
 
 with Fs, Disk, FileInfo, FileControl = FakeDisk.new()
 
 const escape = "\x1b"
 const down = "\x1b[B"
+const end = "\x1b[F"
 const left = "\x1b[D"
 const submit = "\x13"
 const erase = "\x15"
@@ -155,4 +157,49 @@ test "if only the list can't be written, the change is kept and the teacher is t
   expect desk.press("dy").contains("the handicap list is out of date")
   expect desk.app.academy.book.history.slips.size == 2
   expect storage.load_book(".") == desk.app.academy.book
+}
+
+// Losing Mina's promotion moves her handicap against each of 40 pupils that she hasn't played.
+fn crowded_book() -> Book {
+  var book = book_with_streak()
+  for number in 1..=40 {
+    book = book.after(:enroll(Profile { name: "Pupil {number}", starting_rank: 10 }))
+  }
+
+  book
+}
+
+test "every line of a long preview can be scrolled to" {
+  var desk = Desk(crowded_book())
+  var seen = desk.press("d")
+  expect not seen.contains("Pupil 40")
+  lines = desk.app.preview?.lines else panic("there's no preview")
+  for _ in lines.value { seen += desk.press(down) }
+  for line in lines.value { expect seen.contains(line.text) }
+}
+
+test "a preview opens at its top, wherever the last one was left" {
+  var desk = Desk(crowded_book())
+  expect desk.press("d{end}").contains("Pupil 40")
+  _ = desk.press(each(escape, "y"))
+  expect desk.press("d").contains("Remove: ")
+}
+
+test "a long name doesn't push the new handicap off a preview" {
+  profile = Profile { name: "박하늘별님구름햇님보다사랑스러우리", starting_rank: 13 }
+  var desk = Desk(book_with_streak().after(:amend(seoyeon, profile)))
+  expect desk.press("d")
+    .replace("│", " ")
+    .words()
+    .list()
+    .join(" ")
+    .contains("Mina takes 2 stones → Mina takes 3 stones")
+}
+
+test "a drawn game is entered as one, and ends the streak" {
+  var desk = Desk(book_with([game(1, mina, jun, :black)]))
+  screen = desk.press("n\r1530\rmina\rj\r0\r6\r\r45\r5\r41\r3\rd\r\r")
+  expect screen.contains("A draw ends any streak") and screen.contains("Mina 1 of 3 → no streak")
+  _ = desk.press("y")
+  expect storage.load_book(".").history.slips.map(slip => slip.notation()) == ["B+R", "Draw"]
 }
