@@ -36,6 +36,8 @@ pub type App {
   claim if @preview is some(shown) {
     Preview(@academy.value, shown.change) returns fresh and identical(shown, fresh)
   }
+  // Only confirming changes the book, so a save can't carry anything that wasn't previewed.
+  claim every method except [confirm] { identical(@academy, old @academy) }
 
 pub fn App.new(take folder: Path, take academy: Academy) -> App {
   page: Page = if academy.book.pupils.size < 2 { :pupils } else { :slips }

@@ -21,45 +21,40 @@ pub fn Preview.new(before: Academy, take change: Change) -> Preview {
     before.book.after(change) returns changed and identical(result.outcome.book, changed)
   }
 
+  // Whatever the book accepts can be previewed, and the lines are about that outcome.
+  claim if before.book.after(change) succeeds {
+    succeeds and result.lines.value == consequences(change, before, result.outcome.value)
+  }
+
+  after = Academy(before.book.after(change))
+  lines = consequences(change, before, after)
+  Preview { change, outcome: Frozen.of(after), lines: Frozen.of(lines) }
+}
+
+fn consequences(change: Change, before: Academy, after: Academy) -> List<Line> {
   // Every handicap that moves is shown, unless the pair has never played and one of them has left.
-  claim if succeeds {
-    (saved, shown) = (result.outcome.value, result.lines.value)
-    every pupil in 0..before.book.pupils.size {
-      every opponent in pupil + 1..before.book.pupils.size {
-        if handicap_moves(before, saved, pupil, opponent) {
-          if have_played(before, saved, pupil, opponent) {
-            shown.has(handicap_line(before, saved, pupil, opponent))
-          } else if attends(saved, pupil) and attends(saved, opponent) {
-            shown.has(first_game_line(before, saved, pupil, opponent))
-          }
+  claim every pupil in 0..before.book.pupils.size {
+    every opponent in pupil + 1..before.book.pupils.size {
+      if handicap_moves(before, after, pupil, opponent) {
+        if have_played(before, after, pupil, opponent) {
+          result.has(handicap_line(before, after, pupil, opponent))
+        } else if attends(after, pupil) and attends(after, opponent) {
+          result.has(first_game_line(before, after, pupil, opponent))
         }
       }
     }
   }
 
   // So is each change to a pupil's promotions. The claims on pupil_changes say which those are.
-  claim if succeeds {
-    every pupil in 0..before.book.pupils.size {
-      every line in pupil_changes(before, result.outcome.value, pupil) {
-        result.lines.value.has(line)
-      }
-    }
+  claim every pupil in 0..before.book.pupils.size {
+    every line in pupil_changes(before, after, pupil) { result.has(line) }
   }
 
-  after = Academy(before.book.after(change))
-  lines = section("Change", describe(change, before, after))
+  section("Change", describe(change, before, after))
     + section("Promotions", promotion_changes(before, after))
     + section("Handicaps", handicap_changes(before, after))
     + section("Other games, judged again", ruling_changes(before, after))
     + section("Pairs that haven't played yet", first_game_changes(before, after))
-
-  prove every pupil in 0..before.book.pupils.size {
-    every line in pupil_changes(before, after, pupil) { lines.has(line) }
-  } by {
-    prove promotion_changes(before, after).has(line)
-  }
-
-  Preview { change, outcome: Frozen.of(after), lines: Frozen.of(lines) }
 }
 
 spec fn handicap_moves(before: Academy, after: Academy, pupil: PupilId, opponent: PupilId) -> Bool {
@@ -333,6 +328,10 @@ fn changed_pairs(before: Academy, after: Academy) -> List<(PupilId, PupilId)> {
 }
 
 fn have_played(before: Academy, after: Academy, pupil: PupilId, opponent: PupilId) -> Bool {
+  // This includes a pair whose only game is being added or removed.
+  claim result
+    == any academy in [before, after] { academy.standings.played_pair(pupil, opponent) is not none }
+
   before.standings.have_played(pupil, opponent) or after.standings.have_played(pupil, opponent)
 }
 
