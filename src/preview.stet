@@ -302,12 +302,6 @@ fn changed_pairs(before: Academy, after: Academy) -> List<(PupilId, PupilId)> {
   now = after.standings
   var pairs = List<(PupilId, PupilId)>()
   for pupil in 0..before.book.pupils.size {
-    invariant every one in 0..pupil {
-      every other in one + 1..before.book.pupils.size {
-        if handicap_moves(before, after, one, other) { pairs.has((one, other)) }
-      }
-    }
-
     for opponent in pupil + 1..before.book.pupils.size {
       invariant every one in 0..=pupil {
         every other in one + 1..before.book.pupils.size {

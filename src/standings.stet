@@ -31,6 +31,7 @@ pub fn Standings.replay(starting_ranks: [Rank], history: History, rules: Rules) 
 
   var standings = Standings { progress: starting_ranks.map(rank => Progress { rank }) }
   for count, slip in history.slips {
+    // Each game is judged by the standings that the games before it give.
     invariant standings.follow(record, count)
 
     standings.play(slip, rules)
