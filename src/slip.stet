@@ -15,7 +15,18 @@ pub data Slip {
 } where black != white
 
 // Returns none for a draw.
-pub fn Slip.winner(self) -> Color? { @ending.winner(@head_start.komi_halves) }
+pub fn Slip.winner(self) -> Color? {
+  // A game is decided by its resignation, or by its count with the komi that was used.
+  claim match @ending {
+    :resigned(loser) => result is some(color) and color != loser
+    :counted(count) => {
+      lead = count.black_lead(@head_start.komi_halves)
+      (result == some(:black)) == (lead > 0) and (result == some(:white)) == (lead < 0)
+    }
+  }
+
+  @ending.winner(@head_start.komi_halves)
+}
 
 pub fn Slip.notation(self) -> Text { @ending.notation(@head_start.komi_halves) }
 
