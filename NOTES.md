@@ -27,6 +27,7 @@ SPEC.md names the academy's own ladder, but doesn't give it. These are guesses, 
 - Handicaps stop at nine stones, and ranks run from 30k to 9d. Nobody is demoted for losing.
 - Promotions are announced one rank at a time. One that's withdrawn but still earned becomes ready to announce again.
 - A change to a starting rank or to the ladder's numbers applies to the whole history.
+- A preview leaves out a new pupil's first handicaps, and that of a pair who have never played if one of them has left.
 - Names must differ by more than case. A pupil is never deleted. One who has left comes off the handicap list, and needs their full name on a late slip.
 - The pages' letter keys and `y` also answer to the Hangul letters on the same keys.
 - Only one copy of the program can have a folder open. Ctrl-C discards an open form or preview.

@@ -29,12 +29,18 @@ To try it, enroll Mina and Jun, both 20k. Press `1` and `n`, and enter a game fr
 NOTES.md has the finer points.
 
 ## What's proved
-- A count is exact to the half point. The form accepts a slip only if its written winner agrees with the count or the resignation, and it takes the head start that was typed. Reading points from text is only tested.
-- The same slips, starting ranks and ladder give the same standings, in whatever order the slips were entered or corrected. The book refuses a new slip between enrolled pupils only if one of them has another game in that minute.
-- No change to the book removes an announcement, except a withdrawal for that pupil. No pupil has two announcements of one rank.
-- No change to the book alters a recorded slip or its head start, except correcting or deleting that slip.
-- A win moves a handicap only when it completes a streak, by one step, and never in the winner's favor. A qualifying win is counted toward promotion exactly once. Deciding which wins count, and crediting them to the right pupils, is only tested.
-- Confirming a preview saves the book that the preview was made from. The preview's words are only tested.
+- **Scores.** A count is exact to the half point, and so is turning points into text and back. The words around them, such as `W+0.5`, are only tested.
+- **The slip's form.** An accepted slip has the players, time, head start and count or resignation that were typed. Its written winner is right, and so is a counted game's margin if one is given. A form that's filled in properly passes these checks. A slip opens for correction with what was recorded. That each name then finds its own pupil again is only tested, as is getting keys into the right fields.
+- **Late slips.** The same slips, starting ranks and ladder give the same standings, in whatever order the slips were entered or corrected. The book refuses a new or corrected slip between enrolled pupils only if one of them has another game in that minute.
+- **Changes to the book.** Each change does its own job and nothing else. A recorded slip and its head start stay until that slip is corrected or deleted, and then the old one is gone. An announcement adds one earned rank, a withdrawal takes back that pupil's latest, and no other change touches announcements. No pupil has two for one rank. Starting ranks and the ladder's numbers change only when they're edited. The forms for those two are only tested.
+- **The ladder.** For any history, every earned rank, count of wins, promotion date, handicap and streak is the one that the ladder gives, as it's written out in src/ladder_spec.stet. That covers which wins count, at any head start, and who is credited. A game leaves other pupils' progress alone, and other pairs that have played. Nobody is demoted by a game, or promoted on games that they didn't win. Once a pair has played, a game moves their handicap by one step at most, and only against a pupil who has just won a full streak.
+- **The preview.** It has a line for every handicap that the change moves, unless the pair has never played and one of them has left. It has one for every promotion that's earned, lost or dated differently, every change in a count of qualifying wins, and every announced rank whose shortfall is new or different. The wording is only tested. So are the lines about the change itself, streaks and games that are judged again, and that nothing is reported which didn't change.
+- **Saving.** The book changes and is saved only by confirming a preview, which is always a preview of the current book. What's written is the previewed book, and its JSON reads back as the same book. That the preview is on screen before it's confirmed is only tested, as are the files' names and the text of the handicap list.
+
+Claims about a result cover the calls that return. That the program doesn't panic is only tested. Unicode's rules for comparing names come from Stet's library.
 
 ## What's only tested
-The whole replay is compared with a plain model on generated games. There are also tests of the screens and keys, the printed list, damaged files, a full disk, power cuts, a second copy on the same folder, and a book of 100,000 games. A saved book's ranges, players and clashes are checked each time that it's read.
+Besides what's named above, the replay is compared with a second, plain model on generated games, which include unusual komi, nine-stone gaps, ranks up to 9d and pairs that haven't played. Previews and saves are tried on generated changes. There are also tests of the screens and keys, the printed list, damaged files, a full disk, power cuts, a second copy on the same folder, and a book of 100,000 games.
+
+## What's checked at run time
+A saved book's ranges, players, clashes and order of announcements are checked each time that it's read. That its names differ isn't, so don't rename a pupil by editing `book.json`.

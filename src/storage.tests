@@ -51,6 +51,15 @@ test "a power cut leaves a whole book, and never a list that's ahead of it" {
   }
 }
 
+test "a book that announces one rank twice is refused" {
+  twice = `"announcements":[{"rank":11,"date":"2026-12-06"},{`
+  io.save("book.json", json.encode(book_with_announcement()).replace(`"announcements":[{`, twice))
+  expect load_book(".") fails json.Error { .. }
+
+  io.save("book.json", io.read_text("book.json").replace(`[{"rank":11`, `[{"rank":10`))
+  expect load_book(".").pupils[mina].announcements.size == 2
+}
+
 test "a damaged book is refused" {
   (good, bad) = each(
     (`"white":1`, `"white":0`),
