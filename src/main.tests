@@ -1,8 +1,11 @@
 // These tests run the real main on a simulated machine.
+import json
+import tasks
 import extra/tui
 import server/scenarios {
   HostProcess, becomes_true, read_file, run_command, start_command, write_file,
 }
+import ./samples { book_with_streak }
 
 fn screen(program: HostProcess) -> Text {
   var pane = tui.Pane.new(80, 24, 0)
@@ -61,5 +64,17 @@ test "it says so if there's no terminal" with scenarios {
   scenarios.run(main, autostart: false, () => {
     result = run_command("academy")
     expect result.exit_code == 1 and result.stderr.contains("can't use the terminal")
+  })
+}
+
+test "a name that's typed on the Slips page doesn't delete a slip unseen" with scenarios {
+  scenarios.run(main, autostart: false, () => {
+    book = json.encode(book_with_streak())
+    write_file("academy/book.json", book)
+    program = start()
+    program.type_text("Judy")
+    _ = tasks.sleep(1s)
+    expect read_file("academy/book.json") == book
+    expect screen(program).contains("Remove: ")
   })
 }
