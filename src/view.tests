@@ -140,6 +140,33 @@ test "whatever is pressed, the book changes only to what was previewed" (choices
   }
 }
 
+// Each of these opens, leaves or answers a preview.
+table Gesture | keys: Str {
+  delete      | "1d"
+  correct     | "1\r\x13"
+  announce    | "2a"
+  withdraw    | "2w"
+  enroll      | "2nHana\r5k\x13"
+  renumber    | "4\r0\x13"
+  go_back     | "\x1b"
+  save        | "y"
+}
+
+test "however keys are bunched, only the preview on screen is saved" (bursts: List<List<Gesture>>) {
+  var desk = Desk(book_with_streak())
+  var screen = desk.press("2{down}")
+  for burst in bursts.first_items(10) {
+    (book, shown) = (desk.app.academy.book, desk.app.preview?.outcome.book)
+    expect (shown is not none) == screen.contains("Preview: nothing is saved yet")
+    screen = desk.press(burst.first_items(4).map(gesture => gesture.keys).join(""))
+    if burst.first() == some(:save) and shown is not none {
+      expect desk.app.academy.book == shown
+    } else {
+      expect desk.app.academy.book == book or desk.app.academy.book == shown
+    }
+  }
+}
+
 test "every screen can be drawn at any size" (columns: u8, rows: u8) {
   var desk = Desk(book_with_streak())
   desk.session.resize((Int(columns), Int(rows)))
