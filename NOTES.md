@@ -30,5 +30,6 @@ SPEC.md names the academy's own ladder, but doesn't give it. These are guesses, 
 - A preview leaves out a new pupil's first handicaps, and that of a pair who have never played if one of them has left.
 - Names must differ by more than case. A pupil is never deleted. One who has left comes off the handicap list, and needs their full name on a late slip.
 - The pages' letter keys and `y` also answer to the Hangul letters on the same keys.
+- A preview ignores `y` for its first 0.3 seconds, so that keys typed ahead can't save it unseen.
 - Only one copy of the program can have a folder open. Ctrl-C discards an open form or preview.
 - The handicap list is written again at each start, so edits to that file are lost.

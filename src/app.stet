@@ -23,6 +23,8 @@ pub type App {
   // The state is copied at each key, so the large part is shared.
   pub readonly academy: Frozen<Academy>,
   pub readonly preview: Preview? = none,
+  // Keys can arrive faster than the screen is drawn, so an open preview may not have been shown.
+  pub readonly is_preview_shown: Bool = false,
   pub page: Page,
   pub form: OpenForm? = none,
   pub notice: Line? = none,
@@ -38,6 +40,10 @@ pub type App {
   }
   // Only confirming changes the book, so a save can't carry anything that wasn't previewed.
   claim every method except [confirm] { identical(@academy, old @academy) }
+  // Showing one preview never counts as showing another.
+  claim every method {
+    if @is_preview_shown and @preview is not none { identical(@preview, old @preview) }
+  }
 
 pub fn App.new(take folder: Path, take academy: Academy) -> App {
   page: Page = if academy.book.pupils.size < 2 { :pupils } else { :slips }
@@ -70,15 +76,20 @@ pub fn App.submit(edit self, now: SeoulTime) -> Field? {
 pub fn App.propose(edit self, take change: Change) {
   claim if old @preview is none and @preview is some(shown) { shown.change == change }
 
+  @is_preview_shown = false
   @preview = Preview(@academy.value, change) catch refusal {
     return @warn(refusal_text(refusal, @academy.value))
   }
 }
 
+pub fn App.mark_preview_shown(edit self) { @is_preview_shown = true }
+
 pub fn App.close_preview(edit self) { @preview = none }
 
 // If the book can't be saved, the preview stays open so that the teacher can try again.
 pub fn App.confirm(edit self) {
+  proved require @is_preview_shown
+
   claim before storage.save(_, saved) {
     old @preview is some(shown) and identical(saved, shown.outcome.value)
   }

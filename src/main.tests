@@ -27,7 +27,8 @@ fn start() -> HostProcess {
 test "a confirmed change outlasts a kill, and one that was only previewed doesn't" with scenarios {
   scenarios.run(main, autostart: false, () => {
     first = start()
-    press(first, "nMina\r20k\r\ry", "Saved")
+    press(first, "nMina\r20k\r\r", "y save")
+    press(first, "y", "Saved")
     press(first, "nJun\r20k\r\r", "Enroll Jun")
     first.signal(:kill)
     _ = first.wait_for_exit(5s)

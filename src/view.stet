@@ -8,6 +8,9 @@ import ./seoul_time { SeoulTime }
 import ./slips_view
 import ./widgets
 
+// Nobody reads a preview this quickly, so a `y` that comes sooner was typed without seeing it.
+const time_to_notice = 300ms
+
 pub fn show(edit app: App, now: SeoulTime) {
   // A notice lasts until the next key.
   ui.intercept_keys(_ => {
@@ -81,7 +84,9 @@ fn preview(edit app: App) {
   lines = app.preview?.lines else return
   ui.scroll_list("preview", lines.value.size, row => widgets.line(lines.value[row]))
 
+  if not app.is_preview_shown and ui.after("preview", time_to_notice) { app.mark_preview_shown() }
+
   // This isn't Enter, since one press too many at the end of a form would then skip the preview.
-  if widgets.is_pressed(:save, "save") { app.confirm() }
+  if app.is_preview_shown and widgets.is_pressed(:save, "save") { app.confirm() }
   if ui.is_pressed(:escape, help: "go back") { app.close_preview() }
 }

@@ -22,9 +22,21 @@ fn Desk.new(take book: Book) -> Desk {
   Desk { app: App(".", Academy(book)), session: ui.Session.new((80, 24)) }
 }
 
-// Returns the screen after these keys.
+// Presses these keys all at once, and returns the screen once the teacher has had a second to look.
 fn Desk.press(edit self, keys: Str) -> Text {
   @session.send_keys(keys, uses_alt: false)
+  _ = @screen()
+  @session.advance(1s)
+  @screen()
+}
+
+// Presses the keys that open a preview, and then confirms it.
+fn Desk.save(edit self, keys: Str) -> Text {
+  _ = @press(keys)
+  @press("y")
+}
+
+fn Desk.screen(edit self) -> Text {
   @session
     .render((edit provider) => with ui.View = edit provider { show(edit @app, december(20)) })
     .text()
@@ -53,14 +65,14 @@ test "a mistake takes the cursor to its field" {
 
 test "a pupil who leaves comes off the handicap list" {
   var desk = Desk(book_with([]))
-  expect desk.press("2{down}\r\r\rh\ry").contains("has left")
+  expect desk.save("2{down}\r\r\rh\r").contains("has left")
   expect not Fs.files["handicaps.txt"].contains("Mina")
 }
 
 test "a save that fails changes nothing, and can be tried again" {
   var desk = Desk(Book.new())
   Fs.free_bytes = 0
-  expect desk.press("nMina\r20k{submit}y").contains("Couldn't save")
+  expect desk.save("nMina\r20k{submit}").contains("Couldn't save")
   expect desk.app.academy.book == Book.new()
   Fs.free_bytes = 1_000_000
   expect desk.press("y").contains("Saved")
@@ -86,7 +98,8 @@ test "a late slip is previewed, and then listed where it was played" {
 
 test "the selected slip is the one that's corrected or deleted" {
   var desk = Desk(book_with_streak())
-  _ = desk.press("\r{down.repeat(6)}b\rw\ry{down}{down}dy")
+  _ = desk.save("\r{down.repeat(6)}b\rw\r")
+  _ = desk.save("{down}{down}d")
   expect storage.load_book(".").history.slips
     == [game(3, mina, jun, :black), game(5, mina, jun, :white)]
 }
@@ -101,13 +114,13 @@ test "an announced promotion survives a deleted slip, until the teacher withdraw
   var desk = Desk(book_with_streak())
   expect desk.press("2a").contains("no promotion to announce")
   expect desk.press(down).contains("19k is ready to announce")
-  expect desk.press("ay").contains("Announced  19k on 2026-12-20")
+  expect desk.save("a").contains("Announced  19k on 2026-12-20")
 
   expect desk.press("1d").contains("announced 19k stands")
   expect desk.press("y2").contains("stands, 1 win short")
   expect Fs.files["handicaps.txt"].contains("Mina, 19k")
 
-  expect desk.press("wy").contains("Announced  nothing yet")
+  expect desk.save("w").contains("Announced  nothing yet")
   expect Fs.files["handicaps.txt"].contains("Mina, 20k")
 }
 
@@ -167,6 +180,17 @@ test "however keys are bunched, only the preview on screen is saved" (bursts: Li
   }
 }
 
+test "a preview that has only just appeared can't be confirmed, even straight after another" {
+  var desk = Desk(book_with_streak())
+  for keys in ["d", "{escape}{down}d", "y"] {
+    desk.session.send_keys(keys, uses_alt: false)
+    expect not desk.screen().contains("y save")
+    desk.session.advance(200ms)
+  }
+
+  expect desk.press("").contains("y save") and Fs.files.is_empty()
+}
+
 test "every screen can be drawn at any size" (columns: u8, rows: u8) {
   var desk = Desk(book_with_streak())
   desk.session.resize((Int(columns), Int(rows)))
@@ -181,7 +205,7 @@ test "a form says how to move on" {
 test "if only the list can't be written, the change is kept and the teacher is told" {
   var desk = Desk(book_with_streak())
   io.make_folders("handicaps.txt")
-  expect desk.press("dy").contains("the handicap list is out of date")
+  expect desk.save("d").contains("the handicap list is out of date")
   expect desk.app.academy.book.history.slips.size == 2
   expect storage.load_book(".") == desk.app.academy.book
 }

@@ -55,6 +55,7 @@ os.close(terminal)
 
 press("", "Played")
 press("n\x152009-12-31\r1600\r학생0\r학생20\r0\r6.5\rw\rb\r", "100,000 later games")
+press("", "save")
 press("y", "Saved")
 os.write(keyboard, b"q")
 try:

@@ -29,7 +29,9 @@ fn main() {
   terminal = Exec.stream(child, :input) else panic("it has no terminal")
   var screen = tui.Pane.new(80, 24, 0)
   wait_for(terminal, edit screen, "Nobody is enrolled")
-  terminal.add("n서연\r17k\r\ry".bytes)
+  terminal.add("n서연\r17k\r\r".bytes)
+  wait_for(terminal, edit screen, "y save")
+  terminal.add("y".bytes)
   wait_for(terminal, edit screen, "0 of 8 toward 16k")
   terminal.add("q".bytes)
 
