@@ -73,3 +73,8 @@ test "a damaged book is refused" {
   io.save("book.json", json.encode(book_with_announcement()).replace(good, bad))
   expect load_book(".") fails json.Error { .. }
 }
+
+test "a book with two pupils of one name is refused" {
+  io.save("book.json", json.encode(book_with_streak()).replace("Jun", each("Mina", "mina ")))
+  expect load_book(".") fails json.Error { .. }
+}
