@@ -44,10 +44,10 @@ pub data SlipForm {
 
 pub fn SlipForm.to_correct(book: Book, index: Size) -> SlipForm {
   // The form opens with what was recorded, so correcting one field doesn't alter another.
-  // - That each name finds its own pupil again is only tested.
   spec recorded = book.history.slips[index]
   claim result.correcting == some(index)
   claim result.black == book.name(recorded.black) and result.white == book.name(recorded.white)
+  claim names(result.black, book, recorded.black) and names(result.white, book, recorded.white)
   claim result.has_time(recorded.played)
   claim result.has_head_start(recorded.head_start)
   claim result.has_ending(recorded.ending) and result.has_result(recorded)
