@@ -30,7 +30,7 @@ NOTES.md has the finer points.
 
 ## What's proved
 - **Scores.** A count is exact to the half point, and so is turning points into text and back. The words around them, such as `W+0.5`, are only tested.
-- **The slip's form.** An accepted slip has the players, time, head start and count or resignation that were typed. Its written winner is right, and so is a counted game's margin if one is given. A form that's filled in properly passes these checks. A slip opens for correction with what was recorded. That each name then finds its own pupil again is only tested, as is getting keys into the right fields.
+- **The slip's form.** An accepted slip has the players, time, head start and count or resignation that were typed. Its written winner is right, and so is a counted game's margin if one is given. A form that's filled in properly passes these checks. A slip opens for correction with what was recorded, and each name finds its own pupil again. Getting keys into the right fields is only tested.
 - **Late slips.** The same slips, starting ranks and ladder give the same standings, in whatever order the slips were entered or corrected. The book refuses a new or corrected slip between enrolled pupils only if one of them has another game in that minute.
 - **Changes to the book.** Each change does its own job and nothing else. A recorded slip and its head start stay until that slip is corrected or deleted, and then the old one is gone. An announcement adds one earned rank, a withdrawal takes back that pupil's latest, and no other change touches announcements. No pupil has two for one rank. Starting ranks and the ladder's numbers change only when they're edited. The forms for those two are only tested.
 - **The ladder.** For any history, every earned rank, count of wins, promotion date, handicap and streak is the one that the ladder gives, as it's written out in src/ladder_spec.stet. That covers which wins count, at any head start, and who is credited. A game leaves other pupils' progress alone, and other pairs that have played. Nobody is demoted by a game, or promoted on games that they didn't win. Once a pair has played, a game moves their handicap by one step at most, and only against a pupil who has just won a full streak.
@@ -43,4 +43,4 @@ Claims about a result cover the calls that return. That the program doesn't pani
 Besides what's named above, the replay is compared with a second, plain model on generated games, which include unusual komi, nine-stone gaps, ranks up to 9d and pairs that haven't played. Previews and saves are tried on generated changes. There are also tests of the screens and keys, the printed list, damaged files, a full disk, power cuts, a second copy on the same folder, and a book of 100,000 games.
 
 ## What's checked at run time
-A saved book's ranges, players, clashes and order of announcements are checked each time that it's read. That its names differ isn't, so don't rename a pupil by editing `book.json`.
+A saved book's ranges, players, clashes and order of announcements are checked each time that it's read, and so is that its names differ.

@@ -17,8 +17,16 @@ pub type Book {
   pub readonly history: History,
 }
   claim every slip in @history.slips { slip.black < @pupils.size and slip.white < @pupils.size }
+  // A slip's form knows pupils only by name.
+  claim all_differ(@pupils.map(pupil => unicode.name_key(pupil.profile.name)))
 
 pub Book is Json { is_saved = true }
+
+spec fn all_differ(keys: [Text]) -> Bool {
+  every j in 0..keys.size {
+    every i in 0..j { keys[i] != keys[j] }
+  }
+}
 
 // A slip is named by its position in the history.
 pub type Change =
