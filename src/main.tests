@@ -5,6 +5,9 @@ import extra/tui
 import server/scenarios {
   HostProcess, becomes_true, read_file, run_command, start_command, write_file,
 }
+import ./academy { Academy }
+import ./book { Book }
+import ./handicap_list
 import ./samples { book_with_streak }
 
 fn screen(program: HostProcess) -> Text {
@@ -77,5 +80,16 @@ test "a name that's typed on the Slips page doesn't delete a slip unseen" with s
     _ = tasks.sleep(1s)
     expect read_file("academy/book.json") == book
     expect screen(program).contains("Remove: ")
+  })
+}
+
+fn list_for(book: Book) -> Text { handicap_list.render(Academy(book)) }
+
+test "if the book has gone missing, its handicap list isn't wiped" with scenarios {
+  scenarios.run(main, autostart: false, () => {
+    write_file("academy/handicaps.txt", list_for(book_with_streak()))
+    result = run_command("academy")
+    expect read_file("academy/handicaps.txt") == list_for(book_with_streak())
+    expect result.exit_code == 1 and result.stderr.contains("book.json is missing")
   })
 }
