@@ -93,3 +93,26 @@ test "if the book has gone missing, its handicap list isn't wiped" with scenario
     expect result.exit_code == 1 and result.stderr.contains("book.json is missing")
   })
 }
+
+test "whatever is in the folder, starting replaces only what its book can rebuild" with scenarios {
+  (good_book, blank_list) = (json.encode(book_with_streak()), list_for(Book.new()))
+  books: List<Text?> = [none, some(""), some("\{}"), some(good_book)]
+  lists: List<Text?> = [none, some(blank_list), some(list_for(book_with_streak())), some("by hand")]
+  (book, list) = (each(books), each(lists))
+  scenarios.run(main, autostart: false, () => {
+    if book is some(text) { write_file("academy/book.json", text) }
+    if list is some(text) { write_file("academy/handicaps.txt", text) }
+
+    // With no terminal, it stops as soon as it has opened the folder.
+    has_opened = run_command("academy").stderr.contains("can't use the terminal")
+    is_new = book is none and (list is none or list == blank_list)
+    expect has_opened == (book == good_book or is_new)
+    expect read_file("academy/book.json") == book
+    if has_opened {
+      expect read_file("academy/handicaps.txt")
+        == if is_new { blank_list } else { list_for(book_with_streak()) }
+    } else {
+      expect read_file("academy/handicaps.txt") == list
+    }
+  })
+}
