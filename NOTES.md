@@ -32,4 +32,4 @@ SPEC.md names the academy's own ladder, but doesn't give it. These are guesses, 
 - The pages' letter keys and `y` also answer to the Hangul letters on the same keys.
 - A preview ignores `y` for its first 0.3 seconds, so that keys typed ahead can't save it unseen.
 - Only one copy of the program can have a folder open. Ctrl-C discards an open form or preview.
-- The handicap list is written again at each start, so edits to that file are lost.
+- The handicap list is written again at each start, so edits to that file are lost. The program won't start if that fails, or if the book is missing from a folder whose list isn't blank.

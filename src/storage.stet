@@ -6,12 +6,27 @@ import ./academy { Academy }
 import ./book { Book }
 import ./handicap_list
 
+pub data LostBook {}
+
+pub LostBook is Shown {
+  fn text(self) -> LogLine {
+    "book.json is missing. Put it back, or move handicaps.txt away to start a new academy"
+  }
+}
+
 pub fn load_book(folder: Path) -> Book {
   saved = io.read("{folder}/book.json") catch io.Error { reason: :missing, .. } {
+    if has_used_list(folder) { fail LostBook {} }
     return Book.new()
   }
 
   json.decode_saved<Book>(saved)
+}
+
+// A folder in which nothing was ever confirmed has no list, or just the blank one.
+fn has_used_list(folder: Path) -> Bool {
+  list = io.read("{folder}/handicaps.txt") catch io.Error { reason: :missing, .. } { return false }
+  list != handicap_list.render(Academy(Book.new())).bytes
 }
 
 pub fn save_handicap_list(folder: Path, academy: Academy) {
