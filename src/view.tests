@@ -210,6 +210,14 @@ test "if only the list can't be written, the change is kept and the teacher is t
   expect storage.load_book(".") == desk.app.academy.book
 }
 
+test "a book that was replaced isn't reported as unsaved" {
+  var desk = Desk(book_with_streak())
+  Fs.syncs_before_failure = 1  // The new file is synced and renamed, and then its folder fails.
+  screen = desk.save("d")
+  expect storage.load_book(".").history.slips.size == 2
+  expect not screen.contains("nothing is saved yet") and screen.contains("Saved, but")
+}
+
 // Losing Mina's promotion moves her handicap against each of 40 pupils that she hasn't played.
 fn crowded_book() -> Book {
   var book = book_with_streak()
