@@ -3,6 +3,7 @@ import io
 import system { FakeDisk }
 import ./academy { Academy }
 import ./book { Book }
+import ./handicap_list
 import ./pupil { Profile }
 import ./samples { book_with, book_with_streak, december, game, jun, mina, seoyeon }
 import ./storage
@@ -216,6 +217,21 @@ test "a book that was replaced isn't reported as unsaved" {
   screen = desk.save("d")
   expect storage.load_book(".").history.slips.size == 2
   expect not screen.contains("nothing is saved yet") and screen.contains("Saved, but")
+}
+
+test "whichever step of a save fails, the screens agree with the folder" {
+  var desk = Desk(book_with_streak())
+  expect storage.save(".", desk.app.academy.value) == :saved
+  old_list = io.read_text("handicaps.txt")
+  Fs.failing_calls = [each(0..60)]
+  screen = desk.save("d")
+  Fs.failing_calls = []
+
+  (book, list) = (storage.load_book("."), io.read_text("handicaps.txt"))
+  expect book == desk.app.academy.book
+  expect screen.contains("Couldn't save") == (book == book_with_streak())
+  is_current = list == handicap_list.render(Academy(book))
+  expect is_current or (list == old_list and screen.contains("list is out of date"))
 }
 
 // Losing Mina's promotion moves her handicap against each of 40 pupils that she hasn't played.
