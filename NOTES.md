@@ -31,5 +31,6 @@ SPEC.md names the academy's own ladder, but doesn't give it. These are guesses, 
 - Names must differ by more than case. A pupil is never deleted. One who has left comes off the handicap list, and needs their full name on a late slip.
 - The pages' letter keys and `y` also answer to the Hangul letters on the same keys.
 - A preview ignores `y` for its first 0.3 seconds, so that keys typed ahead can't save it unseen.
+- If the disk fails once the book has been replaced, the change stands, with a warning. The list waits for the next save or start.
 - Only one copy of the program can have a folder open. Ctrl-C discards an open form or preview.
 - The handicap list is written again at each start, so edits to that file are lost. The program won't start if that fails, or if the book is missing from a folder whose list isn't blank.

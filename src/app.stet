@@ -105,6 +105,8 @@ pub fn App.confirm(edit self) {
   match storage.save(@folder, preview.outcome.value) {
     :saved => @notice = Line { text: "Saved, with the new handicap list.", tone: :good }
     :list_failed(reason) => @warn("Saved, but the handicap list is out of date: {reason}")
+    :book_unsynced(reason) =>
+      @warn("Saved, but a power cut could undo it, and the handicap list is out of date: {reason}")
     :book_failed(reason) => return @warn("Couldn't save: {reason}")
   }
 

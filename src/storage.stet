@@ -35,7 +35,12 @@ pub fn save_handicap_list(folder: Path, academy: Academy) {
   io.save("{folder}/handicaps.txt", handicap_list.render(academy))
 }
 
-pub type SaveResult = saved | book_failed(Text) | list_failed(Text)
+pub type SaveResult =
+  | saved
+  | book_failed(Text)
+  // The new book is in place, but a power cut could undo that, so the list wasn't written.
+  | book_unsynced(Text)
+  | list_failed(Text)
 
 pub fn save(folder: Path, academy: Academy) -> SaveResult {
   // The list is never ahead of the book.
@@ -44,10 +49,19 @@ pub fn save(folder: Path, academy: Academy) -> SaveResult {
   // Both files are made from this academy, and a failure is never passed off as a save.
   claim before save_book(_, book) { identical(book, academy.book) }
   claim before save_handicap_list(_, listed) { identical(listed, academy) }
-  claim (result is :book_failed(_)) == not save_book returned _
+  claim (result is :book_failed(_) | :book_unsynced(_)) == not save_book returned _
+  claim (result is :book_unsynced(_)) == holds_book returned true
   claim (result is :saved) == save_handicap_list returned _
 
-  save_book(folder, academy.book) catch e { return :book_failed("{e}") }
+  save_book(folder, academy.book) catch e {
+    // A save's last step comes after it has replaced the file.
+    return if holds_book(folder, academy.book) {
+      :book_unsynced("{e}")
+    } else {
+      :book_failed("{e}")
+    }
+  }
+
   save_handicap_list(folder, academy) catch e { return :list_failed("{e}") }
   :saved
 }
@@ -57,6 +71,10 @@ fn save_book(folder: Path, book: Book) {
   claim if succeeds { io.save returned _ }
 
   io.save("{folder}/book.json", json.encode(book))
+}
+
+fn holds_book(folder: Path, book: Book) -> Bool {
+  (load_book(folder) == book) catch _ { false }
 }
 
 // No slip, head start or announcement is lost or altered by the book's format.
