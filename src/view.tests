@@ -278,3 +278,10 @@ test "a drawn game is entered as one, and ends the streak" {
   _ = desk.press("y")
   expect storage.load_book(".").history.slips.map(slip => slip.notation()) == ["B+R", "Draw"]
 }
+
+test "a long name doesn't hide the stones on the Handicaps page" {
+  profile = Profile { name: "Hwang Seung-hyeon (year 3)", starting_rank: 13 }
+  var desk = Desk(book_with([]).after(:amend(seoyeon, profile)))
+  screen = desk.press("3")
+  expect screen.contains("(year 3), 17k") and screen.words().has("9")
+}
