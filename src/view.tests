@@ -4,8 +4,11 @@ import system { FakeDisk }
 import ./academy { Academy }
 import ./book { Book }
 import ./handicap_list
+import ./ladder { Rules }
 import ./pupil { Profile }
 import ./samples { book_with, book_with_streak, december, game, jun, mina, seoyeon }
+import ./score { Ending, HeadStart }
+import ./slip { Slip }
 import ./storage
 
 with Fs, Disk, FileInfo, FileControl = FakeDisk.new()
@@ -284,4 +287,21 @@ test "a long name doesn't hide the stones on the Handicaps page" {
   var desk = Desk(book_with([]).after(:amend(seoyeon, profile)))
   screen = desk.press("3")
   expect screen.contains("(year 3), 17k") and screen.words().has("9")
+}
+
+type NameLength = Int where 1 <= it <= 20
+
+test "no table cuts anything off at 80 columns" (
+  length: NameLength,
+  head_start: HeadStart,
+  ending: Ending,
+  rules: Rules,
+) {
+  name = each("a", "가", "Kim").repeat(length)
+  book = book_with([Slip { ..game(1, mina, seoyeon, :black), head_start, ending }])
+    .after(:amend(mina, Profile { name, starting_rank: 10 }))
+    .after(:set_rules(rules))
+
+  var desk = Desk(book)
+  for keys in ["1", "2", "3", left, left, left] { expect not desk.press(keys).contains("…") }
 }
