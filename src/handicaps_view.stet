@@ -34,7 +34,7 @@ pub fn page(edit app: App) {
     opponents.size,
     app.opponent_row,
     (row, column) => {
-      ui.label(handicap_list.row(academy, pupil, opponents[row])[column])
+      ui.text(handicap_list.row(academy, pupil, opponents[row])[column])
     },
   )
 }

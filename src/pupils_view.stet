@@ -25,7 +25,7 @@ pub fn page(edit app: App, now: SeoulTime) {
 
   app.pupil_row = ui.table_list("pupils", columns, roster.size, app.pupil_row, (row, column) => {
     content = cell(app.academy.value, roster[row], column)
-    ui.label(content.text, style: widgets.tone_style(content.tone))
+    ui.text(content.text, style: widgets.tone_style(content.tone))
   })
 
   pupil = roster[app.pupil_row]

@@ -30,7 +30,7 @@ pub fn page(edit app: App, now: SeoulTime) {
 
   // The latest game is at the top.
   app.slip_row = ui.table_list("slips", columns, count, app.slip_row, (row, column) => {
-    ui.label(cell(app.academy.value, count - 1 - row, column))
+    ui.text(cell(app.academy.value, count - 1 - row, column))
   })
 
   index = count - 1 - app.slip_row
