@@ -116,3 +116,16 @@ test "whatever is in the folder, starting replaces only what its book can rebuil
     }
   })
 }
+
+test "Alt with an editing key keeps the form, and Esc alone discards it" with scenarios {
+  key = each("b", "d", "f", "\x7f")
+  scenarios.run(main, autostart: false, () => {
+    write_file("academy/book.json", json.encode(book_with_streak()))
+    program = start()
+    press(program, "n\r1530\rMina", "Mina, 20k")
+    program.type_text("\x1b{key}")
+    _ = tasks.sleep(1s)
+    expect screen(program).contains("New slip") and screen(program).contains("1530")
+    press(program, "\x1b", "Head start used")
+  })
+}
