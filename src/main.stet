@@ -26,9 +26,8 @@ claim never uses files except [files.read, lock_folder, storage.save, storage.sa
 
 // Takes over the terminal, runs the view until it ends, and then puts the terminal back.
 fn run_on_screen(edit app: App) -> ui.Ending {
-  options = ui.Options { uses_alt: false }
   (ending, received) = terminal.full_screen(time_to_stop, screen => with ScreenIo = screen.io() {
-    ui.run(edit app, options, (edit draft, edit provider) => with ui.View = edit provider {
+    ui.run(edit app, (edit draft, edit provider) => with ui.View = edit provider {
       view.show(edit draft, SeoulTime.at(Clock.now()))
     })
   })

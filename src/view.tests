@@ -27,6 +27,7 @@ fn Desk.new(take book: Book) -> Desk {
 }
 
 // Presses these keys all at once, and returns the screen once the teacher has had a second to look.
+// An Esc among them is a key of its own, and never Alt.
 fn Desk.press(edit self, keys: Str) -> Text {
   @session.send_keys(keys, uses_alt: false)
   _ = @screen()
