@@ -59,6 +59,11 @@ pub fn App.submit(edit self, now: SeoulTime) -> Field? {
     }
   }
 
+  // A slip that passes its checks isn't dropped.
+  claim if old @form is some(:slip(typed)) and typed.to_change(old @academy.book, now) succeeds {
+    App.propose called
+  }
+
   form = @form else panic("only an open form is submitted")
   change = match form {
     :slip(slip) => slip.to_change(@academy.book, now)
@@ -75,6 +80,11 @@ pub fn App.submit(edit self, now: SeoulTime) -> Field? {
 
 pub fn App.propose(edit self, take change: Change) {
   claim if old @preview is none and @preview is some(shown) { shown.change == change }
+
+  // Whatever the book accepts is previewed.
+  claim if @academy.book.after(change) succeeds {
+    @preview is some(shown) and shown.change == change
+  }
 
   @is_preview_shown = false
   @preview = Preview(@academy.value, change) catch refusal {

@@ -26,6 +26,9 @@ claim never uses files except [files.read, lock_folder, storage.save, storage.sa
 
 // Takes over the terminal, runs the view until it ends, and then puts the terminal back.
 fn run_on_screen(edit app: App) -> ui.Ending {
+  // Once the screens are up, the handicap list too is written only by confirming a preview.
+  claim never uses files except [App.confirm]
+
   (ending, received) = terminal.full_screen(time_to_stop, screen => with ScreenIo = screen.io() {
     ui.run(edit app, (edit draft, edit provider) => with ui.View = edit provider {
       view.show(edit draft, SeoulTime.at(Clock.now()))

@@ -31,6 +31,7 @@ fn has_used_list(folder: Path) -> Bool {
 
 pub fn save_handicap_list(folder: Path, academy: Academy) {
   claim before io.save(_, written, _) { written == handicap_list.render(academy).bytes }
+  claim if succeeds { io.save returned _ }
 
   io.save("{folder}/handicaps.txt", handicap_list.render(academy))
 }
