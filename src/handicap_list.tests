@@ -1,4 +1,6 @@
+import ./edits { Edit, saves }
 import ./pupil { Profile }
+import ./rank { rank_text }
 import ./samples { book_with_announcement, minho }
 
 test "the list has announced ranks and every pair, without pupils who have left" {
@@ -21,4 +23,32 @@ test "the list has announced ranks and every pair, without pupils who have left"
       v Mina  Mina takes 2 stones  komi 0.5  no games yet
 
     """
+}
+
+test "each section has the handicap of every other pupil who attends" (edits: List<Edit>) {
+  for saved in saves(edits) {
+    (book, standings) = (saved.after, saved.after.standings())
+    sections = render(Academy(book)).split_text("\n\n").map(section => "{section}")
+    for pupil in 0..4 {
+      heading = "{book.name(pupil)}, {rank_text(book.pupils[pupil].rank())}\n"
+      found = sections.first_where(section => section.starts_with(heading))
+      expect (found is not none) == book.pupils[pupil].profile.is_attending
+
+      own = found else continue
+      rows = own.lines()[1..].map(line => line.words().list().join(" "))
+      expect rows.size == book.pupils.count(other => other.profile.is_attending) - 1
+      for opponent in 0..4 {
+        if opponent == pupil or not book.pupils[opponent].profile.is_attending { continue }
+        step = standings.pairing(pupil, opponent).step
+        weaker = book.name(if step < 0 { opponent } else { pupil })
+        terms = match step.abs() {
+          0 => "even komi 6.5"
+          1 => "{weaker} takes Black komi 0.5"
+          stones => "{weaker} takes {stones} stones komi 0.5"
+        }
+
+        expect rows.any(line => line.starts_with("v {book.name(opponent)} {terms} "))
+      }
+    }
+  }
 }

@@ -306,3 +306,15 @@ test "no table cuts anything off at 80 columns" (
   var desk = Desk(book)
   for keys in ["1", "2", "3", left, left, left] { expect not desk.press(keys).contains("…") }
 }
+
+test "any text in any field gives a preview or a message" (at: u8, text: Text) {
+  var desk = Desk(book_with_streak())
+  _ = desk.press(each("n\r1530\rmina\rj\r0\r6.5\r\r45\r5\r41\r3\rw", "2\r", "4\r"))
+  _ = desk.press(down.repeat(at % 13) + erase)
+  desk.session.send_event(:paste(text))
+  _ = desk.press(submit)
+  expect (desk.app.preview is none) == (desk.app.notice is not none)
+  if desk.app.preview?.outcome.book is some(previewed) {
+    expect desk.press("y").contains("Saved") and storage.load_book(".") == previewed
+  }
+}
