@@ -6,6 +6,16 @@ SPEC.md names the academy's own ladder, but doesn't give it. These are guesses, 
 - **Which wins qualify?** Those won with no more help than the two pupils' ranks call for.
 - **What if a game wasn't played at the ladder's handicap,** as happens after a late slip? The win adds to a streak unless the winner had more help than the ladder called for. A loss or a draw always ends a streak.
 - **What follows an announced promotion that the games no longer support?** The pupil keeps the rank, and their next qualifying wins make up the shortfall before any count toward another.
+- **Should that rank still set their handicaps?** It doesn't. If a slip takes away the wins behind Mina's announced 19k, the list still says 19k, but she goes back to playing even with a 20k whom she hasn't met. Using the announced rank would make standings depend on when slips came in.
+- **Should a win at the listed handicap always qualify?** It may not. A pair's handicap stays after a promotion, so a new 19k who wins a listed even game against a 20k gets nothing toward 18k. Either such wins could qualify, or a promotion could move the pair.
+- **Should a win qualify when the ranks are more than nine apart?** It does, so a 1d can reach 2d by beating a 30k at nine stones.
+
+SPEC.md doesn't settle these either.
+- **Should a preview show a new pupil's first handicaps, or an unplayed pair in which one has left?** It shows neither. Each would add a line for every opponent.
+- **Does anyone play simultaneous games?** They have to be entered a minute apart.
+- **Should the program open when it can't write the handicap list,** as on a full disk? It refuses, and says why. It could open with a warning.
+- **Should a form's choices take capitals and Hangul?** They take only the small Latin letter, Space and the arrows.
+- **Does a teacher need the dates of old promotions?** At 80 columns, the Pupils page has room for the latest three.
 
 ## Rules that must always hold
 1. A score is exact to the half point, and no slip is accepted with a winner that its count contradicts.
@@ -27,7 +37,6 @@ SPEC.md names the academy's own ladder, but doesn't give it. These are guesses, 
 - Handicaps stop at nine stones, and ranks run from 30k to 9d. Nobody is demoted for losing.
 - Promotions are announced one rank at a time. One that's withdrawn but still earned becomes ready to announce again.
 - A change to a starting rank or to the ladder's numbers applies to the whole history.
-- A preview leaves out a new pupil's first handicaps, and that of a pair who have never played if one of them has left.
 - Names must differ by more than case. A pupil is never deleted. One who has left comes off the handicap list, and needs their full name on a late slip.
 - The pages' letter keys and `y` also answer to the Hangul letters on the same keys.
 - A preview ignores `y` for its first 0.3 seconds, so that keys typed ahead can't save it unseen.
