@@ -106,6 +106,14 @@ fn streak_words(book: Book, pupil: PupilId, opponent: PupilId) -> Text {
 }
 
 test "a preview gives each handicap and streak that moves, and no other" (edits: List<Edit>) {
+  check_handicap_lines(edits)
+}
+
+test "a name can begin with another and a colon" {
+  check_handicap_lines([:amend(seoyeon, 0, false), :remove(0), :enroll("서연: "), :set_rules(1, 1)])
+}
+
+fn check_handicap_lines(edits: [Edit]) {
   for saved in saves(edits) {
     lines = previewed(saved.before, saved.change).lines()
     (before, after) = (saved.before.standings(), saved.after.standings())
@@ -115,7 +123,12 @@ test "a preview gives each handicap and streak that moves, and no other" (edits:
       (had_met, have_met) =
         (before.have_played(pupil, opponent), after.have_played(pupil, opponent))
       both_attend = [pupil, opponent].all(id => saved.after.pupils[id].profile.is_attending)
-      found = lines.find_where(line => line.starts_with("{one} and {other}: "))
+      newcomers = saved.after.pupils[4..]
+      found = lines.find_where(line => {
+        line.starts_with("{one} and {other}: ")
+          and not newcomers.any(added => line.starts_with("{one} and {added.profile.name}: "))
+      })
+
       expect (found is not none)
         == (had_met != have_met or (was != now and (have_met or both_attend)))
 
