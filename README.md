@@ -35,7 +35,7 @@ NOTES.md has the finer points.
 - **Changes to the book.** Each change does its own job and nothing else. A recorded slip and its head start stay until that slip is corrected or deleted, and then the old one is gone. An announcement adds one earned rank, a withdrawal takes back that pupil's latest, and no other change touches announcements. No pupil has two for one rank. Starting ranks and the ladder's numbers change only when they're edited. The forms for those two are only tested.
 - **The ladder.** For any history, every earned rank, count of wins, promotion date, handicap and streak is the one that the ladder gives, as it's written out in src/ladder_spec.stet. That covers which wins count, at any head start, and who is credited. A game leaves other pupils' progress alone, and other pairs that have played. Nobody is demoted by a game, or promoted on games that they didn't win. Once a pair has played, a game moves their handicap by one step at most, and only against a pupil who has just won a full streak.
 - **The preview.** It has a line for every handicap that the change moves, unless the pair has never played and one of them has left. It has one for every promotion that's earned, lost or dated differently, every change in a count of qualifying wins, and every announced rank whose shortfall is new or different. The wording is only tested, including which pupil is said to take the stones. So are the lines about the change itself, streaks and games that are judged again, and that nothing is reported which didn't change.
-- **Saving.** The book changes and is saved only by confirming a preview, which is always a preview of the current book. After the start, nothing else writes the handicap list either. What's written is the previewed book, and its JSON reads back as the same book. It has to have been marked as shown, and that mark never carries over to another preview. That it's marked only once it's on screen is only tested, as are the files' names and the text of the handicap list.
+- **Saving.** The book changes and is saved only by confirming a preview, which is always a preview of the current book. After the start, nothing else writes the handicap list either. What's written is the previewed book, and its JSON reads back as the same book. A preview can't be confirmed until it's marked as shown, and that mark never carries over to another. That it's marked only once it's on screen is only tested, as are the files' names and the text of the handicap list.
 
 Claims about a result cover the calls that return. That the program doesn't panic is only tested. Unicode's rules for comparing names come from Stet's library.
 
