@@ -24,15 +24,28 @@ pub spec fn won_within(game: Slip, pupil: Int, due: Int) -> Bool {
 
 pub spec fn rank_gap(own: Int, opponent: Int) -> Int { max(-9, min(opponent - own, 9)) }
 
-// The game counts toward the pupil's promotion, given the ranks that its players had before it.
-pub spec fn qualifies(game: Slip, pupil: Int, black_rank: Int, white_rank: Int) -> Bool {
+// The game counts toward the pupil's promotion, given the ranks that its players had before it, and
+// the step that their handicap then gave Black.
+pub spec fn qualifies(
+  game: Slip,
+  pupil: Int,
+  black_rank: Int,
+  white_rank: Int,
+  black_due: Int,
+) -> Bool {
   own = if game.black == pupil { black_rank } else { white_rank }
   opponent = if game.black == pupil { white_rank } else { black_rank }
-  own < top_rank and won_within(game, pupil, rank_gap(own, opponent))
+  due = if game.black == pupil { black_due } else { -black_due }
+  own < top_rank and won_within(game, pupil, max(due, rank_gap(own, opponent)))
 }
 
 // A pair of pupils as the first of them sees it. A negative streak is the opponent's.
 pub spec data Pair { step: Int, streak: Int }
+
+// A pair that hasn't played.
+spec fn Pair.new(own: Earned, opponent: Earned) -> Pair {
+  Pair { step: rank_gap(own.rank, opponent.rank), streak: 0 }
+}
 
 // A pair after a game between them.
 pub spec fn Pair.after(self, game: Slip, pupil: Int, opponent: Int, rules: Rules) -> Pair {
@@ -73,7 +86,9 @@ pub spec fn Record.earned(self, pupil: Int, count: Int) -> Earned {
 
   was = @earned(pupil, count - 1)
   (black, white) = (@earned(game.black, count - 1), @earned(game.white, count - 1))
-  if qualifies(game, pupil, black.rank, white.rank) { was.after_win(game, @rules) } else { was }
+  pair = @played_pair(game.black, game.white, count - 1) else Pair.new(black, white)
+  if not qualifies(game, pupil, black.rank, white.rank, pair.step) { return was }
+  was.after_win(game, @rules)
 }
 
 // Returns none for a pair that hasn't played.
@@ -84,15 +99,13 @@ pub spec fn Record.played_pair(self, pupil: Int, opponent: Int, count: Int) -> P
   game = try @games.get(count - 1)
   was = @played_pair(pupil, opponent, count - 1)
   if not is_between(game, pupil, opponent) { return was }
-  (was else @new_pair(pupil, opponent, count - 1)).after(game, pupil, opponent, @rules)
-}
-
-spec fn Record.new_pair(self, pupil: Int, opponent: Int, count: Int) -> Pair {
-  Pair { step: rank_gap(@earned(pupil, count).rank, @earned(opponent, count).rank), streak: 0 }
+  pair = was else Pair.new(@earned(pupil, count - 1), @earned(opponent, count - 1))
+  pair.after(game, pupil, opponent, @rules)
 }
 
 pub spec fn Record.pair(self, pupil: Int, opponent: Int, count: Int) -> Pair {
-  @played_pair(pupil, opponent, count) else @new_pair(pupil, opponent, count)
+  @played_pair(pupil, opponent, count)
+    else Pair.new(@earned(pupil, count), @earned(opponent, count))
 }
 
 // Whichever wins qualify, nobody is demoted, and nobody is promoted on games that they didn't win.

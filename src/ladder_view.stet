@@ -22,7 +22,8 @@ pub fn page(edit app: App) {
 
     topic("Promotions", [
       "A pupil earns the next rank with {quota}.",
-      "A win qualifies unless the winner had more help than the ranks call for.",
+      "A win qualifies unless the winner had more help than the pair's handicap",
+      "and more than their ranks call for. Staying within either one is enough.",
       "Once a promotion is announced, only a teacher can withdraw it.",
     ])
   })

@@ -55,3 +55,19 @@ pub fn book_with_streak() -> Book {
 pub fn book_with_announcement() -> Book {
   book_with_streak().after(:announce(mina, december(6).date()))
 }
+
+// Returns a game of the lesson on 4 January 2027, which was won by resignation.
+pub fn game_at(clock: Str, black: PupilId, white: PupilId, winner: Color, step: Step = 0) -> Slip {
+  played = SeoulTime.read("2027-01-04 {clock}") else panic("that's a time")
+  Slip { ..game(1, black, white, winner, step), played }
+}
+
+// Mina and Jun start at 20k, and she wins even games at 13:00, 14:00 and 15:00.
+pub fn book_with_lesson(rules: Rules = Rules {}) -> Book {
+  var book = book_with([]).after(:set_rules(rules))
+  for clock in ["13:00", "14:00", "15:00"] {
+    book = book.after(:record(game_at(clock, mina, jun, :black)))
+  }
+
+  book
+}

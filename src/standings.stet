@@ -117,17 +117,18 @@ fn Standings.judge(self, slip: Slip) -> Ruling {
   claim result.adds_to_streak
     == (won_within(slip, slip.black, black_due) or won_within(slip, slip.white, -black_due))
   claim result.qualifies == any pupil in [slip.black, slip.white] {
-    qualifies(slip, pupil, @earned(slip.black).rank, @earned(slip.white).rank)
+    qualifies(slip, pupil, @earned(slip.black).rank, @earned(slip.white).rank, black_due)
   }
 
   due = @pairing(slip.black, slip.white).step
   color = slip.winner() else return Ruling { due }
   (winner, loser) = (slip.player(color), slip.opponent(color))
+  is_within_handicap = is_within(slip.head_start, color, @pairing(winner, loser).step)
+  is_within_ranks = is_within(slip.head_start, color, @rank_step(winner, loser))
   Ruling {
     due,
-    adds_to_streak: is_within(slip.head_start, color, @pairing(winner, loser).step),
-    qualifies: @progress[winner].rank < top_rank
-      and is_within(slip.head_start, color, @rank_step(winner, loser)),
+    adds_to_streak: is_within_handicap,
+    qualifies: @progress[winner].rank < top_rank and (is_within_handicap or is_within_ranks),
   }
 }
 
@@ -137,12 +138,13 @@ fn Standings.play(edit self, slip: Slip, rules: Rules) {
   spec was = old self
   spec black_rank = was.progress[slip.black].rank
   spec white_rank = was.progress[slip.white].rank
+  spec black_due = was.pair(slip.black, slip.white).step
 
   // A qualifying win is credited to its winner, and nobody else's progress changes.
   claim @progress.size == was.progress.size
   claim every pupil in 0..@progress.size {
     @earned(pupil)
-      == if qualifies(slip, pupil, black_rank, white_rank) {
+      == if qualifies(slip, pupil, black_rank, white_rank, black_due) {
         was.earned(pupil).after_win(slip, rules)
       } else {
         was.earned(pupil)

@@ -52,11 +52,11 @@ test "the eighth qualifying win earns a promotion, whatever is lost in between" 
     == Progress { rank: 11, promotions: [Promotion { rank: 11, earned: december(9) }] }
 }
 
-test "a win with more help than the ranks call for doesn't qualify" {
+test "a win with more help than both the handicap and the ranks call for doesn't qualify" {
   expect series("W", 3, [10, 12]).progress[mina].wins == 0
   expect series("W", 2, [10, 12]).progress[mina].wins == 1
 
-  // Once she's promoted, an even game with Jun is too easy.
+  // Once their handicap has moved and she's promoted, an even game with Jun is too easy.
   expect series("W".repeat(9)).progress[mina].wins == 0
 }
 
@@ -150,10 +150,12 @@ fn Model.play(edit self, slip: Slip, won_by: Color?) -> Ruling {
 
   (winner, loser, sign) = if color is :black { (black, white, 1) } else { (white, black, -1) }
   used = stones_worth[head_start.stones] + 1 - head_start.komi_halves
+  exceeds_handicap = sign * used > sign * step_worth(due)
+  exceeds_ranks = sign * used > sign * step_worth(gap)
   ruling = Ruling {
     due,
-    adds_to_streak: sign * used <= sign * step_worth(due),
-    qualifies: sign * used <= sign * step_worth(gap) and @rank(winner) < 38,
+    adds_to_streak: not exceeds_handicap,
+    qualifies: not (exceeds_handicap and exceeds_ranks) and @rank(winner) < 38,
   }
 
   if ruling.qualifies { @total[winner] += 1 }

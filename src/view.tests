@@ -6,8 +6,11 @@ import ./book { Book }
 import ./handicap_list
 import ./ladder { Rules }
 import ./pupil { Profile }
-import ./samples { book_with, book_with_streak, december, game, jun, mina, seoyeon }
+import ./samples {
+  book_with, book_with_lesson, book_with_streak, december, game, game_at, jun, mina, seoyeon,
+}
 import ./score { Ending, HeadStart }
+import ./seoul_time { SeoulTime }
 import ./slip { Slip }
 import ./storage
 
@@ -20,7 +23,7 @@ const left = "\x1b[D"
 const submit = "\x13"
 const erase = "\x15"
 
-type Desk { app: App, session: ui.Session }
+type Desk { app: App, session: ui.Session, now: SeoulTime = december(20) }
 
 fn Desk.new(take book: Book) -> Desk {
   Desk { app: App(".", Academy(book)), session: ui.Session.new((80, 24)) }
@@ -42,9 +45,7 @@ fn Desk.save(edit self, keys: Str) -> Text {
 }
 
 fn Desk.screen(edit self) -> Text {
-  @session
-    .render((edit provider) => with ui.View = edit provider { show(edit @app, december(20)) })
-    .text()
+  @session.render((edit provider) => with ui.View = edit provider { show(edit @app, @now) }).text()
 }
 
 test "a pupil is saved only when the preview is confirmed" {
@@ -99,6 +100,22 @@ test "a late slip is previewed, and then listed where it was played" {
   expect screen.contains("Replayed 2 later games") and screen.contains("Jun takes Black → even")
   expect screen.contains("recorded as it was played") and Fs.files.is_empty()
   expect desk.press("y").contains("2 stones, komi 0.5 *") and desk.app.slip_row == 2
+}
+
+test "a late slip that undoes a handicap takes back the credit for a win at it" {
+  last = game_at("16:00", jun, mina, :black, 1)
+  var desk = Desk { ..Desk(book_with_lesson().after(:record(last))), now: last.played }
+  screen = desk.press("n\r1330\rmina\rj\r0\r6.5\rb\rw\r")
+  expect screen.contains("2027-01-04 16:00 Jun (B) v Mina (W), no stones, komi 0.5, B+R")
+  expect screen.contains("was: Ladder: Jun takes Black. Counts for streak and promotion.")
+  expect screen.contains("now: Ladder: even. Counts for neither streak nor promotion.")
+
+  _ = desk.press("y")
+  saved = Academy(storage.load_book("."))
+  expect saved.handicap_text(mina, jun) == "even" and saved.streak_text(mina, jun) == "no streak"
+  expect saved.progress_text(jun) == "1 of 8 toward 19k"
+  expect saved.progress_text(mina) == "3 of 8 toward 19k"
+  expect saved.book.history.slips.last() == last
 }
 
 test "the selected slip is the one that's corrected or deleted" {
