@@ -24,6 +24,7 @@ To try it, enroll Mina and Jun, both 20k. Press `1` and `n`, and enter a game fr
 - The handicap's steps are an even game (komi 6.5), Black with komi 0.5, and then 2 to 9 stones with komi 0.5. A pair starts with one step for each rank between them.
 - Three wins in a row move the pair one step against the winner. A win counts unless the winner had more help than the pair's handicap. A loss or a draw ends a streak.
 - Eight qualifying wins earn the next rank. A win qualifies unless the winner had more help than the pair's handicap *and* more than the two ranks call for. Staying within either one is enough. Both are taken as they stood just before the game.
+- A win never qualifies if the winner's earned rank just before the game is 9d, or is ten or more above the loser's, whatever the head start. It counts for the streak like any other.
 - A pupil holds the new rank once a teacher announces it. If a later change takes away the wins behind it, the rank stands, and the Pupils page says how many wins it's short.
 
 NOTES.md has the finer points.

@@ -1,4 +1,6 @@
 import ./ladder { Rules }
+import ./pupil { Profile }
+import ./rank { parse_rank }
 import ./samples { book_with_announcement, book_with_lesson, book_with_streak, game_at, jun, mina }
 
 test "a promotion is due, then settled, and unsupported if a win is taken away" {
@@ -33,4 +35,41 @@ test "a win beyond the pair's handicap qualifies if it's within their ranks" {
   academy = Academy(book_with_lesson().after(:record(game_at("16:00", mina, jun, :black))))
   expect academy.ruling_text(3) == "Ladder: Jun takes Black. Counts for promotion, not streak."
   expect academy.progress_text(mina) == "4 of 8 toward 19k"
+}
+
+const hana = 0
+const bo = 1
+
+fn hana_and_bo(bo_rank: Str, rules: Rules = Rules {}) -> Book {
+  var book = Book.new().after(:set_rules(rules))
+  for (name, rank) in [("Hana", "1d"), ("Bo", bo_rank)] {
+    starting_rank = parse_rank(rank) else panic("that's a rank")
+    book = book.after(:enroll(Profile { name, starting_rank }))
+  }
+
+  book
+}
+
+test "ten ranks apart, both pupils' wins count for the streak, but only the weaker's qualify" {
+  book = hana_and_bo("10k")
+    .after(:record(game_at("13:00", bo, hana, :white, 9)))
+    .after(:record(game_at("14:00", bo, hana, :black, 9)))
+
+  academy = Academy(book)
+  expect academy.ruling_text(0) == "Ladder: Bo takes 9 stones. Counts for streak, not promotion."
+  expect academy.ruling_text(1) == "Ladder: Bo takes 9 stones. Counts for streak and promotion."
+  expect academy.progress_text(hana) == "0 of 8 toward 2d"
+  expect academy.progress_text(bo) == "1 of 8 toward 9k"
+}
+
+test "a promotion can put an opponent ten ranks below, whether or not it's announced" {
+  first = game_at("13:00", bo, hana, :white, 9)
+  var book = hana_and_bo("9k", Rules { wins_to_promote: 1 }).after(:record(first))
+  expect Academy(book).rank_status(hana) == :promotion_due(31)
+  if each(false, true) { book = book.after(:announce(hana, first.played.date())) }
+
+  academy = Academy(book.after(:record(game_at("14:00", bo, hana, :white, 9))))
+  expect academy.ruling_text(1) == "Ladder: Bo takes 9 stones. Counts for streak, not promotion."
+  expect academy.progress_text(hana) == "0 of 1 toward 3d"
+  expect academy.streak_text(hana, bo) == "Hana 2 of 3"
 }

@@ -38,6 +38,14 @@ pub fn Pairing.after_win(self, is_counted: Bool, rules: Rules) -> Pairing {
   Pairing { step: nearest_step(@step - 1) }
 }
 
+// Beating a pupil who is this many ranks weaker, or more, earns nothing.
+pub const mismatch_ranks = 10
+
+// If this is false for two earned ranks, no head start makes the win qualify.
+pub fn can_qualify(winner: Rank, loser: Rank) -> Bool {
+  winner < top_rank and winner - loser < mismatch_ranks
+}
+
 pub data Promotion { rank: Rank, earned: SeoulTime }
 
 // What a pupil's games have earned, whether or not it has been announced.

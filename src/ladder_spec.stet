@@ -36,7 +36,9 @@ pub spec fn qualifies(
   own = if game.black == pupil { black_rank } else { white_rank }
   opponent = if game.black == pupil { white_rank } else { black_rank }
   due = if game.black == pupil { black_due } else { -black_due }
-  own < top_rank and won_within(game, pupil, max(due, rank_gap(own, opponent)))
+  own < top_rank
+    and own < opponent + 10
+    and won_within(game, pupil, max(due, rank_gap(own, opponent)))
 }
 
 // A pair of pupils as the first of them sees it. A negative streak is the opponent's.

@@ -1,6 +1,7 @@
 // The page that explains the ladder, and the form for its numbers.
 import extra/term_ui as ui
 import ./app { App }
+import ./ladder { mismatch_ranks }
 import ./rules_form { RulesForm }
 import ./widgets
 
@@ -24,6 +25,8 @@ pub fn page(edit app: App) {
       "A pupil earns the next rank with {quota}.",
       "A win qualifies unless the winner had more help than the pair's handicap",
       "and more than their ranks call for. Staying within either one is enough.",
+      "A win never qualifies if the winner's earned rank is 9d, or is {mismatch_ranks} or more",
+      "ranks above the loser's, whatever the head start.",
       "Once a promotion is announced, only a teacher can withdraw it.",
     ])
   })

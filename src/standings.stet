@@ -2,9 +2,9 @@
 // when slips came in.
 import ./handicap { Step, is_within, step_for_ranks }
 import ./history { History, entry_order_is_forgotten }
-import ./ladder { Pairing, Progress, Rules }
+import ./ladder { Pairing, Progress, Rules, can_qualify }
 import ./ladder_spec { Earned, Pair, Record, is_between, qualifies, rank_gap, won, won_within }
-import ./rank { Rank, top_rank }
+import ./rank { Rank }
 import ./slip { PupilId, Slip }
 
 // How the ladder judged one game.
@@ -128,7 +128,8 @@ fn Standings.judge(self, slip: Slip) -> Ruling {
   Ruling {
     due,
     adds_to_streak: is_within_handicap,
-    qualifies: @progress[winner].rank < top_rank and (is_within_handicap or is_within_ranks),
+    qualifies: can_qualify(@progress[winner].rank, @progress[loser].rank)
+      and (is_within_handicap or is_within_ranks),
   }
 }
 

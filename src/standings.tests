@@ -60,6 +60,19 @@ test "a win with more help than both the handicap and the ranks call for doesn't
   expect series("W".repeat(9)).progress[mina].wins == 0
 }
 
+test "a win from ten or more ranks above never qualifies, whatever the head start" {
+  step = each(0..=9)
+  expect series("L", step, [0, each(10, 11, 30)]).progress[jun].wins == 0
+  expect series("W", step, [each(10, 11, 30), 0]).progress[mina].wins == 0
+  expect series("L", 9, [0, 9]).progress[jun].wins == 1
+}
+
+test "the gap closes when the weaker pupil earns a rank" {
+  // Jun wins four games, but only the last comes after Mina's eighth win.
+  standings = series("WWL".repeat(4), 9, [0, 10])
+  expect standings.progress[mina].rank == 1 and standings.progress[jun].wins == 1
+}
+
 test "a promotion moves only the handicaps of pairs that haven't played" {
   standings = series("WL".repeat(8), 0, [10, 10, 10])
   expect standings.pairing(mina, seoyeon).step == -1
@@ -152,10 +165,11 @@ fn Model.play(edit self, slip: Slip, won_by: Color?) -> Ruling {
   used = stones_worth[head_start.stones] + 1 - head_start.komi_halves
   exceeds_handicap = sign * used > sign * step_worth(due)
   exceeds_ranks = sign * used > sign * step_worth(gap)
+  is_barred = @rank(winner) == 38 or @rank(winner) >= @rank(loser) + 10
   ruling = Ruling {
     due,
     adds_to_streak: not exceeds_handicap,
-    qualifies: not (exceeds_handicap and exceeds_ranks) and @rank(winner) < 38,
+    qualifies: not (exceeds_handicap and exceeds_ranks) and not is_barred,
   }
 
   if ruling.qualifies { @total[winner] += 1 }

@@ -161,6 +161,17 @@ test "new numbers for the ladder are previewed against the whole history" {
   expect desk.press("y").contains("after 4 wins in a row")
 }
 
+test "the Ladder page gives both rules for qualifying, and fits even under a notice" {
+  var desk = Desk(book_with_streak())
+  screen = desk.save("4\r{erase}9999\r{erase}9999\r")
+  expect screen.contains("Saved") and screen.contains("The steps are even")
+  expect screen.contains("only a teacher can withdraw it.") and not screen.contains("…")
+
+  words = screen.replace("│", " ").words().list().join(" ")
+  expect words.contains("more help than the pair's handicap and more than their ranks call for")
+  expect words.contains("never qualifies if the winner's earned rank is 9d, or is 10 or more ranks")
+}
+
 test "whatever is pressed, the book changes only to what was previewed" (choices: List<u8>) {
   var desk = Desk(book_with_streak())
   expect storage.save(".", desk.app.academy.value) == :saved
