@@ -27,6 +27,8 @@ To try it, enroll Mina and Jun, both 20k. Press `1` and `n`, and enter a game fr
 - A win never qualifies if the winner's earned rank just before the game is 9d, or is ten or more above the loser's, whatever the head start. It counts for the streak like any other.
 - A pupil holds the new rank once a teacher announces it. If a later change takes away the wins behind it, the rank stands, and the Pupils page says how many wins it's short.
 
+These rules apply to the whole history, even in a book that was saved under earlier ones. Its slips and announcements stay as they are, but its standings may change, so print the list again after the first start.
+
 NOTES.md has the finer points.
 
 ## What's proved
