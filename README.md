@@ -15,7 +15,7 @@ The folder `academy` is created if it's missing. It holds `book.json`, which is 
 | `3` | Handicaps | Left and Right go from pupil to pupil. |
 | `4` | Ladder | Enter changes the length of a streak, and the wins that earn a promotion. |
 
-In a form, Enter, Tab, Up and Down move between fields, and Space or a first letter makes a choice. Enter on the last field, or Ctrl-S anywhere, checks the form and opens the preview. There `y` saves and Esc goes back. `q` quits from any page.
+In a form, Enter, Tab, Up and Down move between fields, and Space or a first letter makes a choice. That letter can be small, a capital, or the Hangul letter on the same key. Enter on the last field, or Ctrl-S anywhere, checks the form and opens the preview. There `y` saves and Esc goes back. `q` quits from any page.
 
 To try it, enroll Mina and Jun, both 20k. Press `1` and `n`, and enter a game from yesterday at 16:00, with Mina as Black, 0 stones and komi 6.5. Give Black 45 territory and 5 captures, and White 41 and 3. If you mark Black as the winner, the form answers "The slip says Black, but the result is W+0.5."
 

@@ -6,12 +6,14 @@ import ./book { Book }
 import ./handicap_list
 import ./ladder { Rules }
 import ./pupil { Profile }
+import ./pupil_form { PupilForm }
 import ./samples {
   book_with, book_with_lesson, book_with_streak, december, game, game_at, jun, mina, seoyeon,
 }
 import ./score { Ending, HeadStart }
 import ./seoul_time { SeoulTime }
 import ./slip { Slip }
+import ./slip_form { SlipForm }
 import ./storage
 
 with Fs, Disk, FileInfo, FileControl = FakeDisk.new()
@@ -73,6 +75,41 @@ test "a pupil who leaves comes off the handicap list" {
   var desk = Desk(book_with([]))
   expect desk.save("2{down}\r\r\rh\r").contains("has left")
   expect not Fs.files["handicaps.txt"].contains("Mina")
+}
+
+test "a choice is made by its small letter, its capital or the Hangul letter on that key" {
+  (ending, winner, attendance) = ("n{down.repeat(6)}", "n{down.repeat(11)}", "2n{down}{down}")
+  (to_field, letters, title) = each(
+    ("{ending} ", "cCㅊ", "Counted"),
+    (ending, "bBㅠ", "Black resigned"),
+    (ending, "wWㅈ", "White resigned"),
+    (winner, "bBㅠ", "Black"),
+    (winner, "wWㅈ", "White"),
+    (winner, "dDㅇ", "Draw"),
+    ("{attendance} ", "aAㅁ", "Attending"),
+    (attendance, "hHㅗ", "Has left"),
+  )
+
+  var desk = Desk(book_with([]))
+  expect not desk.press(to_field).contains("(x) {title}  ")
+  expect desk.press("{each(letters.char_list())}").contains("(x) {title}  ")
+}
+
+test "a text field takes the choices' letters as text" {
+  letters = each("cbwdah", "CBWDAH", "ㅊㅠㅈㅇㅁㅗ")
+  var desk = Desk(book_with([]))
+  _ = desk.press("n\r\r{letters}")
+  expect desk.app.form == some(:slip(SlipForm { date: "2026-12-20", black: letters }))
+  _ = desk.press("{escape}2n{letters}")
+  expect desk.app.form == some(:pupil(PupilForm { name: letters }))
+}
+
+test "the pages' letter keys answer to Hangul" {
+  var desk = Desk(book_with_streak())
+  expect desk.press("ㅜ").contains("New slip")
+  expect desk.press("{escape}ㅇ").contains("Remove: ")
+  expect desk.press("{escape}2ㅁ").contains("no promotion to announce")
+  expect desk.press("ㅈ").contains("no announced promotion to withdraw")
 }
 
 test "a save that fails changes nothing, and can be tried again" {

@@ -16,19 +16,29 @@ pub table tone_style(tone: Tone) -> Style {
 
 pub fn line(content: Line) { ui.text(content.text, style: tone_style(content.tone)) }
 
-// A teacher who has just typed a name is probably still typing Hangul, so each shortcut also
-// answers to the letter that shares its key on a Korean keyboard.
-pub table Shortcut | latin: Char | hangul: Char {
-  add              | 'n'         | 'ㅜ'
-  announce         | 'a'         | 'ㅁ'
-  withdraw         | 'w'         | 'ㅈ'
-  delete           | 'd'         | 'ㅇ'
-  save             | 'y'         | 'ㅛ'
-  quit             | 'q'         | 'ㅂ'
+// A teacher who has just typed a name is probably still typing Hangul, so shortcuts and choices
+// also answer to the letter that shares their key on a Korean keyboard. These are on the keys a to
+// z.
+const hangul_keys = "ㅁㅠㅊㅇㄷㄹㅎㅗㅑㅓㅏㅣㅡㅜㅐㅔㅂㄱㄴㅅㅕㅍㅈㅌㅛㅋ".char_list()
+
+fn is_letter_pressed(letter: Char, help: Str = "") -> Bool {
+  require letter is 'a'..='z'
+
+  hangul = hangul_keys[Int(letter) - Int('a')]
+  ui.is_pressed(:char(letter), help: help) or ui.is_pressed(:char(hangul))
+}
+
+pub table Shortcut | letter: Char {
+  add              | 'n'
+  announce         | 'a'
+  withdraw         | 'w'
+  delete           | 'd'
+  save             | 'y'
+  quit             | 'q'
 }
 
 pub fn is_pressed(shortcut: Shortcut, help: Str) -> Bool {
-  ui.is_pressed(:char(shortcut.latin), help: help) or ui.is_pressed(:char(shortcut.hangul))
+  is_letter_pressed(shortcut.letter, help)
 }
 
 pub fn key_hint(key: Str, action: Str) {
@@ -59,7 +69,11 @@ pub fn choice_field(field: Field, titles: [Str], chosen: Size?) -> Size? {
     ui.control(field.name, has_focus => {
       var runs = List<Run>()
       for index, title in titles {
-        if ui.is_pressed(:char(Char(title[0].lower_ascii()))) { picked = index }
+        letter = Char(title[0].lower_ascii())
+        if is_letter_pressed(letter) or ui.is_pressed(:char(letter.upper_ascii())) {
+          picked = index
+        }
+
         mark = if chosen == index { "x" } else { " " }
         style = Style { bold: chosen == index, color: if has_focus { :cyan } else { :usual } }
         runs.push(Run { text: "({mark}) {title}  ", style })
