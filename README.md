@@ -36,14 +36,14 @@ NOTES.md has the finer points.
 - **The slip's form.** An accepted slip has the players, time, head start and count or resignation that were typed. Its written winner is right, and so is a counted game's margin if one is given. A form that's filled in properly passes these checks, and is previewed unless the book refuses it. A slip opens for correction with what was recorded, and each name finds its own pupil again. Getting keys into the right fields is only tested.
 - **Late slips.** The same slips, starting ranks and ladder give the same standings, in whatever order the slips were entered or corrected. The book refuses a new or corrected slip between enrolled pupils only if one of them has another game in that minute.
 - **Changes to the book.** Each change does its own job and nothing else. A recorded slip and its head start stay until that slip is corrected or deleted, and then the old one is gone. An announcement adds one earned rank, a withdrawal takes back that pupil's latest, and no other change touches announcements. No pupil has two for one rank. Starting ranks and the ladder's numbers change only when they're edited. The forms for those two are only tested.
-- **The ladder.** For any history, every earned rank, count of wins, promotion date, handicap and streak is the one that the ladder gives, as it's written out in src/ladder_spec.stet. That covers which wins count, at any head start, and who is credited. A game leaves other pupils' progress alone, and other pairs that have played. Nobody is demoted by a game, or promoted on games that they didn't win. Once a pair has played, a game moves their handicap by one step at most, and only against a pupil who has just won a full streak.
+- **The ladder.** For any history, every earned rank, count of wins, promotion date, handicap and streak is the one that the ladder gives, as it's written out in src/ladder_spec.stet. That covers which wins count, at any head start, and who is credited. A win at the pair's handicap always counts toward promotion, unless the winner's earned rank is 9d, or ten or more above the loser's. No game gives a pupil anything toward promotion if the opponent is ten or more ranks below them. A game leaves other pupils' progress alone, and other pairs that have played. Nobody is demoted by a game, or promoted on games that they didn't win. Once a pair has played, a game moves their handicap by one step at most, and only against a pupil who has just won a full streak.
 - **The preview.** It has a line for every handicap that the change moves, unless the pair has never played and one of them has left. It has one for every promotion that's earned, lost or dated differently, every change in a count of qualifying wins, and every announced rank whose shortfall is new or different. The wording is only tested, including which pupil is said to take the stones. So are the lines about the change itself, streaks and games that are judged again, and that nothing is reported which didn't change.
 - **Saving.** The book changes and is saved only by confirming a preview, which is always a preview of the current book. After the start, nothing else writes the handicap list either. What's written is the previewed book, and its JSON reads back as the same book. A preview can't be confirmed until it's marked as shown, and that mark never carries over to another. That it's marked only once it's on screen is only tested, as are the files' names and the text of the handicap list.
 
 Claims about a result cover the calls that return. That the program doesn't panic is only tested. Unicode's rules for comparing names come from Stet's library.
 
 ## What's only tested
-Besides what's named above, the replay is compared with a second, plain model on generated games, which include unusual komi, nine-stone gaps, ranks up to 9d and pairs that haven't played. Previews, saves and the printed list are tried on generated changes, and the forms on generated text. There are also tests of the screens and keys, damaged or missing files, a failure at each step of a save, a full disk, power cuts, a second copy on the same folder, and a book of 100,000 games.
+Besides what's named above, the replay is compared with a second, plain model on generated games, which include unusual komi, nine-stone gaps, ranks up to 9d and pairs that haven't played. Previews, saves and the printed list are tried on generated changes, and the forms on generated text. There are also tests of the screens and keys, a book that was saved under the earlier rules, damaged or missing files, a failure at each step of a save, a full disk, power cuts, a second copy on the same folder, and a book of 100,000 games.
 
 ## What's checked at run time
 A saved book's ranges, players, clashes and order of announcements are checked each time that it's read, and so is that its names differ.

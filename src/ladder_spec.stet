@@ -1,6 +1,6 @@
 // The ladder as README.md and NOTES.md describe it, for proofs. The replay is proved to agree with
 // this, so the two mustn't share their reckoning.
-import ./handicap { gave_no_extra_help }
+import ./handicap { gave_no_extra_help, head_start_for }
 import ./ladder { Rules }
 import ./rank { Rank, top_rank }
 import ./seoul_time { SeoulTime }
@@ -121,6 +121,49 @@ pub proof fn promotions_are_won(record: Record, pupil: Int, count: Int) {
     <= record.games[..count].count(game => won(game, pupil))
 
   if count > 0 { promotions_are_won(record, pupil, count - 1) }
+}
+
+// The two pupils of a pair see the same handicap and streak, from opposite sides.
+proof fn pairs_are_mirrored(record: Record, pupil: Int, opponent: Int, count: Int) {
+  require 0 <= count <= record.games.size
+
+  spec other_side = record.played_pair(opponent, pupil, count)
+  claim match record.played_pair(pupil, opponent, count) {
+    some(pair) => other_side == some(Pair { step: -pair.step, streak: -pair.streak })
+    none => other_side is none
+  }
+
+  if count > 0 { pairs_are_mirrored(record, pupil, opponent, count - 1) }
+}
+
+// A pupil who plays just as the list says, and wins, is always a win or a rank further on, unless
+// they're 9d, or ten or more ranks above the loser.
+pub proof fn listed_wins_count(record: Record, winner: Int, loser: Int, count: Int) {
+  require 0 <= count < record.games.size
+  require is_between(record.games[count], winner, loser) and won(record.games[count], winner)
+
+  spec game = record.games[count]
+  spec step = record.pair(winner, loser, count).step
+  spec is_as_listed = game.head_start == head_start_for(step)
+    and (step == 0 or game.black == if step > 0 { winner } else { loser })
+
+  spec was = record.earned(winner, count)
+  spec now = record.earned(winner, count + 1)
+  claim if is_as_listed
+      and was.rank < top_rank
+      and was.rank - record.earned(loser, count).rank <= 9 {
+    (now.rank == was.rank and now.wins == was.wins + 1) or now.rank == was.rank + 1
+  }
+
+  pairs_are_mirrored(record, winner, loser, count)
+}
+
+// However it was played, a game gives nothing to a pupil who is ten or more ranks above the other.
+pub proof fn mismatches_earn_nothing(record: Record, pupil: Int, opponent: Int, count: Int) {
+  require 0 <= count < record.games.size and is_between(record.games[count], pupil, opponent)
+  require record.earned(pupil, count).rank - record.earned(opponent, count).rank >= 10
+
+  claim record.earned(pupil, count + 1) == record.earned(pupil, count)
 }
 
 // How many of their latest games with this opponent a pupil has won, at any head start.
