@@ -2,13 +2,15 @@
 
 ## Rules that must always hold
 1. A score is exact to the half point, and no slip is accepted with a winner that its count contradicts.
-2. Standings depend on when games were played, and never on the order in which slips were entered.
+2. Standings depend on the times of games and decisions, and never on the order in which they were entered.
 3. An announced promotion stays until a teacher withdraws it by hand, and nobody is given the same promotion twice.
 4. A game's recorded handicap is the one actually used. Nothing but correcting that slip changes it.
-5. A pair's handicap moves only after a full winning streak, by one step, against the winner.
+5. A played pair's handicap moves only by a decision, or after a full winning streak, by one step, against the winner.
 6. Nothing is saved before the teacher has seen its consequences, and what's saved is what was previewed.
 7. A win at the pair's handicap always counts toward promotion, unless the winner is 9d, or ten or more ranks above the loser.
 8. Nobody gains a qualifying win from an opponent ten or more ranks below them.
+9. When a decision takes effect, the rank or handicap is exactly what the teacher set, whatever earlier slips come in later.
+10. A decision never changes how an earlier game is judged, a slip or an announcement.
 
 ## Other rules
 - A slip needs the date and the minute that the game started, in Seoul's time, and can't be in the future.
@@ -22,16 +24,20 @@
 - Whatever the head start, a win adds to a streak unless the winner had more help than the pair's handicap. One with more help leaves the winner's streak as it was, and still ends the loser's.
 - To compare an unusual head start with the ladder's, each stone after the first is worth 13 points of komi.
 - The replay uses the ranks that games have earned, whether or not they've been announced. So does the handicap of a pair that hasn't played, which may therefore differ from the gap between their listed ranks.
-- Once a pair has played, only streaks move its handicap. A promotion doesn't.
+- Once a pair has played, or has had its handicap set, only streaks and decisions move it. A promotion doesn't.
 - Handicaps stop at nine stones, and ranks run from 30k to 9d. Nobody is demoted for losing.
 - Promotions are announced one rank at a time. One that's withdrawn but still earned becomes ready to announce again.
 - An announced rank that loses its wins stands, and the pupil's next qualifying wins make up the shortfall before any count toward another.
-- A change to a starting rank or to the ladder's numbers applies to the whole history.
+- A change to a starting rank or to the ladder's numbers applies to the whole history. A regrade still sets the rank from its own minute.
 - A book that was saved under earlier rules is replayed under today's. Its slips and announcements stay as they are, but its standings, and so the list that's written at the start, may change.
 - The Pupils page has room for a pupil's latest three promotions.
 - Names must differ by more than case. A pupil is never deleted. One who has left comes off the handicap list, and needs their full name on a late slip.
 - The pages' letter keys and `y` also answer to the Hangul letters on the same keys.
 - A form's choice is made by its small first letter, by that letter's capital, or by the Hangul letter on the same key: ㅊ for c, ㅠ for b, ㅈ for w, ㅇ for d, ㅁ for a and ㅗ for h. Text fields take them all as text.
+- A decision's reason can be any text, of any length. It isn't on the handicap list.
+- A correction can change all of a decision but its kind. A pupil who has left can be in one, by their full name.
+- Every preview shows a change in the rank that a regraded pupil holds, since a withdrawal can drop them by several ranks.
+- A preview calls a promotion dated differently only if no regrade of that pupil lies between the two dates both before and after the change. Otherwise it's one lost and another earned.
 - A preview leaves out a new pupil's first handicaps, and an unplayed pair in which one has left.
 - A preview ignores `y` for its first 0.3 seconds, so that keys typed ahead can't save it unseen.
 - If the disk fails once the book has been replaced, the change stands, with a warning. The list waits for the next save or start.
