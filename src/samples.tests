@@ -1,9 +1,12 @@
 // Pupils and slips that several modules' tests share.
 import ./book { Book }
+import ./decision { Decision, Regrade, SetHandicap, TakenStep }
+import ./decisions { Decisions }
 import ./handicap { Step, head_start_for }
 import ./history { History }
 import ./ladder { Rules }
 import ./pupil { Profile }
+import ./rank { parse_rank }
 import ./score { Color }
 import ./seoul_time { SeoulTime }
 import ./slip { PupilId, Slip }
@@ -56,10 +59,14 @@ pub fn book_with_announcement() -> Book {
   book_with_streak().after(:announce(mina, december(6).date()))
 }
 
-// Returns a game of the lesson on 4 January 2027, which was won by resignation.
+// Returns a time in the lesson on 4 January 2027.
+pub fn lesson_time(clock: Str) -> SeoulTime {
+  SeoulTime.read("2027-01-04 {clock}") else panic("that's a time")
+}
+
+// Returns a game of that lesson, which was won by resignation.
 pub fn game_at(clock: Str, black: PupilId, white: PupilId, winner: Color, step: Step = 0) -> Slip {
-  played = SeoulTime.read("2027-01-04 {clock}") else panic("that's a time")
-  Slip { ..game(1, black, white, winner, step), played }
+  Slip { ..game(1, black, white, winner, step), played: lesson_time(clock) }
 }
 
 // Mina and Jun start at 20k, and she wins even games at 13:00, 14:00 and 15:00.
@@ -70,4 +77,19 @@ pub fn book_with_lesson(rules: Rules = Rules {}) -> Book {
   }
 
   book
+}
+
+pub fn regrade_at(clock: Str, pupil: PupilId, written_rank: Str) -> Decision {
+  rank = parse_rank(written_rank) else panic("that's a rank")
+  Decision { from: lesson_time(clock), terms: :regrade(Regrade { pupil, rank }) }
+}
+
+pub fn handicap_at(clock: Str, taker: PupilId, giver: PupilId, step: TakenStep) -> Decision {
+  Decision { from: lesson_time(clock), terms: :handicap(SetHandicap { taker, giver, step }) }
+}
+
+pub fn decisions_of(entries: [Decision]) -> Decisions {
+  var decisions = Decisions.new()
+  for decision in entries { decisions.add(decision) }
+  decisions
 }
