@@ -3,6 +3,7 @@
 import json { Json }
 import time
 import unicode
+import ./decisions { Decisions }
 import ./history { History }
 import ./ladder { Rules }
 import ./ladder_spec { Record }
@@ -10,6 +11,7 @@ import ./pupil { Announcement, Profile, Pupil }
 import ./rank { rank_text }
 import ./slip { PupilId, Slip }
 import ./standings { Standings }
+import ./timeline { timeline_of }
 
 pub type Book {
   pub readonly rules: Rules,
@@ -65,12 +67,15 @@ pub fn Book.find_pupil(self, name: Str) -> PupilId? {
 pub fn Book.standings(self) -> Standings {
   // Every slip is replayed from the starting ranks, whatever was announced and whoever has left.
   spec starting_ranks = @pupils.map(pupil => pupil.profile.starting_rank)
-  claim result.follow(
-    Record { starting_ranks, games: @history.slips, rules: @rules },
-    @history.slips.size,
-  )
+  spec events = timeline_of(@history, Decisions.new())
+  claim result.follow(Record { starting_ranks, events, rules: @rules }, events.size)
 
-  Standings.replay(@pupils.map(pupil => pupil.profile.starting_rank), @history, @rules)
+  Standings.replay(
+    @pupils.map(pupil => pupil.profile.starting_rank),
+    @history,
+    Decisions.new(),
+    @rules,
+  )
 }
 
 // Returns the book as it would be after a change.

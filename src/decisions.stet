@@ -59,3 +59,12 @@ pub Decisions is StandIn {
     decisions
   }
 }
+
+// However two sets of decisions were entered and corrected, if they have the same ones, they're the
+// same.
+pub proof fn decision_order_is_forgotten(one: Decisions, other: Decisions) {
+  require every decision in one.entries { other.entries.has(decision) }
+  require every decision in other.entries { one.entries.has(decision) }
+
+  claim identical(one, other)
+}

@@ -1,10 +1,12 @@
 // The ladder as README.md and NOTES.md describe it, for proofs. The replay is proved to agree with
 // this, so the two mustn't share their reckoning.
+import ./decision { Terms }
 import ./handicap { gave_no_extra_help, head_start_for }
 import ./ladder { Rules }
 import ./rank { Rank, top_rank }
 import ./seoul_time { SeoulTime }
 import ./slip { Slip }
+import ./timeline { Event }
 
 pub spec fn is_between(game: Slip, pupil: Int, opponent: Int) -> Bool {
   (game.black == pupil and game.white == opponent)
@@ -76,33 +78,81 @@ pub spec fn Earned.after_win(self, game: Slip, rules: Rules) -> Earned {
   Earned { rank: @rank + 1, wins: 0, promotions: @promotions + [(@rank + 1, game.played)] }
 }
 
-// All that standings may depend on, with the games in the order that they were played. Its methods
-// describe the academy after the first `count` games.
-pub spec data Record { starting_ranks: List<Rank>, games: List<Slip>, rules: Rules }
+pub spec fn Earned.after_decision(self, terms: Terms, pupil: Int) -> Earned {
+  if terms is :regrade(regrade) and regrade.pupil == pupil {
+    return Earned { ..self, rank: regrade.rank, wins: 0 }
+  }
+
+  self
+}
+
+// All that standings may depend on, with the games and decisions in the order of their times. Its
+// methods describe the academy after the first `count` of those events.
+pub spec data Record { starting_ranks: List<Rank>, events: List<Event>, rules: Rules }
 
 pub spec fn Record.earned(self, pupil: Int, count: Int) -> Earned {
   decreases max(count, 0)
 
-  game = @games.get(count - 1)
+  event = @events.get(count - 1)
     else return Earned { rank: @starting_ranks.get(pupil) else 0, wins: 0, promotions: [] }
 
   was = @earned(pupil, count - 1)
-  (black, white) = (@earned(game.black, count - 1), @earned(game.white, count - 1))
-  pair = @played_pair(game.black, game.white, count - 1) else Pair.new(black, white)
-  if not qualifies(game, pupil, black.rank, white.rank, pair.step) { return was }
-  was.after_win(game, @rules)
+  match event {
+    :decision(decision) => was.after_decision(decision.terms, pupil)
+    :game(game) => {
+      (black, white) = (@earned(game.black, count - 1), @earned(game.white, count - 1))
+      pair = @played_pair(game.black, game.white, count - 1) else Pair.new(black, white)
+      if not qualifies(game, pupil, black.rank, white.rank, pair.step) { return was }
+      was.after_win(game, @rules)
+    }
+  }
 }
 
-// Returns none for a pair that hasn't played.
+// Returns none for a pair that hasn't played, and hasn't had its handicap set.
 pub spec fn Record.played_pair(self, pupil: Int, opponent: Int, count: Int) -> Pair? {
   decreases max(count, 0)
   claim if result is some(pair) { -9 <= pair.step <= 9 }
 
-  game = try @games.get(count - 1)
+  event = try @events.get(count - 1)
   was = @played_pair(pupil, opponent, count - 1)
-  if not is_between(game, pupil, opponent) { return was }
-  pair = was else Pair.new(@earned(pupil, count - 1), @earned(opponent, count - 1))
-  pair.after(game, pupil, opponent, @rules)
+  (own, other) = (@earned(pupil, count - 1), @earned(opponent, count - 1))
+  match event {
+    :decision(decision) => decided_pair(decision.terms, pupil, opponent, was, own, other)
+    :game(game) => {
+      if not is_between(game, pupil, opponent) { return was }
+      pair = was else Pair.new(own, other)
+      pair.after(game, pupil, opponent, @rules)
+    }
+  }
+}
+
+// A pair after a decision, given the pair and what its two pupils had earned just before it.
+pub spec fn decided_pair(
+  terms: Terms,
+  pupil: Int,
+  opponent: Int,
+  was: Pair?,
+  own: Earned,
+  other: Earned,
+) -> Pair? {
+  if not concerns(terms, pupil, opponent) { return was }
+  match terms {
+    :regrade(_) if was is none => none
+    :regrade(_) => Pair.new(own.after_decision(terms, pupil), other.after_decision(terms, opponent))
+    :handicap(set) => Pair {
+      step: if set.taker == pupil { set.step } else { -set.step },
+      streak: 0,
+    }
+  }
+}
+
+// The decision regrades one of these two pupils, or sets the handicap between them.
+spec fn concerns(terms: Terms, pupil: Int, opponent: Int) -> Bool {
+  match terms {
+    :regrade(regrade) => regrade.pupil == pupil or regrade.pupil == opponent
+    :handicap(set) => (set.taker == pupil and set.giver == opponent)
+      or (set.giver == pupil and set.taker == opponent)
+  }
 }
 
 pub spec fn Record.pair(self, pupil: Int, opponent: Int, count: Int) -> Pair {
@@ -110,22 +160,39 @@ pub spec fn Record.pair(self, pupil: Int, opponent: Int, count: Int) -> Pair {
     else Pair.new(@earned(pupil, count), @earned(opponent, count))
 }
 
-// Whichever wins qualify, nobody is demoted, and nobody is promoted on games that they didn't win.
+// Whichever wins qualify, nobody is promoted on games that they didn't win.
 pub proof fn promotions_are_won(record: Record, pupil: Int, count: Int) {
-  require 0 <= pupil < record.starting_ranks.size and 0 <= count <= record.games.size
+  require 0 <= pupil < record.starting_ranks.size and 0 <= count <= record.events.size
 
   spec earned = record.earned(pupil, count)
-  spec gained = earned.rank - record.starting_ranks[pupil]
-  claim gained == earned.promotions.size and 0 <= earned.wins < record.rules.wins_to_promote
-  claim gained * record.rules.wins_to_promote + earned.wins
-    <= record.games[..count].count(game => won(game, pupil))
+  claim 0 <= earned.wins < record.rules.wins_to_promote
+  claim earned.promotions.size * record.rules.wins_to_promote + earned.wins
+    <= record.events[..count].count(event => event is :game(game) and won(game, pupil))
 
   if count > 0 { promotions_are_won(record, pupil, count - 1) }
 }
 
+spec fn regrades(event: Event, pupil: Int) -> Bool {
+  event is :decision(decision) and decision.terms is :regrade(regrade) and regrade.pupil == pupil
+}
+
+// For as long as a pupil isn't regraded, they're never demoted, and gain one rank for each
+// promotion.
+pub proof fn ranks_move_by_promotions(record: Record, pupil: Int, start: Int, count: Int) {
+  require 0 <= start <= count <= record.events.size
+  require every at in start..count { not regrades(record.events[at], pupil) }
+
+  spec was = record.earned(pupil, start)
+  spec now = record.earned(pupil, count)
+  claim now.rank - was.rank == now.promotions.size - was.promotions.size
+  claim now.rank >= was.rank
+
+  if count > start { ranks_move_by_promotions(record, pupil, start, count - 1) }
+}
+
 // The two pupils of a pair see the same handicap and streak, from opposite sides.
 proof fn pairs_are_mirrored(record: Record, pupil: Int, opponent: Int, count: Int) {
-  require 0 <= count <= record.games.size
+  require 0 <= count <= record.events.size
 
   spec other_side = record.played_pair(opponent, pupil, count)
   claim match record.played_pair(pupil, opponent, count) {
@@ -138,11 +205,10 @@ proof fn pairs_are_mirrored(record: Record, pupil: Int, opponent: Int, count: In
 
 // A pupil who plays just as the list says, and wins, is always a win or a rank further on, unless
 // they're 9d, or ten or more ranks above the loser.
-pub proof fn listed_wins_count(record: Record, winner: Int, loser: Int, count: Int) {
-  require 0 <= count < record.games.size
-  require is_between(record.games[count], winner, loser) and won(record.games[count], winner)
+pub proof fn listed_wins_count(record: Record, game: Slip, winner: Int, loser: Int, count: Int) {
+  require 0 <= count < record.events.size and record.events[count] == :game(game)
+  require is_between(game, winner, loser) and won(game, winner)
 
-  spec game = record.games[count]
   spec step = record.pair(winner, loser, count).step
   spec is_as_listed = game.head_start == head_start_for(step)
     and (step == 0 or game.black == if step > 0 { winner } else { loser })
@@ -159,31 +225,41 @@ pub proof fn listed_wins_count(record: Record, winner: Int, loser: Int, count: I
 }
 
 // However it was played, a game gives nothing to a pupil who is ten or more ranks above the other.
-pub proof fn mismatches_earn_nothing(record: Record, pupil: Int, opponent: Int, count: Int) {
-  require 0 <= count < record.games.size and is_between(record.games[count], pupil, opponent)
+pub proof fn mismatches_earn_nothing(
+  record: Record,
+  game: Slip,
+  pupil: Int,
+  opponent: Int,
+  count: Int,
+) {
+  require 0 <= count < record.events.size and record.events[count] == :game(game)
+  require is_between(game, pupil, opponent)
   require record.earned(pupil, count).rank - record.earned(opponent, count).rank >= 10
 
   claim record.earned(pupil, count + 1) == record.earned(pupil, count)
 }
 
-// How many of their latest games with this opponent a pupil has won, at any head start.
+// How many of their latest games with this opponent a pupil has won, at any head start, since the
+// last decision that concerns the two.
 spec fn Record.wins_in_a_row(self, pupil: Int, opponent: Int, count: Int) -> Int {
   decreases max(count, 0)
   claim result >= 0
 
-  game = @games.get(count - 1) else return 0
+  event = @events.get(count - 1) else return 0
   earlier = @wins_in_a_row(pupil, opponent, count - 1)
-  if not is_between(game, pupil, opponent) {
-    earlier
-  } else if won(game, pupil) {
-    earlier + 1
-  } else {
-    0
+  match event {
+    :game(game) if is_between(game, pupil, opponent) => if won(game, pupil) {
+      earlier + 1
+    } else {
+      0
+    }
+    :decision(decision) if concerns(decision.terms, pupil, opponent) => 0
+    else => earlier
   }
 }
 
 proof fn streaks_are_won(record: Record, pupil: Int, opponent: Int, count: Int) {
-  require 0 <= count <= record.games.size
+  require 0 <= count <= record.events.size
 
   claim record.pair(pupil, opponent, count).streak <= record.wins_in_a_row(pupil, opponent, count)
   claim -record.pair(pupil, opponent, count).streak <= record.wins_in_a_row(opponent, pupil, count)
@@ -191,14 +267,16 @@ proof fn streaks_are_won(record: Record, pupil: Int, opponent: Int, count: Int) 
   if count > 0 { streaks_are_won(record, pupil, opponent, count - 1) }
 }
 
-// From a pair's first game on, their handicap moves only by one step, and only against a pupil who
-// has just won a full streak of games against the other.
+// From a pair's first game on, their handicap moves only by a decision that concerns them, or else
+// by one step, against a pupil who has just won a full streak of games against the other.
 pub proof fn handicaps_move_by_streaks(record: Record, pupil: Int, opponent: Int, count: Int) {
-  require 0 < count <= record.games.size and record.played_pair(pupil, opponent, count) is not none
+  require 0 < count <= record.events.size and record.played_pair(pupil, opponent, count) is not none
 
   spec moved =
     record.pair(pupil, opponent, count).step - record.pair(pupil, opponent, count - 1).step
   claim moved == 0
+    or (record.events[count - 1] is :decision(decision)
+      and concerns(decision.terms, pupil, opponent))
     or (moved == -1 and record.wins_in_a_row(pupil, opponent, count) >= record.rules.streak_length)
     or (moved == 1 and record.wins_in_a_row(opponent, pupil, count) >= record.rules.streak_length)
 

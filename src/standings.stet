@@ -1,11 +1,16 @@
-// Replays the history up the ladder. Announcements play no part in this, because they depend on
-// when slips came in.
+// Replays the games and decisions up the ladder. Announcements play no part in this, because they
+// depend on when slips came in.
+import ./decision { Regrade, Terms }
+import ./decisions { Decisions, decision_order_is_forgotten }
 import ./handicap { Step, is_within, step_for_ranks }
 import ./history { History, entry_order_is_forgotten }
 import ./ladder { Pairing, Progress, Rules, can_qualify }
-import ./ladder_spec { Earned, Pair, Record, is_between, qualifies, rank_gap, won, won_within }
+import ./ladder_spec {
+  Earned, Pair, Record, decided_pair, is_between, qualifies, rank_gap, won, won_within,
+}
 import ./rank { Rank }
 import ./slip { PupilId, Slip }
+import ./timeline { timeline_of }
 
 // How the ladder judged one game.
 pub data Ruling {
@@ -20,43 +25,56 @@ pub type Standings {
   pub readonly progress: List<Progress>,
   // One for each slip, in the history's order.
   pub readonly rulings: List<Ruling> = [],
-  // Each pair that has played, as the pupil with the lower id sees it.
+  // Each pair that has played or had its handicap set, as the pupil with the lower id sees it.
   pairings: Map<(PupilId, PupilId), Pairing> = Map(),
 }
 
-pub fn Standings.replay(starting_ranks: [Rank], history: History, rules: Rules) -> Standings {
+pub fn Standings.replay(
+  starting_ranks: [Rank],
+  history: History,
+  decisions: Decisions,
+  rules: Rules,
+) -> Standings {
   // Every pupil's progress, and every pair's handicap and streak, is what the ladder says.
-  spec record = Record { starting_ranks, games: history.slips, rules }
-  claim result.follow(record, history.slips.size)
+  spec record = Record { starting_ranks, events: timeline_of(history, decisions), rules }
+  claim result.follow(record, record.events.size)
 
   var standings = Standings { progress: starting_ranks.map(rank => Progress { rank }) }
-  for count, slip in history.slips {
-    // Each game is judged by the standings that the games before it give.
+  for count, event in timeline_of(history, decisions) {
+    // Each game is judged by the standings that the events before it give.
     invariant standings.follow(record, count)
 
-    standings.play(slip, rules)
+    match event {
+      :game(slip) => standings.play(slip, rules)
+      :decision(decision) => standings.decide(decision.terms)
+    }
   }
 
   standings
 }
 
-pub proof fn same_slips_give_same_standings(
+pub proof fn same_entries_give_same_standings(
   ranks: [Rank],
-  one: History,
-  other: History,
+  one: (History, Decisions),
+  other: (History, Decisions),
   rules: Rules,
 ) {
-  require is_permutation(one.slips, other.slips)
+  require is_permutation(one.0.slips, other.0.slips)
+  require is_permutation(one.1.entries, other.1.entries)
 
-  claim identical(Standings.replay(ranks, one, rules), Standings.replay(ranks, other, rules))
+  claim identical(
+    Standings.replay(ranks, one.0, one.1, rules),
+    Standings.replay(ranks, other.0, other.1, rules),
+  )
 
-  entry_order_is_forgotten(one, other)
+  entry_order_is_forgotten(one.0, other.0)
+  decision_order_is_forgotten(one.1, other.1)
 }
 
-// The standings are the ones that the record's first `count` games give.
-pub spec fn Standings.follow(self, record: Record, count: Int) -> Bool {
+// The standings are the ones that the record's first `count` events give.
+pub spec fn Standings.follow(self, record: Record, count: Size) -> Bool {
   @progress.size == record.starting_ranks.size
-    and @rulings.size == count
+    and @rulings.size == record.events.first_items(count).count(event => event is :game(_))
     and (every pupil in 0..@progress.size { @earned(pupil) == record.earned(pupil, count) })
     and every pupil in 0..@progress.size {
       every opponent in 0..@progress.size {
@@ -174,4 +192,36 @@ fn Standings.play(edit self, slip: Slip, rules: Rules) {
   (winner, loser) = (slip.player(color), slip.opponent(color))
   @set_pairing(winner, loser, @pairing(winner, loser).after_win(ruling.adds_to_streak, rules))
   if ruling.qualifies { @progress[winner].add_qualifying_win(slip.played, rules) }
+}
+
+fn Standings.decide(edit self, terms: Terms) {
+  spec was = old self
+  claim @progress.size == was.progress.size and @rulings == was.rulings
+  claim every pupil in 0..@progress.size {
+    @earned(pupil) == was.earned(pupil).after_decision(terms, pupil)
+  }
+
+  claim every pupil in 0..@progress.size {
+    every opponent in 0..@progress.size {
+      pair = was.played_pair(pupil, opponent)
+      @played_pair(pupil, opponent)
+        == decided_pair(terms, pupil, opponent, pair, was.earned(pupil), was.earned(opponent))
+    }
+  }
+
+  match terms {
+    :regrade(regrade) => @regrade(regrade)
+    :handicap(set) => @set_pairing(set.taker, set.giver, Pairing { step: set.step })
+  }
+}
+
+fn Standings.regrade(edit self, regrade: Regrade) {
+  Regrade { pupil, rank } = regrade
+  @progress[pupil].rank = rank
+  @progress[pupil].wins = 0
+  for opponent in 0..@progress.size {
+    if @have_played(pupil, opponent) {
+      @set_pairing(pupil, opponent, Pairing { step: @rank_step(pupil, opponent) })
+    }
+  }
 }

@@ -1,5 +1,6 @@
+import ./decision { Decision, SetHandicap, TakenStep }
 import ./ladder { Promotion }
-import ./samples { december, game, history_of, jun, mina, seoyeon }
+import ./samples { december, decisions_of, game, history_of, jun, mina, seoyeon }
 import ./score { Color, Count, HeadStart, Tally }
 
 // Mina has Black against Jun each day, and wins (W), loses (L) or draws (D).
@@ -10,7 +11,7 @@ fn series(results: Str, step: Step = 0, ranks: [Rank] = [10, 10, 10]) -> Standin
     slips.push(if letter == 'D' { drawn(slip) } else { slip })
   }
 
-  Standings.replay(ranks, history_of(slips), Rules {})
+  Standings.replay(ranks, history_of(slips), Decisions.new(), Rules {})
 }
 
 fn drawn(slip: Slip) -> Slip {
@@ -119,8 +120,8 @@ fn nudged(step: Int, nudge: Nudge) -> HeadStart {
   HeadStart { stones: 0, komi_halves: 13 - step_worth(step) + nudge }
 }
 
-// The model follows README.md. It keeps a square table for each fact, and never resets a pupil's
-// total of wins.
+// The model follows README.md. It keeps a square table for each fact, and resets a pupil's total of
+// wins only at a regrade.
 type Model {
   start: List<Rank>,
   rules: Rules,
@@ -184,27 +185,89 @@ fn Model.play(edit self, slip: Slip, won_by: Color?) -> Ruling {
   ruling
 }
 
+type Regrades = List<(Classmate, Start)> where it.size <= 2
+type Handicaps = List<(Classmate, SeatsAway, TakenStep)> where it.size <= 2
+
+// The decisions of one minute, and the game that starts in it.
+data Minute { regrades: Regrades, handicaps: Handicaps, game: Played? }
+
+// A minute's regrades all happen at once, so their order can't matter here.
+fn Model.regrade(edit self, ranks: Map<Int, Rank>) {
+  for pupil, rank in ranks { (@start[pupil], @total[pupil]) = (rank, 0) }
+  for pupil in 0..class_size {
+    for opponent in 0..class_size {
+      if (ranks.has(pupil) or ranks.has(opponent)) and @help[pupil][opponent] is not none {
+        @set_handicap(pupil, opponent, @gap(pupil, opponent))
+      }
+    }
+  }
+}
+
+fn Model.set_handicap(edit self, taker: Int, giver: Int, step: Int) {
+  (@help[taker][giver], @help[giver][taker]) = (step, -step)
+  (@in_a_row[taker][giver], @in_a_row[giver][taker]) = (0, 0)
+}
+
+// Returns the minute's decisions, without any second one for a pupil or a pair.
+fn Model.decide(edit self, day: Int, minute: Minute) -> List<Decision> {
+  var ranks = Map<Int, Rank>(), pairs = Set<(Int, Int)>(), made = List<Terms>()
+  for (pupil, start) in minute.regrades { ranks[pupil] = start.rank() }
+  for pupil, rank in ranks { made.push(:regrade(Regrade { pupil, rank })) }
+  @regrade(ranks)
+
+  for (taker, seats_away, step) in minute.handicaps {
+    giver = (taker + seats_away) % class_size
+    if pairs.has((taker, giver)) or pairs.has((giver, taker)) { continue }
+    pairs.add((taker, giver))
+    made.push(:handicap(SetHandicap { taker, giver, step }))
+    @set_handicap(taker, giver, step)
+  }
+
+  made.map(terms => Decision { from: december(day), terms })
+}
+
 test "the replay agrees with a plain model" (
   starts: [Start; class_size],
   streak_length: FewWins,
   wins_to_promote: FewWins,
   games: List<Played>,
 ) {
-  rules = Rules { streak_length, wins_to_promote }
-  var model = Model { start: starts.map(start => start.rank()), rules }
-  var slips = List<Slip>(), rulings = List<Ruling>()
-  for day, played in games {
+  check_replay(starts, Rules { streak_length, wins_to_promote }, only_games(games))
+}
+
+test "the replay agrees with the model when there are decisions among the games" (
+  starts: [Start; class_size],
+  streak_length: FewWins,
+  wins_to_promote: FewWins,
+  lessons: List<(Minute, List<Played>)>,
+) {
+  minutes = lessons.flat_map(((minute, games)) => [minute] + only_games(games))
+  check_replay(starts, Rules { streak_length, wins_to_promote }, minutes)
+}
+
+fn only_games(games: [Played]) -> List<Minute> {
+  games.map(played => Minute { regrades: [], handicaps: [], game: played })
+}
+
+fn check_replay(starts: [Start], rules: Rules, minutes: [Minute]) {
+  ranks = starts.map(start => start.rank())
+  var model = Model { start: ranks, rules }
+  var slips = List<Slip>(), decided = List<Decision>(), rulings = List<Ruling>()
+  for day, minute in minutes {
+    decided += model.decide(day, minute)
+    played = minute.game else continue
     slip = model.slip(day, played)
     slips.push(slip)
     rulings.push(model.play(slip, played.winner))
   }
 
-  // Every slip but the last game's comes in late.
-  standings = Standings.replay(model.start, history_of(slips.reversed()), rules)
+  // Everything is entered from the last to the first.
+  standings =
+    Standings.replay(ranks, history_of(slips.reversed()), decisions_of(decided.reversed()), rules)
   expect standings.rulings == rulings
   for pupil in 0..class_size {
     expect standings.progress[pupil].rank == model.rank(pupil)
-    expect standings.progress[pupil].wins == model.total[pupil] % wins_to_promote
+    expect standings.progress[pupil].wins == model.total[pupil] % rules.wins_to_promote
     for opponent in 0..class_size {
       streak = model.in_a_row[pupil][opponent] - model.in_a_row[opponent][pupil]
       expect standings.pairing(pupil, opponent)
