@@ -1,6 +1,7 @@
 // A book together with its standings, so that the history is replayed once for each change.
 import unicode
 import ./book { Book }
+import ./decision { Terms }
 import ./handicap { head_start_for, step_text }
 import ./rank { Rank, rank_text, top_rank }
 import ./slip { PupilId, Slip }
@@ -19,15 +20,15 @@ pub fn Academy.new(take book: Book) -> Academy {
 }
 
 pub fn Academy.rank_status(self, pupil: PupilId) -> RankStatus {
-  spec lead = @standings.earned(pupil).rank - @book.pupils[pupil].rank()
+  spec lead = @standings.earned(pupil).rank - @book.held_rank(pupil)
   claim match result {
     :settled => lead == 0
-    :promotion_due(next) => lead > 0 and next == @book.pupils[pupil].rank() + 1
+    :promotion_due(next) => lead > 0 and next == @book.held_rank(pupil) + 1
     :unsupported(short) =>
       lead < 0 and @standings.earned(pupil).wins + short == -lead * @book.rules.wins_to_promote
   }
 
-  held = @book.pupils[pupil].rank()
+  held = @book.held_rank(pupil)
   earned = @standings.progress[pupil]
   if earned.rank == held { return :settled }
   if earned.rank > held { return :promotion_due(held + 1) }
@@ -62,6 +63,17 @@ pub fn Academy.streak_text(self, pupil: PupilId, opponent: PupilId) -> Text {
 
 pub fn Academy.game_text(self, slip: Slip) -> Text {
   "{slip.played} {@book.name(slip.black)} (B) v {@book.name(slip.white)} (W)"
+}
+
+pub fn Academy.terms_text(self, terms: Terms) -> Text {
+  match terms {
+    :regrade(regrade) => "{@book.name(regrade.pupil)} is regraded to {rank_text(regrade.rank)}"
+    :handicap(set) => {
+      (taker, giver) = (@book.name(set.taker), @book.name(set.giver))
+      if set.step == 0 { return "{taker} and {giver} play even" }
+      "{step_text(set.step, taker, giver)} from {giver}"
+    }
+  }
 }
 
 pub fn Academy.progress_text(self, pupil: PupilId) -> Text {

@@ -1,7 +1,10 @@
 import ./ladder { Rules }
 import ./pupil { Profile }
 import ./rank { parse_rank }
-import ./samples { book_with_announcement, book_with_lesson, book_with_streak, game_at, jun, mina }
+import ./samples {
+  book_with_announcement, book_with_lesson, book_with_streak, class_of_three, game_at, handicap_at,
+  jun, mina, regrade_at,
+}
 
 test "a promotion is due, then settled, and unsupported if a win is taken away" {
   expect Academy(book_with_streak()).rank_status(mina) == :promotion_due(11)
@@ -72,4 +75,45 @@ test "a promotion can put an opponent ten ranks below, whether or not it's annou
   expect academy.ruling_text(1) == "Ladder: Bo takes 9 stones. Counts for streak, not promotion."
   expect academy.progress_text(hana) == "0 of 1 toward 3d"
   expect academy.streak_text(hana, bo) == "Hana 2 of 3"
+}
+
+test "a game in a regrade's minute is judged after it, and a late slip doesn't undo it" {
+  var book = class_of_three(["13:00", "14:00"])
+    .after(:decide(regrade_at("15:00", mina, "15k")))
+    .after(:record(game_at("15:00", jun, mina, :black, 5)))
+
+  if each(false, true) {
+    book = book.after(:record(game_at("12:00", mina, jun, :black)))
+  }
+
+  academy = Academy(book)
+  expect academy.ruling_text(book.history.slips.size - 1)
+    == "Ladder: Jun takes 5 stones. Counts for streak and promotion."
+  expect book.name_and_rank(mina) == "Mina, 15k"
+  expect academy.progress_text(mina) == "0 of 8 toward 14k"
+  expect academy.progress_text(jun) == "1 of 8 toward 19k"
+  expect academy.handicap_text(mina, jun) == "Jun takes 5 stones"
+  expect academy.streak_text(mina, jun) == "Jun 1 of 3"
+}
+
+test "a promotion doesn't move a set handicap, and streaks and wins work from it" {
+  var book = class_of_three([], 2).after(:decide(handicap_at("13:00", jun, mina, 3)))
+  expect Academy(book).streak_text(mina, jun) == "no streak"
+
+  for clock in ["13:10", "13:20"] {
+    book = book.after(:record(game_at(clock, mina, samples.bo, :black)))
+  }
+
+  expect Academy(book).rank_status(mina) == :promotion_due(11)
+  expect Academy(book).handicap_text(mina, jun) == "Jun takes 3 stones"
+
+  for clock in ["14:00", "15:00", "16:00"] {
+    book = book.after(:record(game_at(clock, jun, mina, :black, 3)))
+  }
+
+  academy = Academy(book)
+  expect academy.standings.progress[jun].promotions.map(it => "{rank_text(it.rank)} {it.earned}")
+    == ["19k 2027-01-04 15:00"]
+  expect academy.progress_text(jun) == "1 of 2 toward 18k"
+  expect academy.handicap_text(mina, jun) == "Jun takes 2 stones"
 }

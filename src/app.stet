@@ -149,6 +149,8 @@ fn refusal_text(refusal: Refusal, academy: Academy) -> Text {
     :name_taken => "Another pupil has that name. Add something to tell them apart."
     :unknown_pupil => "Both players have to be enrolled."
     :clash(slip) => "A player already has a slip for that minute: {academy.game_text(slip)}."
+    :already_decided(decision) =>
+      "That minute already has a decision: {academy.terms_text(decision.terms)}."
     :not_earned => "This pupil has no promotion to announce."
     :not_announced => "This pupil has no announced promotion to withdraw."
   }

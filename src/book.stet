@@ -3,12 +3,13 @@
 import json { Json }
 import time
 import unicode
+import ./decision { Decision }
 import ./decisions { Decisions }
 import ./history { History }
 import ./ladder { Rules }
 import ./ladder_spec { Record }
 import ./pupil { Announcement, Profile, Pupil }
-import ./rank { rank_text }
+import ./rank { Rank, rank_text }
 import ./slip { PupilId, Slip }
 import ./standings { Standings }
 import ./timeline { timeline_of }
@@ -17,8 +18,10 @@ pub type Book {
   pub readonly rules: Rules,
   pub readonly pupils: List<Pupil>,
   pub readonly history: History,
+  pub readonly decisions: Decisions = Decisions.new(),
 }
   claim every slip in @history.slips { slip.black < @pupils.size and slip.white < @pupils.size }
+  claim every decision in @decisions.entries { decision.highest_id() < @pupils.size }
   // A slip's form knows pupils only by name.
   claim all_differ(@pupils.map(pupil => unicode.name_key(pupil.profile.name)))
 
@@ -30,7 +33,8 @@ spec fn all_differ(keys: [Text]) -> Bool {
   }
 }
 
-// A slip is named by its position in the history.
+// A slip is named by its position in the history, and a decision by its position among the
+// decisions.
 pub type Change =
   | enroll(Profile)
   | amend(PupilId, Profile)
@@ -40,15 +44,46 @@ pub type Change =
   | announce(PupilId, time.Date)
   | withdraw(PupilId)
   | set_rules(Rules)
+  | decide(Decision)
+  | correct_decision(Size, Decision)
+  | remove_decision(Size)
 
-pub type Refusal = name_taken | unknown_pupil | clash(Slip) | not_earned | not_announced
+pub type Refusal =
+  | name_taken
+  | unknown_pupil
+  | clash(Slip)
+  | already_decided(Decision)
+  | not_earned
+  | not_announced
 
 pub fn Book.new() -> Book { Book { rules: Rules {}, pupils: [], history: History.new() } }
 
 pub fn Book.name(self, pupil: PupilId) -> Str { @pupils[pupil].profile.name }
 
+pub fn Book.regraded_rank(self, pupil: PupilId) -> Rank? {
+  latest = try @decisions.latest_regrade(pupil)
+  latest.rank_for(pupil)
+}
+
+pub fn Book.held_rank(self, pupil: PupilId) -> Rank {
+  // No regrade takes away a rank that was announced.
+  claim every announcement in @pupils[pupil].announcements { result >= announcement.rank }
+
+  // Unless a higher one was announced, the pupil holds their latest regrade's rank, or their
+  // starting rank if there's none.
+  spec announced = @pupils[pupil].announcements.last()?.rank else 0
+  claim match @decisions.latest_regrade(pupil) {
+    some(latest) => latest.terms is :regrade(regrade)
+      and regrade.pupil == pupil
+      and result == max(announced, regrade.rank)
+    none => result == max(announced, @pupils[pupil].profile.starting_rank)
+  }
+
+  @pupils[pupil].rank(@regraded_rank(pupil))
+}
+
 pub fn Book.name_and_rank(self, pupil: PupilId) -> Text {
-  "{@name(pupil)}, {rank_text(@pupils[pupil].rank())}"
+  "{@name(pupil)}, {rank_text(@held_rank(pupil))}"
 }
 
 pub fn Book.find_pupil(self, name: Str) -> PupilId? {
@@ -65,17 +100,13 @@ pub fn Book.find_pupil(self, name: Str) -> PupilId? {
 }
 
 pub fn Book.standings(self) -> Standings {
-  // Every slip is replayed from the starting ranks, whatever was announced and whoever has left.
+  // Every slip and decision is replayed from the starting ranks, whatever was announced and whoever
+  // has left.
   spec starting_ranks = @pupils.map(pupil => pupil.profile.starting_rank)
-  spec events = timeline_of(@history, Decisions.new())
+  spec events = timeline_of(@history, @decisions)
   claim result.follow(Record { starting_ranks, events, rules: @rules }, events.size)
 
-  Standings.replay(
-    @pupils.map(pupil => pupil.profile.starting_rank),
-    @history,
-    Decisions.new(),
-    @rules,
-  )
+  Standings.replay(@pupils.map(pupil => pupil.profile.starting_rank), @history, @decisions, @rules)
 }
 
 // Returns the book as it would be after a change.
@@ -96,7 +127,7 @@ pub fn Book.after(self, change: Change) -> Book fails Refusal {
       (was, now) = (pupil.announcements, result.pupils[id].announcements)
       match change {
         :announce(target, date) if target == id =>
-          now == was + [Announcement { rank: pupil.rank() + 1, date }]
+          now == was + [Announcement { rank: @held_rank(id) + 1, date }]
         :withdraw(target) if target == id => now == was[..was.size - 1]
         else => now == was
       }
@@ -157,16 +188,43 @@ pub fn Book.after(self, change: Change) -> Book fails Refusal {
     fails == any at, recorded in @history.slips { at != index and recorded.clashes_with(slip) }
   }
 
+  // A decision stays too, unless the change is to correct or remove it, and then it's gone.
+  claim if succeeds {
+    every index, decision in @decisions.entries {
+      result.decisions.entries.has(decision)
+        == (change.target_decision() != some(index) or change.new_decision() == some(decision))
+    }
+  }
+
+  // The decision that's entered is kept as it is, and no other appears.
+  claim if succeeds and change.new_decision() is some(decision) {
+    result.decisions.entries.has(decision)
+  }
+
+  claim if succeeds {
+    every decision in result.decisions.entries {
+      @decisions.entries.has(decision) or change.new_decision() == some(decision)
+    }
+  }
+
+  // A decision is refused only if another sets the same rank or handicap in that minute.
+  claim if change.new_decision() is some(decision) and decision.highest_id() < @pupils.size {
+    fails == any at, recorded in @decisions.entries {
+      change.target_decision() != some(at) and recorded.clashes_with(decision)
+    }
+  }
+
   // A promotion can be announced just when the games have earned it, and withdrawn once it has
   // been.
   claim if change is :announce(id, _) {
-    succeeds == (@standings().progress[id].rank > @pupils[id].rank())
+    succeeds == (@standings().progress[id].rank > @held_rank(id))
   }
 
   claim if change is :withdraw(id) { fails == @pupils[id].announcements.is_empty() }
 
-  // Deleting a slip or setting the numbers is never refused, even if a promotion rests on it.
-  claim if change is :remove(_) | :set_rules(_) { succeeds }
+  // Deleting a slip or a decision, or setting the numbers, is never refused, even if a promotion
+  // rests on it.
+  claim if change is :remove(_) | :remove_decision(_) | :set_rules(_) { succeeds }
 
   // A pupil's details are refused only if the name is another pupil's.
   claim if change is :enroll(profile) { fails == (@find_pupil(profile.name) is not none) }
@@ -187,6 +245,12 @@ pub fn Book.after(self, change: Change) -> Book fails Refusal {
     :announce(id, date) => book.announce(id, date)
     :withdraw(id) => book.withdraw(id)
     :set_rules(rules) => book.rules = rules
+    :decide(decision) => book.decide(decision)
+    :correct_decision(index, decision) => {
+      book.decisions.remove(index)
+      book.decide(decision)
+    }
+    :remove_decision(index) => book.decisions.remove(index)
   }
 
   book
@@ -199,6 +263,14 @@ pub fn Change.target_slip(self) -> Size? {
 
 pub fn Change.new_slip(self) -> Slip? {
   if self is :record(slip) | :correct(_, slip) { slip } else { none }
+}
+
+pub fn Change.target_decision(self) -> Size? {
+  if self is :correct_decision(index, _) | :remove_decision(index) { index } else { none }
+}
+
+pub fn Change.new_decision(self) -> Decision? {
+  if self is :decide(decision) | :correct_decision(_, decision) { decision } else { none }
 }
 
 fn Book.enroll(edit self, take pupil: Pupil) {
@@ -216,10 +288,16 @@ fn Book.record(edit self, slip: Slip) {
   @history.add(slip) catch clash { fail Refusal.clash(clash.recorded) }
 }
 
+fn Book.decide(edit self, decision: Decision) {
+  if decision.highest_id() >= @pupils.size { fail Refusal.unknown_pupil }
+  @decisions.add(decision) catch clash { fail Refusal.already_decided(clash.recorded) }
+}
+
 fn Book.announce(edit self, id: PupilId, date: time.Date) {
   earned = @standings().progress[id].rank
-  if earned <= @pupils[id].rank() { fail Refusal.not_earned }
-  @pupils[id].announce_next(earned, date)
+  if earned <= @held_rank(id) { fail Refusal.not_earned }
+  regraded = @regraded_rank(id)
+  @pupils[id].announce_next(regraded, earned, date)
 }
 
 fn Book.withdraw(edit self, id: PupilId) {

@@ -25,6 +25,11 @@ fn Decision.subject(self) -> (PupilId, PupilId) {
 
 pub fn Decision.highest_id(self) -> PupilId { @subject().1 }
 
+// Returns none unless this is a regrade of that pupil.
+pub fn Decision.rank_for(self, pupil: PupilId) -> Rank? {
+  if @terms is :regrade(regrade) and regrade.pupil == pupil { regrade.rank } else { none }
+}
+
 // A rank or a handicap can't be set twice in one minute. If it could, only the order of entry would
 // say which decision stands.
 pub fn Decision.clashes_with(self, other: Decision) -> Bool {

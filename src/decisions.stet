@@ -1,6 +1,7 @@
 // All of the decisions, in the order that they take effect. Like the history of slips, it has no
 // trace of the order in which they were entered.
 import ./decision { Decision }
+import ./slip { PupilId }
 
 pub type Decisions { pub readonly entries: List<Decision> }
   claim every j in 0..@entries.size {
@@ -33,6 +34,17 @@ pub fn Decisions.remove(edit self, index: Size) {
   claim @entries == (old @entries)[..index] + (old @entries)[index + 1..]
 
   _ = @entries.remove(index)
+}
+
+pub fn Decisions.latest_regrade(self, pupil: PupilId) -> read Decision? {
+  claim if result is some(latest) { @entries.has(latest) and latest.rank_for(pupil) is not none }
+  claim every decision in @entries {
+    if decision.terms is :regrade(regrade) and regrade.pupil == pupil {
+      result is some(latest) and (latest == decision or latest.from.minutes > decision.from.minutes)
+    }
+  }
+
+  @entries.last_where(decision => decision.rank_for(pupil) is not none)
 }
 
 // Decisions are checked one by one as they're read, since testing the claim on Decisions would

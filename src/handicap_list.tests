@@ -1,7 +1,9 @@
 import ./edits { Edit, saves }
 import ./pupil { Profile }
 import ./rank { rank_text }
-import ./samples { book_with_announcement, minho }
+import ./samples {
+  bo, book_with_announcement, class_of_three, game_at, handicap_at, jun, mina, minho, regrade_at,
+}
 
 test "the list has announced ranks and every pair, without pupils who have left" {
   gone = Profile { name: "Minho", starting_rank: 30, is_attending: false }
@@ -30,7 +32,7 @@ test "each section has the handicap of every other pupil who attends" (edits: Li
     (book, standings) = (saved.after, saved.after.standings())
     sections = render(Academy(book)).split_text("\n\n").map(section => "{section}")
     for pupil in 0..4 {
-      heading = "{book.name(pupil)}, {rank_text(book.pupils[pupil].rank())}\n"
+      heading = "{book.name(pupil)}, {rank_text(book.held_rank(pupil))}\n"
       found = sections.first_where(section => section.starts_with(heading))
       expect (found is not none) == book.pupils[pupil].profile.is_attending
 
@@ -51,4 +53,22 @@ test "each section has the handicap of every other pupil who attends" (edits: Li
       }
     }
   }
+}
+
+test "three decisions in one minute give one list, in whatever order they're entered" {
+  decisions = [
+    handicap_at("15:00", jun, mina, 2),
+    regrade_at("15:00", mina, "15k"),
+    regrade_at("15:00", bo, "18k"),
+  ]
+  var book = class_of_three(["13:00"]).after(:record(game_at("14:00", mina, bo, :black)))
+  (first, stride) = (each(0..3), each(1, 2))
+  for turn in 0..3 {
+    book = book.after(:decide(decisions[(first + turn * stride) % 3]))
+  }
+
+  academy = Academy(book)
+  expect row(academy, mina, jun) == ["Jun", "Jun takes 2 stones", "komi 0.5", "no streak"]
+  expect row(academy, mina, bo) == ["Bo", "Bo takes 3 stones", "komi 0.5", "no streak"]
+  expect row(academy, jun, bo) == ["Bo", "Jun takes 2 stones", "komi 0.5", "no games yet"]
 }

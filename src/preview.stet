@@ -1,6 +1,7 @@
 // Tries a change on a copy of the book, and says what would come of it.
 import ./academy { Academy }
 import ./book { Change }
+import ./decision { Decision }
 import ./ladder { Promotion, Rules }
 import ./pupil { Profile }
 import ./rank { rank_text }
@@ -88,6 +89,14 @@ fn describe(change: Change, before: Academy, after: Academy) -> List<Line> {
     :announce(pupil, _) => ["Announce {promotion_text(after, pupil)}"]
     :withdraw(pupil) => ["Withdraw {promotion_text(before, pupil)}"]
     :set_rules(rules) => ["Was: {rules_text(before.book.rules)}", "Now: {rules_text(rules)}"]
+    :decide(decision) => decision_texts("Add", after, decision)
+    :correct_decision(index, decision) => decision_texts(
+      "Was",
+      before,
+      before.book.decisions.entries[index],
+    ) + decision_texts("Now", after, decision)
+    :remove_decision(index) =>
+      decision_texts("Remove", before, before.book.decisions.entries[index])
   }
 
   texts.map(text => Line { text })
@@ -100,6 +109,12 @@ fn profile_text(profile: Profile) -> Text {
 
 fn slip_text(academy: Academy, slip: Slip) -> Text {
   "{academy.game_text(slip)}, {slip.head_start.text()}, {slip.notation()}"
+}
+
+fn decision_texts(label: Str, academy: Academy, decision: Decision) -> List<Text> {
+  var texts: List<Text> = ["{label}: {decision.from} {academy.terms_text(decision.terms)}"]
+  if not decision.reason.is_empty() { texts.push("  reason: {decision.reason}") }
+  texts
 }
 
 fn promotion_text(academy: Academy, pupil: PupilId) -> Text {
@@ -226,8 +241,7 @@ fn support_change(before: Academy, after: Academy, pupil: PupilId) -> Line? {
   (was, now) = (before.rank_status(pupil), after.rank_status(pupil))
   if now == was { return none }
   if now is :unsupported(short) { return shortfall_line(after, pupil, short) }
-  if was is :unsupported(_)
-      and after.book.pupils[pupil].rank() == before.book.pupils[pupil].rank() {
+  if was is :unsupported(_) and after.book.held_rank(pupil) == before.book.held_rank(pupil) {
     return Line {
       text: "{announced_text(after, pupil)} is supported by the games again",
       tone: :good,
@@ -243,7 +257,7 @@ fn shortfall_line(academy: Academy, pupil: PupilId, wins_short: Int) -> Line {
 }
 
 fn announced_text(academy: Academy, pupil: PupilId) -> Text {
-  "{academy.book.name(pupil)}'s announced {rank_text(academy.book.pupils[pupil].rank())}"
+  "{academy.book.name(pupil)}'s announced {rank_text(academy.book.held_rank(pupil))}"
 }
 
 fn handicap_changes(before: Academy, after: Academy) -> List<Line> {

@@ -21,21 +21,23 @@ pub Pupil is Json
 
 pub fn Pupil.new(take profile: Profile) -> Pupil { Pupil { profile } }
 
-// The rank that the academy has given the pupil. Their games may have earned more, or less.
-pub fn Pupil.rank(self) -> Rank {
+// The rank that the academy has given the pupil, where `regraded` is that of their latest regrade.
+// Their games may have earned more, or less.
+pub fn Pupil.rank(self, regraded: Rank?) -> Rank {
+  spec placed = regraded else @profile.starting_rank
   claim every announcement in @announcements { result >= announcement.rank }
-  claim result >= @profile.starting_rank
-  claim result == @profile.starting_rank
-    or any announcement in @announcements { result == announcement.rank }
+  claim result >= placed
+  claim result == placed or any announcement in @announcements { result == announcement.rank }
 
-  latest = @announcements.last() else return @profile.starting_rank
-  max(latest.rank, @profile.starting_rank)
+  base = regraded else @profile.starting_rank
+  latest = @announcements.last() else return base
+  max(latest.rank, base)
 }
 
-pub fn Pupil.announce_next(edit self, earned: Rank, date: time.Date) {
-  require @rank() < earned
+pub fn Pupil.announce_next(edit self, regraded: Rank?, earned: Rank, date: time.Date) {
+  require @rank(regraded) < earned
 
-  @announcements.push(Announcement { rank: @rank() + 1, date })
+  @announcements.push(Announcement { rank: @rank(regraded) + 1, date })
 }
 
 pub fn Pupil.withdraw_latest(edit self) {

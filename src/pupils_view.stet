@@ -57,7 +57,7 @@ fn dated_ranks(title: Str, ranks: [Text]) {
 fn cell(academy: Academy, pupil: PupilId, column: Size) -> Line {
   match column {
     0 => Line { text: academy.book.name(pupil) }
-    1 => Line { text: rank_text(academy.book.pupils[pupil].rank()) }
+    1 => Line { text: rank_text(academy.book.held_rank(pupil)) }
     2 if not academy.book.pupils[pupil].profile.is_attending => Line { text: "has left" }
     2 => Line { text: academy.progress_text(pupil) }
     else => status(academy, pupil)

@@ -4,7 +4,7 @@ import ./decision { Decision, Regrade, SetHandicap, TakenStep }
 import ./decisions { Decisions }
 import ./handicap { Step, head_start_for }
 import ./history { History }
-import ./ladder { Rules }
+import ./ladder { Rules, WinCount }
 import ./pupil { Profile }
 import ./rank { parse_rank }
 import ./score { Color }
@@ -92,4 +92,21 @@ pub fn decisions_of(entries: [Decision]) -> Decisions {
   var decisions = Decisions.new()
   for decision in entries { decisions.add(decision) }
   decisions
+}
+
+// The third pupil of `class_of_three`.
+pub const bo = 2
+
+// Mina, Jun and Bo start at 20k, and she beats Jun in even games at these times.
+pub fn class_of_three(wins: [Str], wins_to_promote: WinCount = 8) -> Book {
+  var book = Book.new().after(:set_rules(Rules { wins_to_promote }))
+  for name in ["Mina", "Jun", "Bo"] {
+    book = book.after(:enroll(Profile { name, starting_rank: 10 }))
+  }
+
+  for clock in wins {
+    book = book.after(:record(game_at(clock, mina, jun, :black)))
+  }
+
+  book
 }

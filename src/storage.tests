@@ -1,6 +1,8 @@
 import system { FakeDisk }
 import ./edits { Edit, saves }
-import ./samples { book_with, book_with_announcement, book_with_streak, mina, seoyeon }
+import ./samples {
+  book_with, book_with_announcement, book_with_streak, handicap_at, jun, mina, regrade_at, seoyeon,
+}
 import ./score { Ending, HeadStart }
 import ./seoul_time { SeoulTime }
 import ./slip { Slip }
@@ -74,6 +76,29 @@ test "a damaged book is refused" {
   expect load_book(".") fails json.Error { .. }
 }
 
+test "a book with a damaged decision is refused" {
+  book = book_with([])
+    .after(:decide(regrade_at("15:00", mina, "15k")))
+    .after(:decide(handicap_at("15:00", jun, mina, 3)))
+    .after(:decide(handicap_at("16:00", mina, jun, 3)))
+
+  io.save("book.json", json.encode(book))
+  expect load_book(".") == book
+
+  (good, bad) = each(
+    (`"pupil":0`, `"pupil":4`),
+    (`"rank":15`, `"rank":39`),
+    (`"giver":0`, `"giver":1`),
+    (`"giver":0`, `"giver":4`),
+    (`"step":3`, `"step":-1`),
+    (`"step":3`, `"step":10`),
+    ("16:00", "15:00"),
+  )
+
+  io.save("book.json", json.encode(book).replace(good, bad))
+  expect load_book(".") fails json.Error { .. }
+}
+
 test "a book with two pupils of one name is refused" {
   io.save("book.json", json.encode(book_with_streak()).replace("Jun", each("Mina", "mina ")))
   expect load_book(".") fails json.Error { .. }
@@ -99,7 +124,8 @@ const earlier_book = """
 test "a book from before the ladder changed keeps its records, and is judged by the new rules" {
   io.save("book.json", earlier_book)
   academy = Academy(load_book("."))
-  expect json.encode(academy.book) == earlier_book.lines().map(line => line.trim()).join("")
+  records = earlier_book.lines().map(line => line.trim()).join("")
+  expect json.encode(academy.book) == records.trim_suffix("}") + `,"decisions":[]}`
   expect academy.book.name_and_rank(mina) == "Mina, 19k" and academy.rank_status(mina) == :settled
   expect academy.progress_text(mina) == "1 of 2 toward 18k"
 }
