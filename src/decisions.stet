@@ -1,6 +1,7 @@
 // All of the decisions, in the order that they take effect. Like the history of slips, it has no
 // trace of the order in which they were entered.
 import ./decision { Decision }
+import ./seoul_time { SeoulTime }
 import ./slip { PupilId }
 
 pub type Decisions { pub readonly entries: List<Decision> }
@@ -45,6 +46,20 @@ pub fn Decisions.latest_regrade(self, pupil: PupilId) -> read Decision? {
   }
 
   @entries.last_where(decision => decision.rank_for(pupil) is not none)
+}
+
+// Says whether the pupil is regraded between games at these two times, which can be in either
+// order.
+pub fn Decisions.has_regrade_between(
+  self,
+  pupil: PupilId,
+  one: SeoulTime,
+  other: SeoulTime,
+) -> Bool {
+  (first, last) = (min(one.minutes, other.minutes), max(one.minutes, other.minutes))
+  start = @entries.partition_point(decision => decision.from.minutes <= first)
+  end = @entries.partition_point(decision => decision.from.minutes <= last)
+  @entries[start..end].any(decision => decision.rank_for(pupil) is not none)
 }
 
 // Decisions are checked one by one as they're read, since testing the claim on Decisions would

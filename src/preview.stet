@@ -51,7 +51,16 @@ fn consequences(change: Change, before: Academy, after: Academy) -> List<Line> {
     every line in pupil_changes(before, after, pupil) { result.has(line) }
   }
 
+  // So is each change that a decision makes to the rank that a pupil holds.
+  claim every pupil in 0..before.book.pupils.size {
+    if is_regraded(before, after, pupil)
+        and before.book.held_rank(pupil) != after.book.held_rank(pupil) {
+      result.has(held_line(before, after, pupil))
+    }
+  }
+
   section("Change", describe(change, before, after))
+    + section("Ranks held", held_changes(before, after))
     + section("Promotions", promotion_changes(before, after))
     + section("Handicaps", handicap_changes(before, after))
     + section("Other games, judged again", ruling_changes(before, after))
@@ -142,6 +151,33 @@ fn placement(academy: Academy, slip: Slip) -> List<Text> {
   texts
 }
 
+// Without a regrade, a held rank moves only as the lines about the change itself say.
+fn held_changes(before: Academy, after: Academy) -> List<Line> {
+  claim every pupil in 0..before.book.pupils.size {
+    if is_regraded(before, after, pupil)
+        and before.book.held_rank(pupil) != after.book.held_rank(pupil) {
+      result.has(held_line(before, after, pupil))
+    }
+  }
+
+  var lines = List<Line>()
+  for pupil in 0..before.book.pupils.size {
+    if before.book.held_rank(pupil) == after.book.held_rank(pupil) { continue }
+    if is_regraded(before, after, pupil) { lines.push(held_line(before, after, pupil)) }
+  }
+
+  lines
+}
+
+fn is_regraded(before: Academy, after: Academy, pupil: PupilId) -> Bool {
+  before.book.regraded_rank(pupil) is not none or after.book.regraded_rank(pupil) is not none
+}
+
+fn held_line(before: Academy, after: Academy, pupil: PupilId) -> Line {
+  (was, now) = (before.book.held_rank(pupil), after.book.held_rank(pupil))
+  Line { text: "{after.book.name(pupil)}: {rank_text(was)} → {rank_text(now)}" }
+}
+
 fn promotion_changes(before: Academy, after: Academy) -> List<Line> {
   claim every pupil in 0..before.book.pupils.size {
     every line in pupil_changes(before, after, pupil) { result.has(line) }
@@ -168,8 +204,8 @@ fn pupil_changes(before: Academy, after: Academy, pupil: PupilId) -> List<Line> 
   }
 
   claim every promotion in had.promotions {
-    has.promotions.any(other => other.rank == promotion.rank)
-      or result.has(lost_line(who, promotion))
+    has.promotions.has(promotion)
+      or reports_gone(result, who, promotion, had.promotions, has.promotions)
   }
 
   // The teacher is warned whenever an announced rank falls short, or by a different amount.
@@ -185,7 +221,7 @@ fn pupil_changes(before: Academy, after: Academy, pupil: PupilId) -> List<Line> 
     lines.push(progress_line(before, after, pupil))
   }
 
-  lines += earned_changes(after.book.name(pupil), was.promotions, now.promotions)
+  lines += earned_changes(before, after, pupil)
   if support_change(before, after, pupil) is some(line) { lines.push(line) }
   lines
 }
@@ -194,41 +230,75 @@ spec fn has_line_starting(lines: [Line], start: [u8]) -> Bool {
   any line in lines { line.text.bytes.starts_with(start) }
 }
 
+// The lines say that a promotion is lost, or give the new date that takes the place of its own.
+spec fn reports_gone(
+  lines: [Line],
+  name: Str,
+  gone: Promotion,
+  was: [Promotion],
+  now: [Promotion],
+) -> Bool {
+  lines.has(lost_line(name, gone)) or any other in now {
+    other.rank == gone.rank and not was.has(other) and lines.has(redated_line(name, gone, other))
+  }
+}
+
 fn progress_line(before: Academy, after: Academy, pupil: PupilId) -> Line {
   name = after.book.name(pupil)
   Line { text: "{name}: {before.progress_text(pupil)} → {after.progress_text(pupil)}" }
 }
 
-fn earned_changes(name: Str, was: [Promotion], now: [Promotion]) -> List<Line> {
-  claim every promotion in now {
-    was.has(promotion) or has_line_starting(result, earns_text(name, promotion))
+fn earned_changes(before: Academy, after: Academy, pupil: PupilId) -> List<Line> {
+  spec who = after.book.name(pupil)
+  spec had = before.standings.progress[pupil].promotions
+  spec has = after.standings.progress[pupil].promotions
+  claim every promotion in has {
+    had.has(promotion) or has_line_starting(result, earns_text(who, promotion))
   }
 
-  claim every promotion in was {
-    now.any(other => other.rank == promotion.rank) or result.has(lost_line(name, promotion))
+  claim every promotion in had {
+    has.has(promotion) or reports_gone(result, who, promotion, had, has)
   }
 
-  var lines = List<Line>()
-  for promotion in now {
-    earns = earns_text(name, promotion)
-    match was.first_where(other => other.rank == promotion.rank) {
-      none => lines.push(Line { text: earns, tone: :good })
-      some(other) => if other != promotion {
-        lines.push(Line { text: "{earns}, not {other.earned}" })
-      }
+  name = after.book.name(pupil)
+  was = before.standings.progress[pupil].promotions
+  now = after.standings.progress[pupil].promotions
+  var lost = was.filter(promotion => not now.has(promotion)), lines = List<Line>()
+
+  // The latest are matched first, since moving a regrade redates only what's earned after it.
+  for promotion in reverse now {
+    if was.has(promotion) { continue }
+    line = match lost.find_last_where(other => is_redated(before, after, pupil, other, promotion)) {
+      some(index) => redated_line(name, lost.remove(index), promotion)
+      none => Line { text: earns_text(name, promotion), tone: :good }
     }
+
+    lines.insert(0, line)
   }
 
-  for promotion in was {
-    if now.any(other => other.rank == promotion.rank) { continue }
-    lines.push(lost_line(name, promotion))
-  }
-
+  for promotion in lost { lines.push(lost_line(name, promotion)) }
   lines
+}
+
+// A rank can be earned on each side of a regrade, and then neither is the other with a new date.
+fn is_redated(
+  before: Academy,
+  after: Academy,
+  pupil: PupilId,
+  was: Promotion,
+  now: Promotion,
+) -> Bool {
+  was.rank == now.rank
+    and not (before.book.decisions.has_regrade_between(pupil, was.earned, now.earned)
+      and after.book.decisions.has_regrade_between(pupil, was.earned, now.earned))
 }
 
 fn earns_text(name: Str, promotion: Promotion) -> Text {
   "{name} earns {rank_text(promotion.rank)} on {promotion.earned}"
+}
+
+fn redated_line(name: Str, was: Promotion, now: Promotion) -> Line {
+  Line { text: "{earns_text(name, now)}, not {was.earned}" }
 }
 
 fn lost_line(name: Str, promotion: Promotion) -> Line {
@@ -242,10 +312,9 @@ fn support_change(before: Academy, after: Academy, pupil: PupilId) -> Line? {
   if now == was { return none }
   if now is :unsupported(short) { return shortfall_line(after, pupil, short) }
   if was is :unsupported(_) and after.book.held_rank(pupil) == before.book.held_rank(pupil) {
-    return Line {
-      text: "{announced_text(after, pupil)} is supported by the games again",
-      tone: :good,
-    }
+    is_by_regrade = after.book.regraded_rank(pupil) == after.book.held_rank(pupil)
+    support = if is_by_regrade { "a regrade" } else { "the games again" }
+    return Line { text: "{announced_text(after, pupil)} is supported by {support}", tone: :good }
   }
 
   none

@@ -1,6 +1,10 @@
 import ./book { Book }
-import ./edits { Edit, saves }
-import ./samples { book_with, book_with_announcement, book_with_streak, game, jun, mina, seoyeon }
+import ./edits { Edit, Saved, saves, saves_from }
+import ./samples {
+  book_with, book_with_announcement, book_with_streak, class_of_three, december, game, game_at,
+  handicap_at, jun, mina, regrade_at, seoyeon,
+}
+import ./seoul_time { SeoulTime }
 
 fn previewed(book: Book, change: Change) -> Text {
   Preview(Academy(book), change).lines.value.map(line => line.text).join("\n").trim()
@@ -145,28 +149,194 @@ fn check_handicap_lines(edits: [Edit]) {
   }
 }
 
+// Mina earns 19k on 5 December, is regraded to 20k the next day, and earns 19k again on the 11th.
+fn book_with_rank_earned_twice() -> Book {
+  regrade = Decision { ..regrade_at("16:00", mina, "20k"), from: december(6) }
+  book_with([1, 3, 5, 7, 9, 11].map(day => game(day, mina, jun, :black))).after(:decide(regrade))
+}
+
+fn regrade_times(book: Book, pupil: PupilId) -> List<Int> {
+  book.decisions.entries
+    .filter(it => it.rank_for(pupil) is not none)
+    .map(it => Int(it.from.minutes))
+}
+
+fn promotion_lines(book: Book, change: Change, name: Str) -> List<Text> {
+  previewed(book, change)
+    .lines()
+    .filter(
+      line => line.starts_with("{name} earns ") or line.starts_with("{name} no longer earns ")
+    )
+    .map(line => "{line}")
+}
+
+// A promotion is known by its rank, and by how many regrades came before it.
+fn promotion_dates(book: Book, pupil: PupilId) -> Map<(Int, Int), SeoulTime> {
+  times = regrade_times(book, pupil)
+  Map.of(book.standings().progress[pupil].promotions, it => {
+    ((Int(it.rank), Int(times.count(time => time <= it.earned.minutes))), it.earned)
+  })
+}
+
 test "a preview gives each promotion that changes, and no other" (edits: List<Edit>) {
-  for saved in saves(edits) {
-    lines = previewed(saved.before, saved.change).lines()
+  for saved in saves(edits) + saves_from(book_with_rank_earned_twice(), edits) {
     for pupil in 0..4 {
       name = saved.after.name(pupil)
-      was = Map.of(saved.before.standings().progress[pupil].promotions, it => (it.rank, it.earned))
-      now = Map.of(saved.after.standings().progress[pupil].promotions, it => (it.rank, it.earned))
+      shown = promotion_lines(saved.before, saved.change, name)
+      check_each_is_named_once(saved, pupil, shown)
+
+      // Counting regrades identifies a promotion only if the change leaves them where they were.
+      times = regrade_times(saved.before, pupil)
+      if times != regrade_times(saved.after, pupil) { continue }
+      (was, now) = (promotion_dates(saved.before, pupil), promotion_dates(saved.after, pupil))
       var expected = List<Text>()
-      for rank in 0..=38 {
-        match (was.get(rank), now.get(rank)) {
-          (none, some(on)) => expected.push("{name} earns {rank_text(rank)} on {on}")
-          (some(on), none) => expected.push("{name} no longer earns {rank_text(rank)} on {on}")
+      for key in Set.of(was.keys() + now.keys()) {
+        rank = rank_text(key.0)
+        match (was.get(key), now.get(key)) {
+          (none, some(on)) => expected.push("{name} earns {rank} on {on}")
+          (some(on), none) => expected.push("{name} no longer earns {rank} on {on}")
           (some(earlier), some(on)) if on != earlier =>
-            expected.push("{name} earns {rank_text(rank)} on {on}, not {earlier}")
+            expected.push("{name} earns {rank} on {on}, not {earlier}")
           else => {}
         }
       }
 
-      shown = lines.filter(
-        line => line.starts_with("{name} earns ") or line.starts_with("{name} no longer earns ")
-      )
       expect shown.sorted().join("\n") == expected.sorted().join("\n")
     }
   }
+}
+
+// Reads a line with two dates as one promotion that's earned and one that's lost.
+fn check_each_is_named_once(saved: Saved, pupil: PupilId, shown: [Text]) {
+  name = saved.after.name(pupil)
+  var named = List<Text>()
+  for line in shown {
+    (first, old_date) = line.cut_text(", not ")
+    named.push(first)
+    if old_date is some(date) {
+      named.push("{name} no longer earns {first.words().list()[2]} on {date}")
+    }
+  }
+
+  was = saved.before.standings().progress[pupil].promotions
+    .map(it => "{rank_text(it.rank)} on {it.earned}")
+  now = saved.after.standings().progress[pupil].promotions
+    .map(it => "{rank_text(it.rank)} on {it.earned}")
+  gained = now.filter(it => not was.has(it)).map(it => "{name} earns {it}")
+  lost = was.filter(it => not now.has(it)).map(it => "{name} no longer earns {it}")
+  expect named.sorted() == (gained + lost).sorted()
+}
+
+test "a regrade shows the rank that's held, and all that follows from it" {
+  regrade = Decision { ..regrade_at("15:00", mina, "15k"), reason: "placed too low" }
+  expect previewed(class_of_three(["13:00", "14:00"]), :decide(regrade)) == """
+    Change
+    Add: 2027-01-04 15:00 Mina is regraded to 15k
+      reason: placed too low
+
+    Ranks held
+    Mina: 20k → 15k
+
+    Promotions
+    Mina: 2 of 8 toward 19k → 0 of 8 toward 14k
+
+    Handicaps
+    Mina and Jun: even → Jun takes 5 stones
+      streak: Mina 2 of 3 → no streak
+
+    Pairs that haven't played yet
+    Mina and Bo: even → Bo takes 5 stones
+    """
+}
+
+test "a set handicap shows its own pair, and nothing else" {
+  expect previewed(class_of_three([]), :decide(handicap_at("13:00", jun, mina, 3))) == """
+    Change
+    Add: 2027-01-04 13:00 Jun takes 3 stones from Mina
+
+    Handicaps
+    Mina and Jun: even → Jun takes 3 stones
+      streak: no games yet → no streak
+    """
+}
+
+test "giving a regrade to another pupil shows both of their ranks" {
+  book = class_of_three([]).after(:decide(regrade_at("15:00", mina, "15k")))
+  text = previewed(book, :correct_decision(0, regrade_at("15:00", jun, "15k")))
+  expect text.contains("Ranks held\nMina: 15k → 20k\nJun: 20k → 15k\n")
+}
+
+// Mina has earned 19k at 14:00, with two wins, and it has been announced.
+fn announced_class() -> Book {
+  class_of_three(["13:00", "14:00"], 2).after(:announce(mina, december(35).date()))
+}
+
+test "an announced rank stands above a regrade, and its withdrawal shows the whole drop" {
+  change = Change.decide(regrade_at("15:00", mina, "22k"))
+  text = previewed(announced_class(), change)
+  expect text.contains("Mina's announced 19k stands, but is 6 qualifying wins short")
+  expect not text.contains("Ranks held") and not text.contains("no longer earns")
+
+  book = announced_class().after(change)
+  expect previewed(book, :withdraw(mina)).ends_with("Ranks held\nMina: 19k → 22k")
+  expect previewed(book, :decide(regrade_at("16:00", mina, "19k")))
+    .contains("Mina's announced 19k is supported by a regrade")
+}
+
+test "a decision changes no slip or announcement, and no earlier game's ruling" (
+  edits: List<Edit>,
+) {
+  for saved in saves(edits) {
+    var times = List<Int>()
+    if saved.change.new_decision() is some(decision) { times.push(decision.from.minutes) }
+    if saved.change.target_decision() is some(index) {
+      times.push(saved.before.decisions.entries[index].from.minutes)
+    }
+
+    earliest = times.min() else continue
+    expect saved.after.history == saved.before.history and saved.after.pupils == saved.before.pupils
+    earlier = saved.before.history.slips.count(slip => slip.played.minutes < earliest)
+    expect saved.after.standings().rulings[..earlier] == saved.before.standings().rulings[..earlier]
+  }
+}
+
+// Mina is regraded to 20k at 15:00, and then beats Jun at these times.
+fn regraded_class(wins: [Str]) -> Book {
+  var book = announced_class().after(:decide(regrade_at("15:00", mina, "20k")))
+  for clock in wins {
+    book = book.after(:record(game_at(clock, mina, jun, :black)))
+  }
+
+  book
+}
+
+test "of a rank that's earned twice, just the one that's lost or gained is reported" {
+  book = regraded_class(["16:00", "17:00"])
+  expect book.standings().progress[mina].promotions.map(it => earns_text("Mina", it))
+    == ["Mina earns 19k on 2027-01-04 14:00", "Mina earns 19k on 2027-01-04 17:00"]
+  expect book.name_and_rank(mina) == "Mina, 19k" and Academy(book).rank_status(mina) == :settled
+
+  text = previewed(book, :remove(3))
+  expect text.contains("Mina no longer earns 19k on 2027-01-04 17:00")
+  expect text.contains("announced 19k stands, but is 1 qualifying win short")
+    and not text.contains("14:00")
+
+  expect promotion_lines(book, :decide(handicap_at("12:00", mina, jun, 0)), "Mina").is_empty()
+  expect promotion_lines(book, :remove(0), "Mina")
+    == ["Mina no longer earns 19k on 2027-01-04 14:00"]
+  expect promotion_lines(regraded_class(["16:00"]), :record(book.history.slips[3]), "Mina")
+    == ["Mina earns 19k on 2027-01-04 17:00"]
+}
+
+test "one change can lose the first of the two, and redate the second" {
+  book = regraded_class(["16:00", "17:00", "18:00"])
+  (change, clock) = each(
+    (Change.set_rules(Rules { wins_to_promote: 3 }), "18:00"),
+    (Change.correct_decision(0, regrade_at("13:30", mina, "20k")), "16:00"),
+  )
+
+  expect promotion_lines(book, change, "Mina").filter(line => line.contains("19k")) == [
+    "Mina earns 19k on 2027-01-04 {clock}, not 2027-01-04 17:00",
+    "Mina no longer earns 19k on 2027-01-04 14:00",
+  ]
 }
