@@ -1,13 +1,11 @@
 // A slip as the teacher types it, and the checks that it has to pass.
-import time
-import unicode
 import ./book { Book, Change }
-import ./form { Field, Problem, read_number, spells }
+import ./form { Field, Problem, names, read_number, read_player, read_time, spells, spells_time }
 import ./pupil { Profile }
 import ./score {
   Color, Count, Ending, HeadStart, Komi, Stones, Tally, parse_points, points_text, written_halves,
 }
-import ./seoul_time { SeoulTime, parse_clock, written_minutes }
+import ./seoul_time { SeoulTime }
 import ./slip { PupilId, Slip }
 
 pub table EndingChoice | title: Str {
@@ -105,23 +103,7 @@ spec fn SlipForm.describes(self, slip: Slip, book: Book, now: SeoulTime) -> Bool
     and @has_result(slip)
 }
 
-spec fn SlipForm.has_time(self, played: SeoulTime) -> Bool {
-  date = time.Date.parse(@date.trim()) else return false
-  minutes = written_minutes(@clock.trim()) else return false
-  played.minutes == date.day_number() * 24 * 60 + minutes
-}
-
-// A whole name wins. Otherwise the text has to begin the name of just one attending pupil.
-spec fn names(typed: Str, book: Book, pupil: PupilId) -> Bool {
-  if book.find_pupil(typed) is some(named) { return pupil == named }
-  pupil < book.pupils.size
-    and not unicode.name_key(typed).is_empty()
-    and every id, other in book.pupils { is_short_for(typed, other.profile) == (id == pupil) }
-}
-
-spec fn is_short_for(typed: Str, profile: Profile) -> Bool {
-  profile.is_attending and unicode.name_key(profile.name).starts_with(unicode.name_key(typed))
-}
+spec fn SlipForm.has_time(self, played: SeoulTime) -> Bool { spells_time(@date, @clock, played) }
 
 spec fn SlipForm.has_head_start(self, used: HeadStart) -> Bool {
   spells(@stones, used.stones) and written_halves(@komi.trim()) == some(used.komi_halves)
@@ -165,32 +147,11 @@ fn SlipForm.read_slip(self, book: Book, now: SeoulTime) -> Slip {
       and parse_points(@komi.trim()) == some(result.head_start.komi_halves)
   }
 
-  played = @read_played(now)
+  played = read_time(:date, @date, :clock, @clock, now)
   (black, white) = @read_players(book)
   slip = Slip { played, black, white, head_start: @read_head_start(), ending: @read_ending() }
   @check_result(slip)
   slip
-}
-
-pub fn SlipForm.read_played(self, now: SeoulTime) -> SeoulTime {
-  date = time.Date.parse(@date.trim())
-    else fail Problem { field: :date, message: "Write a real date, such as {now.date()}." }
-
-  if date > now.date() {
-    fail Problem { field: :date, message: "That day hasn't come yet." }
-  }
-
-  clock = parse_clock(@clock.trim()) else fail Problem {
-    field: :clock,
-    message: "Write the time by the 24-hour clock, as in 16:30.",
-  }
-
-  played = SeoulTime.on(date, clock)
-  if played.minutes > now.minutes {
-    fail Problem { field: :clock, message: "It's only {now.clock_text()} in Seoul." }
-  }
-
-  played
 }
 
 pub fn SlipForm.read_players(self, book: Book) -> (PupilId, PupilId) {
@@ -200,42 +161,6 @@ pub fn SlipForm.read_players(self, book: Book) -> (PupilId, PupilId) {
   }
 
   (black, white)
-}
-
-// The start of a name is enough, if it fits just one of the pupils who still attend.
-pub fn read_player(field: Field, typed: Str, book: Book) -> PupilId {
-  claim if succeeds { names(typed, book, result) }
-  claim every pupil: PupilId {
-    if names(typed, book, pupil) { succeeds and result == pupil }
-  }
-
-  if book.find_pupil(typed) is some(pupil) { return pupil }
-  start = unicode.name_key(typed)
-  if start.is_empty() { fail Problem { field, message: "Who played {field.title}?" } }
-
-  var matches = List<PupilId>()
-  for id, pupil in book.pupils {
-    invariant every found in matches {
-      found < id and is_short_for(typed, book.pupils[found].profile)
-    }
-
-    invariant every seen in 0..id {
-      if is_short_for(typed, book.pupils[seen].profile) { matches.has(seen) }
-    }
-
-    invariant matches.size < 2 or matches[0] != matches[1]
-
-    if pupil.profile.is_attending and unicode.name_key(pupil.profile.name).starts_with(start) {
-      matches.push(id)
-    }
-  }
-
-  if matches is [only] { return only }
-  if matches.is_empty() {
-    fail Problem { field, message: "No pupil is called {typed}." }
-  }
-
-  fail Problem { field, message: "{matches.map(id => "{book.name(id)}").join(" or ")}?" }
 }
 
 pub fn SlipForm.read_head_start(self) -> HeadStart {

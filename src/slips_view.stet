@@ -6,8 +6,8 @@ import ./book { Book }
 import ./form { Field }
 import ./score { points_text }
 import ./seoul_time { SeoulTime }
-import ./slip_form { EndingChoice, SlipForm, WinnerChoice, read_player }
-import ./widgets { choice_field, text_field }
+import ./slip_form { EndingChoice, SlipForm, WinnerChoice }
+import ./widgets { choice_field, player_field, text_field }
 
 const columns = [
   ui.TableColumn { title: "Played", width: :fixed(16) },
@@ -96,17 +96,6 @@ pub fn show_form(edit typed: SlipForm, book: Book) -> Bool {
   ui.separator()
   ui.text(score_text(typed) catch _ { "" }, style: widgets.accent)
   widgets.navigate(fields)
-}
-
-fn player_field(field: Field, edit typed: Text, book: Book) {
-  hint = player_hint(field, typed, book)
-  text_field(field, edit typed, hint)
-}
-
-fn player_hint(field: Field, typed: Str, book: Book) -> Text {
-  if typed.is_empty() { return "a name, or the start of one" }
-  pupil = read_player(field, typed, book) catch problem { return problem.message }
-  book.name_and_rank(pupil)
 }
 
 fn score_text(typed: SlipForm) -> Text {

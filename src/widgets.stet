@@ -1,7 +1,8 @@
 // The parts that the screens share.
 import extra/term_ui as ui
 import extra/tui { Run, Style }
-import ./form { Field }
+import ./book { Book }
+import ./form { Field, read_player }
 import ./preview { Line, Tone }
 
 pub const muted = Style { dim: true }
@@ -59,6 +60,17 @@ pub fn text_field(field: Field, edit typed: Text, hint: Str = "") {
     _ = ui.text_input(field.name, edit typed, placeholder: "____", width: :fixed(16))
     ui.label(hint, style: muted, width: :fill)
   })
+}
+
+pub fn player_field(field: Field, edit typed: Text, book: Book) {
+  hint = player_hint(field, typed, book)
+  text_field(field, edit typed, hint)
+}
+
+fn player_hint(field: Field, typed: Str, book: Book) -> Text {
+  if typed.is_empty() { return "a name, or the start of one" }
+  pupil = read_player(field, typed, book) catch problem { return problem.message }
+  book.name_and_rank(pupil)
 }
 
 // Returns the position of the choice, which is made by its first letter, Left, Right or Space.
