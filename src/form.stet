@@ -26,6 +26,14 @@ pub table Field   | title: Str {
   attendance      | "Attendance"
   streak_length   | "Wins in a streak"
   wins_to_promote | "Wins to promote"
+  from_date       | "From date"
+  from_clock      | "From time"
+  regraded        | "Pupil"
+  new_rank        | "New rank"
+  taker           | "Who takes it"
+  giver           | "Who gives it"
+  step            | "Step"
+  reason          | "Reason"
 }
 
 pub data Problem { field: Field, message: Text }
@@ -95,7 +103,7 @@ pub fn read_player(field: Field, typed: Str, book: Book) -> PupilId {
 
   if book.find_pupil(typed) is some(pupil) { return pupil }
   start = unicode.name_key(typed)
-  if start.is_empty() { fail Problem { field, message: "Who played {field.title}?" } }
+  if start.is_empty() { fail Problem { field, message: missing_name_text(field) } }
 
   var matches = List<PupilId>()
   for id, pupil in book.pupils {
@@ -120,4 +128,8 @@ pub fn read_player(field: Field, typed: Str, book: Book) -> PupilId {
   }
 
   fail Problem { field, message: "{matches.map(id => "{book.name(id)}").join(" or ")}?" }
+}
+
+fn missing_name_text(field: Field) -> Text {
+  if field is :black | :white { "Who played {field.title}?" } else { "Which pupil?" }
 }
