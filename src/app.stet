@@ -1,6 +1,7 @@
 // The state of the interface. Every change takes the same path: a form, a preview, and then a save.
 import ./academy { Academy }
 import ./book { Change, Refusal }
+import ./decision_form { DecisionForm }
 import ./form { Field }
 import ./preview { Line, Preview }
 import ./pupil_form { PupilForm }
@@ -14,9 +15,10 @@ pub table Page | title: Str  | key: Char {
   pupils       | "Pupils"    | '2'
   handicaps    | "Handicaps" | '3'
   ladder       | "Ladder"    | '4'
+  decisions    | "Decisions" | '5'
 }
 
-pub type OpenForm = slip(SlipForm) | pupil(PupilForm) | rules(RulesForm)
+pub type OpenForm = slip(SlipForm) | pupil(PupilForm) | rules(RulesForm) | decision(DecisionForm)
 
 pub type App {
   folder: Path,
@@ -33,6 +35,8 @@ pub type App {
   // A position in the academy's roster.
   pub pupil_row: Size = 0,
   pub opponent_row: Size = 0,
+  // A position among the decisions, counted back from the latest.
+  pub decision_row: Size = 0,
 }
   // An open preview is never stale: it's the one that its change gives on the current book.
   claim if @preview is some(shown) {
@@ -64,11 +68,24 @@ pub fn App.submit(edit self, now: SeoulTime) -> Field? {
     App.propose called
   }
 
+  // The same goes for a decision.
+  claim before App.propose(_, proposed) {
+    if old @form is some(:decision(typed)) {
+      typed.to_change(old @academy.book, now) returns checked and proposed == checked
+    }
+  }
+
+  claim if old @form is some(:decision(typed))
+      and typed.to_change(old @academy.book, now) succeeds {
+    App.propose called
+  }
+
   form = @form else panic("only an open form is submitted")
   change = match form {
     :slip(slip) => slip.to_change(@academy.book, now)
     :pupil(pupil) => pupil.to_change()
     :rules(rules) => rules.to_change()
+    :decision(decision) => decision.to_change(@academy.book, now)
   } catch problem {
     @warn(problem.message)
     return problem.field
@@ -132,6 +149,12 @@ fn App.select_subject(edit self, change: Change) {
     history = @academy.book.history
     index = history.find(slip) else panic("the change recorded this slip")
     @slip_row = history.slips.size - 1 - index
+  }
+
+  if change.new_decision() is some(decision) {
+    entries = @academy.book.decisions.entries
+    index = entries.find(decision) else panic("the change recorded this decision")
+    @decision_row = entries.size - 1 - index
   }
 
   if change is :enroll(_) { @select_pupil(@academy.book.pupils.size - 1) }

@@ -1,6 +1,7 @@
 // Chooses the screen: a preview if there is one, or else an open form, or else a page.
 import extra/term_ui as ui
 import ./app { App, Page }
+import ./decisions_view
 import ./handicaps_view
 import ./ladder_view
 import ./pupils_view
@@ -49,6 +50,7 @@ fn title(app: App) -> Text {
     some(:slip(typed)) => if typed.correcting is none { "New slip" } else { "Correct a slip" }
     some(:pupil(_)) => "Pupil"
     some(:rules(_)) => "The ladder's numbers"
+    some(:decision(typed)) => decisions_view.form_title(typed)
     none => app.page.title
   }
 }
@@ -59,6 +61,7 @@ fn page(edit app: App, now: SeoulTime) {
     :pupils => pupils_view.page(edit app, now)
     :handicaps => handicaps_view.page(edit app)
     :ladder => ladder_view.page(edit app)
+    :decisions => decisions_view.page(edit app, now)
   }
 
   for tab in Page.all {
@@ -74,6 +77,7 @@ fn form(edit app: App, now: SeoulTime) {
     :slip(typed) => slips_view.show_form(edit typed, app.academy.book)
     :pupil(typed) => pupils_view.show_form(edit typed)
     :rules(typed) => ladder_view.show_form(edit typed)
+    :decision(typed) => decisions_view.show_form(edit typed, app.academy.book)
   }
 
   if is_submitted and app.submit(now) is some(field) { ui.focus(field.name) }

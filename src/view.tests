@@ -3,12 +3,14 @@ import io
 import system { FakeDisk }
 import ./academy { Academy }
 import ./book { Book }
+import ./decision { Decision }
 import ./handicap_list
 import ./ladder { Rules }
 import ./pupil { Profile }
 import ./pupil_form { PupilForm }
 import ./samples {
-  book_with, book_with_lesson, book_with_streak, december, game, game_at, jun, mina, seoyeon,
+  bo, book_with, book_with_lesson, book_with_streak, class_of_three, december, game, game_at,
+  handicap_at, jun, lesson_time, mina, regrade_at, seoyeon,
 }
 import ./score { Ending, HeadStart }
 import ./seoul_time { SeoulTime }
@@ -224,15 +226,18 @@ test "whatever is pressed, the book changes only to what was previewed" (choices
 }
 
 // Each of these opens, leaves or answers a preview.
-table Gesture | keys: Str {
-  delete      | "1d"
-  correct     | "1\r\x13"
-  announce    | "2a"
-  withdraw    | "2w"
-  enroll      | "2nHana\r5k\x13"
-  renumber    | "4\r0\x13"
-  go_back     | "\x1b"
-  save        | "y"
+table Gesture  | keys: Str {
+  delete       | "1d"
+  correct      | "1\r\x13"
+  announce     | "2a"
+  withdraw     | "2w"
+  enroll       | "2nHana\r5k\x13"
+  renumber     | "4\r0\x13"
+  regrade      | "5r\r\rj\r5k\x13"
+  set_handicap | "5h\r\rj\rmina\r3\x13"
+  undecide     | "5d"
+  go_back      | "\x1b"
+  save         | "y"
 }
 
 test "however keys are bunched, only the preview on screen is saved" (bursts: List<List<Gesture>>) {
@@ -264,7 +269,9 @@ test "a preview that has only just appeared can't be confirmed, even straight af
 test "every screen can be drawn at any size" (columns: u8, rows: u8) {
   var desk = Desk(book_with_streak())
   desk.session.resize((Int(columns), Int(rows)))
-  for keys in ["2", "3", "4", "1", "\r", submit] { _ = desk.press(keys) }
+  for keys in ["2", "3", "4", "1", "\r", submit, "y", "5", "h\r\rj\rmina\r3", submit, "y", "r"] {
+    _ = desk.press(keys)
+  }
 }
 
 test "a form says how to move on" {
@@ -367,14 +374,23 @@ test "no table cuts anything off at 80 columns" (
   book = book_with([Slip { ..game(1, mina, seoyeon, :black), head_start, ending }])
     .after(:amend(mina, Profile { name, starting_rank: 10 }))
     .after(:set_rules(rules))
+    .after(:decide(handicap_at("15:00", mina, jun, 9)))
 
   var desk = Desk(book)
-  for keys in ["1", "2", "3", left, left, left] { expect not desk.press(keys).contains("…") }
+  for keys in ["1", "2", "3", left, left, left, "5"] { expect not desk.press(keys).contains("…") }
 }
 
 test "any text in any field gives a preview or a message" (at: u8, text: Text) {
   var desk = Desk(book_with_streak())
-  _ = desk.press(each("n\r1530\rmina\rj\r0\r6.5\r\r45\r5\r41\r3\rw", "2\r", "4\r"))
+  _ = desk.press(
+    each(
+      "n\r1530\rmina\rj\r0\r6.5\r\r45\r5\r41\r3\rw",
+      "2\r",
+      "4\r",
+      "5r\r\rj\r5k",
+      "5h\r\rj\rmina\r3",
+    )
+  )
   _ = desk.press(down.repeat(at % 13) + erase)
   desk.session.send_event(:paste(text))
   _ = desk.press(submit)
@@ -382,4 +398,144 @@ test "any text in any field gives a preview or a message" (at: u8, text: Text) {
   if desk.app.preview?.outcome.book is some(previewed) {
     expect desk.press("y").contains("Saved") and storage.load_book(".") == previewed
   }
+}
+
+// It's the evening after the lesson, and the Decisions page is open.
+fn desk_for_decisions(take book: Book) -> Desk {
+  var desk = Desk { ..Desk(book), now: lesson_time("18:00") }
+  _ = desk.press("5")
+  desk
+}
+
+// The keys that fill in a decision from that time, and ask for its preview.
+fn regrade_keys(clock: Str, pupil: Str, rank: Str) -> Text {
+  "r\r{erase}{clock}\r{pupil}\r{rank}\r\r"
+}
+
+fn handicap_keys(clock: Str, taker: Str, giver: Str, step: Int) -> Text {
+  "h\r{erase}{clock}\r{taker}\r{giver}\r{step}\r\r"
+}
+
+fn printed_list() -> Text { io.read_text("handicaps.txt").words().list().join(" ") }
+
+test "a regrade is previewed, and then is on the list without an announcement" {
+  var desk = desk_for_decisions(class_of_three(["13:00", "14:00"]))
+  expect desk.press(regrade_keys("1500", "m", "15k")).contains("Mina: 20k → 15k")
+    and Fs.files.is_empty()
+  expect desk.press("y").contains("2027-01-04 15:00 Mina is regraded to 15k")
+  expect printed_list().contains(
+    "Mina, 15k v Bo Bo takes 5 stones komi 0.5 no games yet"
+      + " v Jun Jun takes 5 stones komi 0.5 no streak"
+  )
+
+  screen = desk.press("2{end}a")
+  expect screen.contains("0 of 8 toward 14k") and screen.contains("no promotion to announce")
+  for keys in ["1", down] {
+    expect desk.press(keys).contains("Counts for streak and promotion")
+  }
+}
+
+test "correcting or deleting a regrade judges later games again, and leaves their slips" {
+  last = game_at("15:00", jun, mina, :black, 5)
+  book = class_of_three(["13:00", "14:00"]).after(:decide(regrade_at("15:00", mina, "15k")))
+  var desk = desk_for_decisions(book.after(:record(last)))
+  screen = desk.press("\r\r{erase}1501{submit}")
+  expect screen.contains("Was: 2027-01-04 15:00 Mina")
+    and screen.contains("Now: 2027-01-04 15:01 Mina")
+  expect screen.contains("2027-01-04 15:00 Jun (B) v Mina (W), 5 stones")
+  expect screen.contains("now: Ladder: even. Counts for neither streak nor promotion.")
+
+  _ = desk.press("y")
+  expect Academy(storage.load_book(".")).progress_text(jun) == "0 of 8 toward 19k"
+  expect printed_list().contains("v Jun Jun takes 5 stones komi 0.5 no streak")
+
+  expect desk.press("d").contains("Mina: 15k → 20k")
+  expect desk.press("y").contains("no decisions yet")
+  expect Academy(storage.load_book(".")).progress_text(mina) == "2 of 8 toward 19k"
+  expect printed_list()
+    .ends_with("Mina, 20k v Bo even komi 6.5 no games yet v Jun even komi 6.5 no streak")
+  expect storage.load_book(".").history.slips.last() == last
+}
+
+test "a handicap can be set before any game" {
+  var desk = desk_for_decisions(class_of_three([], 2))
+  (step, shown, listed) = each(
+    (0, "Jun and Mina play even", "even komi 6.5"),
+    (1, "Jun takes Black from Mina", "Jun takes Black komi 0.5"),
+    (3, "Jun takes 3 stones from Mina", "Jun takes 3 stones komi 0.5"),
+  )
+
+  expect desk.save(handicap_keys("1300", "j", "m", step)).contains(shown)
+  expect printed_list().contains("v Mina {listed} no streak")
+}
+
+test "an announced rank above a regrade is listed until the teacher withdraws it" {
+  book = class_of_three(["13:00", "14:00"], 2).after(:announce(mina, lesson_time("14:30").date()))
+  var desk = desk_for_decisions(book)
+  expect desk.press(regrade_keys("1500", "m", "22k"))
+    .contains("19k stands, but is 6 qualifying wins short")
+  expect desk.press("y2{end}").contains("0 of 2 toward 21k")
+  expect printed_list().contains("Mina, 19k")
+    and printed_list().contains("v Jun Mina takes 2 stones")
+
+  _ = desk.save("w")
+  expect printed_list().contains("Mina, 22k")
+  expect desk.press("a").contains("no promotion to announce")
+}
+
+test "a decision that can't be made is refused with its reason, and nothing is saved" {
+  book = class_of_three(["13:00"])
+    .after(:record(game_at("14:00", mina, bo, :black)))
+    .after(:decide(handicap_at("15:00", jun, mina, 2)))
+    .after(:decide(regrade_at("15:00", mina, "15k")))
+    .after(:decide(regrade_at("15:00", bo, "18k")))
+
+  (keys, reason) = each(
+    (regrade_keys("1500", "m", "14k"), "already has a decision: Mina is regraded to 15k."),
+    (handicap_keys("1500", "m", "j", 1), "already has a decision: Jun takes 2 stones from Mina."),
+    (handicap_keys("1600", "j", "j", 2), "A handicap needs two different pupils."),
+    (handicap_keys("1600", "j", "m", 10), "Step must be a whole number from 0 to 9."),
+    (regrade_keys("1600", "m", "31k"), "A rank is 30k to 1k, or 1d to 9d."),
+    (regrade_keys("1600", "", "15k"), "Which pupil?"),
+    ("r{erase}2027-01-05\r\rm\r15k\r\r", "That day hasn't come yet."),
+  )
+
+  var desk = desk_for_decisions(book)
+  expect desk.press(keys).contains(reason) and desk.app.preview is none
+  _ = desk.press("y")
+  expect desk.app.academy.book == book and Fs.files.is_empty()
+}
+
+test "the latest decision is first, and the selected one is shown, corrected or deleted" {
+  (early, late) = (handicap_at("13:00", jun, mina, 2), regrade_at("17:00", bo, "18k"))
+  var desk = desk_for_decisions(class_of_three([]).after(:decide(late)).after(:decide(early)))
+  screen = desk.save("r\r{erase}1500\rm\r15k\r겨울 캠프\r")
+  expect screen.words().filter(word => word.ends_with(":00")) == ["17:00", "15:00", "13:00"]
+  expect screen.contains("Reason: 겨울 캠프")
+  expect desk.press(down).contains("No reason was given.")
+
+  expect desk.save("\r{down.repeat(4)}{erase}4{submit}").contains("Jun takes 4 stones from Mina")
+  expect desk.save("d").contains("Reason: 겨울 캠프")
+  expect storage.load_book(".").decisions.entries
+    == [Decision { ..regrade_at("15:00", mina, "15k"), reason: "겨울 캠프" }, late]
+}
+
+test "a new decision is from now, and the page's keys answer to Hangul" {
+  var desk = desk_for_decisions(class_of_three([]))
+  expect desk.save("ㄱ\r\rm\r15k\r\r").contains("2027-01-04 18:00 Mina is regraded")
+  expect desk.save("ㅗ\r\rj\rm\r2\r\r").contains("2027-01-04 18:00 Jun takes 2 stones")
+  expect desk.press("ㅇ").contains("Remove: 2027-01-04 18:00 Jun takes 2 stones from Mina")
+}
+
+test "a very long reason hides neither the consequences nor the table, and can all be read" {
+  var desk = desk_for_decisions(class_of_three([]))
+  _ = desk.press("r\r\rm\r15k\r")
+  desk.session.send_event(:paste("won again ".repeat(250) + "at last"))
+  expect desk.press("\r").contains("Add: ")
+  screen = desk.press(end)
+  expect screen.contains("at last") and screen.contains("Mina: 20k → 15k")
+
+  expect desk.press("y").contains("Reason: won again")
+  scrolled = desk.press("\t{end}")
+  expect scrolled.contains("at last") and scrolled.contains("Mina is regraded to 15k")
 }

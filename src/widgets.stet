@@ -33,6 +33,8 @@ pub table Shortcut | letter: Char {
   add              | 'n'
   announce         | 'a'
   withdraw         | 'w'
+  regrade          | 'r'
+  set_handicap     | 'h'
   delete           | 'd'
   save             | 'y'
   quit             | 'q'
@@ -59,6 +61,14 @@ pub fn text_field(field: Field, edit typed: Text, hint: Str = "") {
     field_title(field)
     _ = ui.text_input(field.name, edit typed, placeholder: "____", width: :fixed(16))
     ui.label(hint, style: muted, width: :fill)
+  })
+}
+
+// A text field that takes the rest of its row.
+pub fn wide_field(field: Field, edit typed: Text, placeholder: Str) {
+  ui.row(gap: 1, () => {
+    field_title(field)
+    _ = ui.text_input(field.name, edit typed, placeholder: placeholder)
   })
 }
 
