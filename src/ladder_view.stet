@@ -9,13 +9,10 @@ pub fn page(edit app: App) {
   rules = app.academy.book.rules
   streak = rules.streak_length.with_noun("win", "wins in a row")
   quota = rules.wins_to_promote.with_noun("qualifying win", "qualifying wins")
-  ui.scroll("ladder", () => {
-    topic("Handicaps", [
+  ui.scroll("ladder", () => ui.column(gap: 1, () => {
+    topic("Handicaps and streaks", [
       "The steps are even (komi 6.5), Black (komi 0.5), and then 2 to 9 stones.",
       "A pair starts with one step for each rank between them.",
-    ])
-
-    topic("Streaks", [
       "A pair moves one step against the winner after {streak}.",
       "A win counts unless the winner had more help than the pair's handicap.",
       "A loss or a draw ends a streak.",
@@ -29,15 +26,22 @@ pub fn page(edit app: App) {
       "ranks above the loser's, whatever the head start.",
       "Once a promotion is announced, only a teacher can withdraw it.",
     ])
-  })
+
+    topic("Decisions (page 5)", [
+      "A teacher can regrade a pupil, or set a handicap, from a given minute.",
+      "A regrade sets the rank, clears their wins and resets their handicaps.",
+      "Either one ends the streaks of those pairs, and leaves earlier games alone.",
+    ])
+  }))
 
   if ui.is_pressed(:enter, help: "change the numbers") { app.form = :rules(RulesForm(rules)) }
 }
 
 fn topic(title: Str, sentences: [Text]) {
-  ui.label(title, style: widgets.accent)
-  for sentence in sentences { ui.text(sentence) }
-  ui.label("")
+  ui.column(() => {
+    ui.label(title, style: widgets.accent)
+    for sentence in sentences { ui.text(sentence) }
+  })
 }
 
 // Returns true when the form is submitted.

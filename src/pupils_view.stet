@@ -45,6 +45,11 @@ fn promotions(academy: Academy, id: PupilId) {
   announced = pupil.announcements.reversed()
   ui.separator()
   ui.label("Started at {rank_text(pupil.profile.starting_rank)}")
+  if academy.book.decisions.latest_regrade(id) is some(latest)
+      and latest.rank_for(id) is some(rank) {
+    dated_ranks("Regraded", ["{rank_text(rank)} on {latest.from}"])
+  }
+
   dated_ranks("Earned", earned.map(step => "{rank_text(step.rank)} on {step.earned.date()}"))
   dated_ranks("Announced", announced.map(step => "{rank_text(step.rank)} on {step.date}"))
 }

@@ -200,11 +200,12 @@ test "new numbers for the ladder are previewed against the whole history" {
   expect desk.press("y").contains("after 4 wins in a row")
 }
 
-test "the Ladder page gives both rules for qualifying, and fits even under a notice" {
+test "the Ladder page explains qualifying and decisions, and fits even under a notice" {
   var desk = Desk(book_with_streak())
   screen = desk.save("4\r{erase}9999\r{erase}9999\r")
   expect screen.contains("Saved") and screen.contains("The steps are even")
   expect screen.contains("only a teacher can withdraw it.") and not screen.contains("…")
+  expect screen.contains("can regrade a pupil") and screen.contains("leaves earlier games alone.")
 
   words = screen.replace("│", " ").words().list().join(" ")
   expect words.contains("more help than the pair's handicap and more than their ranks call for")
@@ -538,4 +539,15 @@ test "a very long reason hides neither the consequences nor the table, and can a
   expect desk.press("y").contains("Reason: won again")
   scrolled = desk.press("\t{end}")
   expect scrolled.contains("at last") and scrolled.contains("Mina is regraded to 15k")
+}
+
+test "the Pupils page shows the selected pupil's latest regrade" {
+  book = class_of_three([])
+    .after(:decide(regrade_at("16:00", mina, "17k")))
+    .after(:decide(regrade_at("15:00", mina, "15k")))
+    .after(:decide(handicap_at("17:00", bo, mina, 2)))
+
+  var desk = Desk(book)
+  expect not desk.press("2").contains("Regraded")
+  expect desk.press(end).contains("Regraded   17k on 2027-01-04 16:00")
 }
