@@ -129,3 +129,59 @@ test "Alt with an editing key keeps the form, and Esc alone discards it" with sc
     press(program, "\x1b", "Head start used")
   })
 }
+
+// The program saved these two before it had decisions, though without the book's line breaks.
+const undecided_book = """
+  \{"rules":\{"streak_length":3,"wins_to_promote":2},
+  "pupils":[
+  \{"profile":\{"name":"Mina","starting_rank":10,"is_attending":true},
+    "announcements":[\{"rank":11,"date":"2027-01-08"}]},
+  \{"profile":\{"name":"Jun","starting_rank":10,"is_attending":true},
+    "announcements":[]},
+  \{"profile":\{"name":"Bo","starting_rank":10,"is_attending":true},
+    "announcements":[]}],
+  "history":[
+  \{"played":"2027-01-04 13:00","black":0,"white":1,
+    "head_start":\{"stones":0,"komi_halves":13},"ending":\{"resigned":"white"}},
+  \{"played":"2027-01-04 14:00","black":0,"white":1,
+    "head_start":\{"stones":0,"komi_halves":13},"ending":\{"resigned":"white"}},
+  \{"played":"2027-01-04 15:00","black":0,"white":1,
+    "head_start":\{"stones":0,"komi_halves":13},"ending":\{"resigned":"white"}}]}
+  """
+
+const undecided_list = """
+  HANDICAP LIST
+  Includes games up to 2027-01-04 15:00
+
+  Bo, 20k
+    v Jun   even            komi 6.5  no games yet
+    v Mina  Bo takes Black  komi 0.5  no games yet
+
+  Jun, 20k
+    v Bo    even             komi 6.5  no games yet
+    v Mina  Jun takes Black  komi 0.5  no streak
+
+  Mina, 19k
+    v Bo   Bo takes Black   komi 0.5  no games yet
+    v Jun  Jun takes Black  komi 0.5  no streak
+
+  """
+
+test "a book from before decisions opens as it was, and then keeps one" with scenarios {
+  scenarios.run(main, autostart: false, () => {
+    write_file("academy/book.json", undecided_book)
+    first = start()
+    expect read_file("academy/handicaps.txt") == undecided_list
+    press(first, "5", "no decisions yet")
+    press(first, "r\x152027-01-04\r\x151600\rJun\r17k\r겨울 캠프\r", "y save")
+    press(first, "y", "Saved")
+    first.type_text("q")
+    expect first.wait_for_exit(5s) == 0
+
+    second = start()
+    press(second, "5", "2027-01-04 16:00 Jun is regraded to 17k")
+    expect screen(second).contains("Reason: 겨울 캠프")
+    list = read_file("academy/handicaps.txt") else panic("there's no list")
+    expect list.contains("Jun, 17k") and list.contains("v Jun  Mina takes 2 stones")
+  })
+}

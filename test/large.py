@@ -1,5 +1,5 @@
 #!/usr/bin/env python3
-"""Enters a very late slip into a book of 200 pupils and 100,000 games, using the built program."""
+"""Enters a very late slip and a regrade into a book of 100,000 games, using the built program."""
 import datetime
 import fcntl
 import json
@@ -14,12 +14,13 @@ import time
 
 PUPILS = 200
 GAMES = 100_000
+GAMES_PER_DECISION = 20
 
 
 def make_book():
     rng = random.Random(1)
     pupils = [{"profile": {"name": f"학생{i}", "starting_rank": i % 20}} for i in range(PUPILS)]
-    slips = []
+    slips, decisions = [], []
     for i in range(GAMES):
         played = datetime.datetime(2010, 1, 1) + datetime.timedelta(minutes=50 * i)
         black, white = rng.sample(range(PUPILS), 2)
@@ -30,7 +31,13 @@ def make_book():
             "head_start": {"stones": rng.choice([0, 2, 5]), "komi_halves": 1},
             "ending": {"resigned": rng.choice(["black", "white"])},
         })
-    return {"rules": {}, "pupils": pupils, "history": slips}
+        if i % GAMES_PER_DECISION == 0:
+            terms = rng.choice([
+                {"regrade": {"pupil": black, "rank": rng.randrange(20)}},
+                {"handicap": {"taker": black, "giver": white, "step": rng.randrange(10)}},
+            ])
+            decisions.append({"from": slips[-1]["played"], "terms": terms, "reason": "겨울 캠프"})
+    return {"rules": {}, "pupils": pupils, "history": slips, "decisions": decisions}
 
 
 def press(keys, expected):
@@ -57,6 +64,9 @@ press("", "Played")
 press("n\x152009-12-31\r1600\r학생0\r학생20\r0\r6.5\rw\rb\r", "100,000 later games")
 press("", "save")
 press("y", "Saved")
+press("5r\x152009-12-30\r\x151600\r학생0\r5k\r\r", "no longer earns 29k")
+press("", "save")
+press("y", "Saved")
 os.write(keyboard, b"q")
 try:
     while os.read(keyboard, 65536):
@@ -66,6 +76,9 @@ except OSError:
 
 assert program.wait() == 0
 with open("academy/book.json", encoding="utf-8") as file:
-    history = json.load(file)["history"]
+    saved = json.load(file)
+history, decisions = saved["history"], saved["decisions"]
 assert history[0]["played"] == "2009-12-31 16:00"
 assert history[1:] == book["history"]
+assert decisions[0]["terms"] == {"regrade": {"pupil": 0, "rank": 25}}
+assert decisions[1:] == book["decisions"]
