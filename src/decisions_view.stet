@@ -79,7 +79,7 @@ const handicap_help = """
 // Returns true when the form is submitted.
 pub fn show_form(edit typed: DecisionForm, book: Book) -> Bool {
   text_field(:from_date, edit typed.date, "today or earlier")
-  text_field(:from_clock, edit typed.clock, "before any game that starts then")
+  text_field(:from_clock, edit typed.clock, "games in that minute come after it")
   var fields: List<Field> = [:from_date, :from_clock]
   match edit typed.terms {
     :regrade(regrade) => {
