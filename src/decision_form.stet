@@ -5,7 +5,7 @@ import ./decision { Decision, Regrade, SetHandicap, Terms }
 import ./form {
   Problem, names, read_number, read_player, read_rank, read_time, spells, spells_time,
 }
-import ./rank { parse_rank, rank_text }
+import ./rank { parse_rank, rank_reads_back, rank_text }
 import ./score { max_stones }
 import ./seoul_time { SeoulTime }
 
@@ -34,6 +34,10 @@ pub fn DecisionForm.to_correct(book: Book, index: Size) -> DecisionForm {
   claim result.terms.describes(recorded.terms, book)
 
   decision = book.decisions.entries[index]
+  if decision.terms is :regrade(regrade) {
+    proof rank_reads_back(regrade.rank)
+  }
+
   terms: TypedTerms = match decision.terms {
     :regrade(regrade) =>
       :regrade(TypedRegrade { pupil: book.name(regrade.pupil), rank: rank_text(regrade.rank) })

@@ -238,7 +238,17 @@ spec fn reports_gone(
   was: [Promotion],
   now: [Promotion],
 ) -> Bool {
-  lines.has(lost_line(name, gone)) or any other in now {
+  lines.has(lost_line(name, gone)) or reports_redated(lines, name, gone, was, now)
+}
+
+spec fn reports_redated(
+  lines: [Line],
+  name: Str,
+  gone: Promotion,
+  was: [Promotion],
+  now: [Promotion],
+) -> Bool {
+  any other in now {
     other.rank == gone.rank and not was.has(other) and lines.has(redated_line(name, gone, other))
   }
 }
@@ -266,7 +276,15 @@ fn earned_changes(before: Academy, after: Academy, pupil: PupilId) -> List<Line>
   var lost = was.filter(promotion => not now.has(promotion)), lines = List<Line>()
 
   // The latest are matched first, since moving a regrade redates only what's earned after it.
-  for promotion in reverse now {
+  for at, promotion in reverse now {
+    invariant every done in now[at..] {
+      was.has(done) or has_line_starting(lines, earns_text(name, done))
+    }
+
+    invariant every gone in was {
+      now.has(gone) or lost.has(gone) or reports_redated(lines, name, gone, was, now)
+    }
+
     if was.has(promotion) { continue }
     line = match lost.find_last_where(other => is_redated(before, after, pupil, other, promotion)) {
       some(index) => redated_line(name, lost.remove(index), promotion)
@@ -276,8 +294,7 @@ fn earned_changes(before: Academy, after: Academy, pupil: PupilId) -> List<Line>
     lines.insert(0, line)
   }
 
-  for promotion in lost { lines.push(lost_line(name, promotion)) }
-  lines
+  lines + lost.map(promotion => lost_line(name, promotion))
 }
 
 // A rank can be earned on each side of a regrade, and then neither is the other with a new date.

@@ -22,6 +22,10 @@ pub fn parse_rank(text: Str) -> Rank? {
   }
 }
 
+pub proof fn rank_reads_back(rank: Rank) {
+  claim parse_rank(rank_text(rank).trim()) == some(rank) by { cases rank }
+}
+
 test "every rank reads back as it's written" {
   rank = each(0..=top_rank)
   expect parse_rank(rank_text(rank)) == rank

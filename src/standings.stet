@@ -216,12 +216,38 @@ fn Standings.decide(edit self, terms: Terms) {
 }
 
 fn Standings.regrade(edit self, regrade: Regrade) {
+  spec was = old self
+  claim every one in 0..@progress.size {
+    every other in 0..@progress.size {
+      @played_pair(one, other)
+        == if one == regrade.pupil or other == regrade.pupil {
+          @reset_pair(was, one, other)
+        } else {
+          was.played_pair(one, other)
+        }
+    }
+  }
+
   Regrade { pupil, rank } = regrade
   @progress[pupil].rank = rank
   @progress[pupil].wins = 0
   for opponent in 0..@progress.size {
+    invariant every one in 0..@progress.size {
+      every other in 0..@progress.size {
+        is_done = (one == pupil and other < opponent) or (other == pupil and one < opponent)
+        @played_pair(one, other)
+          == if is_done { @reset_pair(was, one, other) } else { was.played_pair(one, other) }
+      }
+    }
+
     if @have_played(pupil, opponent) {
       @set_pairing(pupil, opponent, Pairing { step: @rank_step(pupil, opponent) })
     }
   }
+}
+
+// A pair at the step that its ranks now call for, if it had played.
+spec fn Standings.reset_pair(self, was: Standings, pupil: PupilId, opponent: PupilId) -> Pair? {
+  if was.played_pair(pupil, opponent) is none { return none }
+  Pair { step: rank_gap(@earned(pupil).rank, @earned(opponent).rank), streak: 0 }
 }
