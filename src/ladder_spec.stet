@@ -1,12 +1,15 @@
 // The ladder as README.md and NOTES.md describe it, for proofs. The replay is proved to agree with
 // this, so the two mustn't share their reckoning.
-import ./decision { Terms }
+import ./decision { Decision, Terms }
 import ./handicap { gave_no_extra_help, head_start_for }
 import ./ladder { Rules }
 import ./rank { Rank, top_rank }
 import ./seoul_time { SeoulTime }
 import ./slip { Slip }
-import ./timeline { Event }
+import ./timeline {
+  Event, agree_before, count_before, decisions_in, earlier_games_come_first, games_in, is_in_order,
+  timelines_begin_alike,
+}
 
 pub spec fn is_between(game: Slip, pupil: Int, opponent: Int) -> Bool {
   (game.black == pupil and game.white == opponent)
@@ -160,6 +163,30 @@ pub spec fn Record.pair(self, pupil: Int, opponent: Int, count: Int) -> Pair {
     else Pair.new(@earned(pupil, count), @earned(opponent, count))
 }
 
+// How a game was judged. `due` is the step that Black was due.
+pub spec data Verdict { due: Int, adds_to_streak: Bool, qualifies: Bool }
+
+pub spec fn Verdict.new(game: Slip, black_rank: Int, white_rank: Int, due: Int) -> Verdict {
+  Verdict {
+    due,
+    adds_to_streak: won_within(game, game.black, due) or won_within(game, game.white, -due),
+    qualifies: qualifies(game, game.black, black_rank, white_rank, due)
+      or qualifies(game, game.white, black_rank, white_rank, due),
+  }
+}
+
+// Returns one for each game so far.
+pub spec fn Record.verdicts(self, count: Int) -> List<Verdict> {
+  decreases max(count, 0)
+
+  event = @events.get(count - 1) else return []
+  earlier = @verdicts(count - 1)
+  :game(game) = event else return earlier
+  (black, white) = (@earned(game.black, count - 1), @earned(game.white, count - 1))
+  due = @pair(game.black, game.white, count - 1).step
+  earlier + [Verdict.new(game, black.rank, white.rank, due)]
+}
+
 // Whichever wins qualify, nobody is promoted on games that they didn't win.
 pub proof fn promotions_are_won(record: Record, pupil: Int, count: Int) {
   require 0 <= pupil < record.starting_ranks.size and 0 <= count <= record.events.size
@@ -281,4 +308,84 @@ pub proof fn handicaps_move_by_streaks(record: Record, pupil: Int, opponent: Int
     or (moved == 1 and record.wins_in_a_row(opponent, pupil, count) >= record.rules.streak_length)
 
   streaks_are_won(record, pupil, opponent, count - 1)
+}
+
+// Whatever came before it, a decision gives exactly the rank or the handicap that was set.
+pub proof fn decisions_take_effect(record: Record, decision: Decision, count: Int) {
+  require 0 < count <= record.events.size and record.events[count - 1] == :decision(decision)
+
+  claim if decision.terms is :regrade(regrade) {
+    promotions = record.earned(regrade.pupil, count - 1).promotions
+    record.earned(regrade.pupil, count) == Earned { rank: regrade.rank, wins: 0, promotions }
+  }
+
+  claim if decision.terms is :regrade(regrade) {
+    every opponent: Int {
+      step = rank_gap(regrade.rank, record.earned(opponent, count).rank)
+      record.pair(regrade.pupil, opponent, count) == Pair { step, streak: 0 }
+    }
+  }
+
+  claim if decision.terms is :handicap(set) {
+    record.played_pair(set.taker, set.giver, count) == some(Pair { step: set.step, streak: 0 })
+      and every pupil: Int {
+        record.earned(pupil, count) == record.earned(pupil, count - 1)
+      }
+  }
+}
+
+// Two records that begin alike judge that beginning alike.
+proof fn only_the_past_counts(one: Record, other: Record, count: Int) {
+  require one.starting_ranks == other.starting_ranks and one.rules == other.rules
+  require 0 <= count <= min(one.events.size, other.events.size)
+  require one.events[..count] == other.events[..count]
+
+  claim every pupil: Int { one.earned(pupil, count) == other.earned(pupil, count) }
+  claim every pupil: Int {
+    every opponent: Int {
+      one.played_pair(pupil, opponent, count) == other.played_pair(pupil, opponent, count)
+    }
+  }
+
+  claim one.verdicts(count) == other.verdicts(count)
+
+  if count > 0 {
+    only_the_past_counts(one, other, count - 1)
+    prove one.events[count - 1] == other.events[count - 1]
+  }
+}
+
+// Each game has one verdict, which later events leave alone.
+proof fn verdicts_are_final(record: Record, start: Int, count: Int) {
+  require 0 <= start <= count <= record.events.size
+
+  claim record.verdicts(count).size == games_in(record.events[..count]).size
+  claim record.verdicts(start).is_prefix_of(record.verdicts(count))
+
+  if count > 0 { verdicts_are_final(record, min(start, count - 1), count - 1) }
+}
+
+// Two records give a game the same verdict if they differ only in decisions that come after it.
+pub proof fn later_decisions_leave_verdicts(one: Record, other: Record, index: Int) {
+  require one.starting_ranks == other.starting_ranks and one.rules == other.rules
+  require is_in_order(one.events) and is_in_order(other.events)
+  require games_in(one.events) == games_in(other.events) and 0 <= index < games_in(one.events).size
+  require agree_before(
+    decisions_in(one.events),
+    decisions_in(other.events),
+    games_in(one.events)[index].played.minutes + 1,
+  )
+
+  spec was = one.verdicts(one.events.size)
+  spec now = other.verdicts(other.events.size)
+  claim index < was.size and index < now.size and was[index] == now[index]
+
+  minutes = games_in(one.events)[index].played.minutes + 1
+  cut = count_before(one.events, minutes)
+  timelines_begin_alike(one.events, other.events, minutes)
+  earlier_games_come_first(one.events, index, minutes)
+  only_the_past_counts(one, other, cut)
+  verdicts_are_final(one, cut, cut)
+  verdicts_are_final(one, cut, one.events.size)
+  verdicts_are_final(other, cut, other.events.size)
 }

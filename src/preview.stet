@@ -27,6 +27,14 @@ pub fn Preview.new(before: Academy, take change: Change) -> Preview {
     succeeds and result.lines.value == consequences(change, before, result.outcome.value)
   }
 
+  // A decision never changes the rank that anyone holds without a line to say so.
+  claim if succeeds and change is :decide(_) | :correct_decision(_, _) | :remove_decision(_) {
+    every pupil in 0..before.book.pupils.size {
+      before.book.held_rank(pupil) == result.outcome.book.held_rank(pupil)
+        or result.lines.value.has(held_line(before, result.outcome.value, pupil))
+    }
+  }
+
   after = Academy(before.book.after(change))
   lines = consequences(change, before, after)
   Preview { change, outcome: Frozen.of(after), lines: Frozen.of(lines) }
@@ -51,7 +59,7 @@ fn consequences(change: Change, before: Academy, after: Academy) -> List<Line> {
     every line in pupil_changes(before, after, pupil) { result.has(line) }
   }
 
-  // So is each change that a decision makes to the rank that a pupil holds.
+  // So is each change in the rank that a regraded pupil holds.
   claim every pupil in 0..before.book.pupils.size {
     if is_regraded(before, after, pupil)
         and before.book.held_rank(pupil) != after.book.held_rank(pupil) {

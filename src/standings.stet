@@ -6,11 +6,12 @@ import ./handicap { Step, is_within, step_for_ranks }
 import ./history { History, entry_order_is_forgotten }
 import ./ladder { Pairing, Progress, Rules, can_qualify }
 import ./ladder_spec {
-  Earned, Pair, Record, decided_pair, is_between, qualifies, rank_gap, won, won_within,
+  Earned, Pair, Record, Verdict, decided_pair, later_decisions_leave_verdicts, is_between,
+  qualifies, rank_gap, won, won_within,
 }
 import ./rank { Rank }
 import ./slip { PupilId, Slip }
-import ./timeline { timeline_of }
+import ./timeline { agree_before, timeline_of }
 
 // How the ladder judged one game.
 pub data Ruling {
@@ -35,7 +36,8 @@ pub fn Standings.replay(
   decisions: Decisions,
   rules: Rules,
 ) -> Standings {
-  // Every pupil's progress, and every pair's handicap and streak, is what the ladder says.
+  // Every pupil's progress, every pair's handicap and streak, and every game's ruling is what the
+  // ladder says.
   spec record = Record { starting_ranks, events: timeline_of(history, decisions), rules }
   claim result.follow(record, record.events.size)
 
@@ -71,10 +73,41 @@ pub proof fn same_entries_give_same_standings(
   decision_order_is_forgotten(one.1, other.1)
 }
 
+// Entering, correcting or deleting decisions that come after a game never changes how it's judged.
+pub proof fn earlier_games_keep_their_rulings(
+  ranks: [Rank],
+  history: History,
+  index: Size,
+  one: Decisions,
+  other: Decisions,
+  rules: Rules,
+  was: Standings,
+  now: Standings,
+) {
+  require identical(was, Standings.replay(ranks, history, one, rules))
+  require identical(now, Standings.replay(ranks, history, other, rules))
+
+  // The replays make these two calls, so this rules out nothing more.
+  require timeline_of(history, one) returns _ and timeline_of(history, other) returns _
+
+  require index < history.slips.size
+  require agree_before(one.entries, other.entries, history.slips[index].played.minutes + 1)
+
+  claim was.rulings.get(index) is some(ruling) and now.rulings.get(index) == some(ruling)
+
+  first = Record { starting_ranks: ranks, events: timeline_of(history, one), rules }
+  second = Record { starting_ranks: ranks, events: timeline_of(history, other), rules }
+  later_decisions_leave_verdicts(first, second, index)
+  prove was.follow(first, first.events.size) and now.follow(second, second.events.size)
+  prove was.verdicts() == first.verdicts(first.events.size)
+  prove now.verdicts() == second.verdicts(second.events.size)
+  prove was.verdicts()[index] == now.verdicts()[index]
+}
+
 // The standings are the ones that the record's first `count` events give.
-pub spec fn Standings.follow(self, record: Record, count: Size) -> Bool {
+pub spec fn Standings.follow(self, record: Record, count: Int) -> Bool {
   @progress.size == record.starting_ranks.size
-    and @rulings.size == record.events.first_items(count).count(event => event is :game(_))
+    and @verdicts() == record.verdicts(count)
     and (every pupil in 0..@progress.size { @earned(pupil) == record.earned(pupil, count) })
     and every pupil in 0..@progress.size {
       every opponent in 0..@progress.size {
@@ -83,7 +116,15 @@ pub spec fn Standings.follow(self, record: Record, count: Size) -> Bool {
     }
 }
 
-// These three give the standings in the terms of ladder_spec.
+// These four give the standings in the terms of ladder_spec.
+pub spec fn Standings.verdicts(self) -> List<Verdict> {
+  @rulings.map(it => Verdict {
+    due: it.due,
+    adds_to_streak: it.adds_to_streak,
+    qualifies: it.qualifies,
+  })
+}
+
 pub spec fn Standings.earned(self, pupil: Int) -> Earned {
   progress = @progress.get(pupil) else return Earned { rank: 0, wins: 0, promotions: [] }
   promotions = progress.promotions.map(promotion => (Int(promotion.rank), promotion.earned))
@@ -184,6 +225,7 @@ fn Standings.play(edit self, slip: Slip, rules: Rules) {
 
   // The ruling that the teacher is shown is the one that was applied.
   claim @rulings == was.rulings + [was.judge(slip)]
+  claim @verdicts() == was.verdicts() + [Verdict.new(slip, black_rank, white_rank, black_due)]
 
   ruling = @judge(slip)
   @rulings.push(ruling)

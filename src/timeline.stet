@@ -29,7 +29,7 @@ spec fn Event.is_before(self, other: Event) -> Bool {
   }
 }
 
-spec fn is_in_order(events: [Event]) -> Bool {
+pub spec fn is_in_order(events: [Event]) -> Bool {
   every j in 0..events.size {
     every i in 0..j { events[i].is_before(events[j]) }
   }
@@ -39,7 +39,7 @@ pub spec fn games_in(events: [Event]) -> List<Slip> {
   events.filter_map(event => if event is :game(slip) { some(slip) } else { none })
 }
 
-spec fn decisions_in(events: [Event]) -> List<Decision> {
+pub spec fn decisions_in(events: [Event]) -> List<Decision> {
   events.filter_map(event => if event is :decision(decision) { some(decision) } else { none })
 }
 
@@ -74,4 +74,61 @@ pub fn timeline_of(history: History, decisions: Decisions) -> List<Event> {
   }
 
   events
+}
+
+// How many of these events come before that minute.
+pub spec fn count_before(events: [Event], minutes: Int) -> Int {
+  events.find_where(event => event.minutes() >= minutes) else events.size
+}
+
+proof fn events_come_from_lists(events: [Event]) {
+  claim every slip: Slip { events.has(:game(slip)) == games_in(events).has(slip) }
+  claim every decision: Decision {
+    events.has(:decision(decision)) == decisions_in(events).has(decision)
+  }
+}
+
+proof fn order_is_unique(one: [Event], other: [Event]) {
+  require is_in_order(one) and is_in_order(other)
+  require (every event in one { other.has(event) }) and every event in other { one.has(event) }
+
+  claim one == other
+}
+
+// Decisions from a given minute on make no difference to the timeline before it.
+pub proof fn timelines_begin_alike(one: [Event], other: [Event], minutes: Int) {
+  require is_in_order(one) and is_in_order(other) and games_in(one) == games_in(other)
+  require agree_before(decisions_in(one), decisions_in(other), minutes)
+
+  claim one[..count_before(one, minutes)] == other[..count_before(other, minutes)]
+
+  events_come_from_lists(one)
+  events_come_from_lists(other)
+  prove every event in one {
+    if event.minutes() < minutes { other.has(event) }
+  }
+
+  prove every event in other {
+    if event.minutes() < minutes { one.has(event) }
+  }
+
+  order_is_unique(one[..count_before(one, minutes)], other[..count_before(other, minutes)])
+}
+
+pub spec fn agree_before(one: [Decision], other: [Decision], minutes: Int) -> Bool {
+  (every decision in one { decision.from.minutes >= minutes or other.has(decision) })
+    and every decision in other { decision.from.minutes >= minutes or one.has(decision) }
+}
+
+// The timeline before a given minute has every game that was played before it.
+pub proof fn earlier_games_come_first(events: [Event], index: Int, minutes: Int) {
+  require is_in_order(events) and 0 <= index < games_in(events).size
+  require games_in(events)[index].played.minutes < minutes
+
+  spec cut = count_before(events, minutes)
+  claim index < games_in(events[..cut]).size
+
+  prove games_in(events) == games_in(events[..cut]) + games_in(events[cut..])
+  events_come_from_lists(events[cut..])
+  prove every slip in games_in(events[cut..]) { slip.played.minutes >= minutes }
 }
