@@ -1,6 +1,6 @@
 # Go academy result slips
 
-A full-screen terminal program for a go academy's teacher. It checks each game's slip, keeps every pair's handicap and each pupil's promotions, and shows what a late or corrected slip would change before anything is saved.
+A full-screen terminal program for a go academy's teacher. It checks each game's slip, keeps every pair's handicap and each pupil's promotions, and shows what a late slip, a correction or a teacher's decision would change before anything is saved.
 
     stet build
     tmp/main academy
@@ -14,6 +14,7 @@ The folder `academy` is created if it's missing. It holds `book.json`, which is 
 | `2` | Pupils | `n` enrolls a pupil, Enter edits one, `a` announces an earned promotion, and `w` withdraws the latest. |
 | `3` | Handicaps | Left and Right go from pupil to pupil. |
 | `4` | Ladder | Enter changes the length of a streak, and the wins that earn a promotion. |
+| `5` | Decisions | `r` regrades a pupil, `h` sets a pair's handicap, Enter corrects a decision, and `d` deletes one. |
 
 In a form, Enter, Tab, Up and Down move between fields, and Space or a first letter makes a choice. That letter can be small, a capital, or the Hangul letter on the same key. Enter on the last field, or Ctrl-S anywhere, checks the form and opens the preview. There `y` saves and Esc goes back. `q` quits from any page.
 
@@ -29,21 +30,35 @@ To try it, enroll Mina and Jun, both 20k. Press `1` and `n`, and enter a game fr
 
 These rules apply to the whole history, even in a book that was saved under earlier ones. Its slips and announcements stay as they are, but its standings may change, so print the list again after the first start.
 
+## Decisions
+A decision says "from now on, Mina is 15k" or "from now on, Jun takes 3 stones from Mina". Unlike editing a starting rank, it leaves earlier games as they were judged.
+
+- It has a date and a minute in Seoul's time, which are filled in as now. It can be in the past, but not the future. Within a minute, regrades come first, then set handicaps, then games. A pupil can have one regrade in a minute, and a pair one handicap.
+- Its reason is optional, and is shown when it's selected. To scroll a very long one, press Tab.
+- **A regrade** makes a pupil's earned rank any from 30k to 9d, with no qualifying wins. Each pair of theirs that has played moves to what the two earned ranks call for, and its streak ends.
+- A regrade needs no announcement. A pupil holds the higher of their latest regrade and their latest announced rank. So an announced rank above a regrade stands, so many wins short, until you withdraw it on the Pupils page, which also shows the latest regrade.
+- Promotions from before a regrade stay on record, so a rank can be earned twice. One can be announced only while the earned rank is above the held one.
+- **A set handicap** has the pupil who takes it, the one who gives it, and a step: 0 for even, 1 for Black, or 2 to 9 stones. It ends the pair's streak, and changes no rank or count of wins. From then on the pair counts as having played, so only a full streak or another decision moves it.
+
+Entering, correcting or deleting a decision is previewed as a slip is. A book from before decisions opens with none. Once it has been saved again, the earlier program can't open it.
+
 NOTES.md has the finer points.
 
 ## What's proved
 - **Scores.** A count is exact to the half point, and so is turning points into text and back. The words around them, such as `W+0.5`, are only tested.
 - **The slip's form.** An accepted slip has the players, time, head start and count or resignation that were typed. Its written winner is right, and so is a counted game's margin if one is given. A form that's filled in properly passes these checks, and is previewed unless the book refuses it. A slip opens for correction with what was recorded, and each name finds its own pupil again. Getting keys into the right fields is only tested.
-- **Late slips.** The same slips, starting ranks and ladder give the same standings, in whatever order the slips were entered or corrected. The book refuses a new or corrected slip between enrolled pupils only if one of them has another game in that minute.
+- **The decision's form.** An accepted decision has the time, pupils, rank or step, and reason that were typed, and isn't in the future. A form that's filled in properly is previewed unless the book refuses it, and a decision opens for correction with what was recorded. Which rank a text such as `15k` stands for is only tested.
+- **Late slips.** The same slips, decisions, starting ranks and ladder give the same standings, in whatever order they were entered or corrected. The book refuses a new or corrected slip between enrolled pupils only if one of them has another game in that minute.
+- **Decisions.** Every game and decision is replayed once, in order of time, with a minute's regrades first and its games last. When a decision takes effect, the earned rank or the handicap is exactly what was set, whatever came before. Entering, correcting or deleting one changes no slip, no announcement, and no ruling on a game that's earlier than both its old time and its new one. A decision stays until it's corrected or deleted. The book refuses one about enrolled pupils only if that pupil's rank, or that pair's handicap, is already set in that minute. A pupil holds the higher of their latest announced rank and their latest regrade, or their starting rank if they have no regrade.
 - **Changes to the book.** Each change does its own job and nothing else. A recorded slip and its head start stay until that slip is corrected or deleted, and then the old one is gone. An announcement adds one earned rank, a withdrawal takes back that pupil's latest, and no other change touches announcements. No pupil has two for one rank. Starting ranks and the ladder's numbers change only when they're edited. The forms for those two are only tested.
-- **The ladder.** For any history, every earned rank, count of wins, promotion date, handicap and streak is the one that the ladder gives, as it's written out in src/ladder_spec.stet. That covers which wins count, at any head start, and who is credited. A win at the pair's handicap always counts toward promotion, unless the winner's earned rank is 9d, or ten or more above the loser's. No game gives a pupil anything toward promotion if the opponent is ten or more ranks below them. A game leaves other pupils' progress alone, and other pairs that have played. Nobody is demoted by a game, or promoted on games that they didn't win. Once a pair has played, a game moves their handicap by one step at most, and only against a pupil who has just won a full streak.
-- **The preview.** It has a line for every handicap that the change moves, unless the pair has never played and one of them has left. It has one for every promotion that's earned, lost or dated differently, every change in a count of qualifying wins, and every announced rank whose shortfall is new or different. The wording is only tested, including which pupil is said to take the stones. So are the lines about the change itself, streaks and games that are judged again, and that nothing is reported which didn't change.
+- **The ladder.** For any history of games and decisions, every earned rank, count of wins, promotion date, handicap, streak and game's ruling is the one that the ladder gives, as it's written out in src/ladder_spec.stet. That covers which wins count, at any head start, and who is credited. A win at the pair's handicap always counts toward promotion, unless the winner's earned rank is 9d, or ten or more above the loser's. No game gives a pupil anything toward promotion if the opponent is ten or more ranks below them. A game leaves other pupils' progress alone, and other pairs that have played. Nobody is demoted by a game, or promoted on games that they didn't win. Once a pair has played, a game moves their handicap by one step at most, and only against a pupil who has just won a full streak. Nothing else moves it but setting that handicap, or regrading one of the two.
+- **The preview.** It has a line for every handicap that the change moves, unless the pair has never played and one of them has left. It has one for every promotion that's earned, lost or dated differently, even where a rank is earned twice. It also has one for every change in a count of qualifying wins, every held rank that a decision changes, and every announced rank whose shortfall is new or different. The wording is only tested, including which pupil is said to take the stones, and which of a rank's old dates goes with which new one. So are the lines about the change itself, streaks and games that are judged again, and that nothing is reported which didn't change.
 - **Saving.** The book changes and is saved only by confirming a preview, which is always a preview of the current book. After the start, nothing else writes the handicap list either. What's written is the previewed book, and its JSON reads back as the same book. A preview can't be confirmed until it's marked as shown, and that mark never carries over to another. That it's marked only once it's on screen is only tested, as are the files' names and the text of the handicap list.
 
 Claims about a result cover the calls that return. That the program doesn't panic is only tested. Unicode's rules for comparing names come from Stet's library.
 
 ## What's only tested
-Besides what's named above, the replay is compared with a second, plain model on generated games, which include unusual komi, nine-stone gaps, ranks up to 9d and pairs that haven't played. Previews, saves and the printed list are tried on generated changes, and the forms on generated text. There are also tests of the screens and keys, a book that was saved under the earlier rules, damaged or missing files, a failure at each step of a save, a full disk, power cuts, a second copy on the same folder, and a book of 100,000 games.
+Besides what's named above, the replay is compared with a second, plain model on generated games and decisions, which include unusual komi, nine-stone gaps, ranks up to 9d and pairs that haven't played. Previews, saves and the printed list are tried on generated changes, and the forms on generated text. There are also tests of the screens and keys, books that earlier versions saved, damaged or missing files, a failure at each step of a save, a full disk, power cuts, a second copy on the same folder, and a book of 100,000 games and 5,000 decisions.
 
 ## What's checked at run time
 A saved book's ranges, players, clashes and order of announcements are checked each time that it's read, and so is that its names differ.
