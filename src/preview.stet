@@ -389,7 +389,18 @@ fn first_game_changes(before: Academy, after: Academy) -> List<Line> {
   }
 
   var lines = List<Line>()
-  for (pupil, opponent) in changed_pairs(before, after) {
+  pairs = changed_pairs(before, after)
+  for at, (pupil, opponent) in pairs {
+    // Each pair so far has its line, if it needs one.
+    invariant every done in pairs[..at] {
+      (one, other) = done
+      if attends(after, one)
+          and attends(after, other)
+          and not have_played(before, after, one, other) {
+        lines.has(first_game_line(before, after, one, other))
+      }
+    }
+
     is_listed = [pupil, opponent].all(id => after.book.pupils[id].profile.is_attending)
     if is_listed and not have_played(before, after, pupil, opponent) {
       lines.push(first_game_line(before, after, pupil, opponent))
