@@ -98,10 +98,6 @@ pub proof fn earlier_games_keep_their_rulings(
   first = Record { starting_ranks: ranks, events: timeline_of(history, one), rules }
   second = Record { starting_ranks: ranks, events: timeline_of(history, other), rules }
   later_decisions_leave_verdicts(first, second, index)
-  prove was.follow(first, first.events.size) and now.follow(second, second.events.size)
-  prove was.verdicts() == first.verdicts(first.events.size)
-  prove now.verdicts() == second.verdicts(second.events.size)
-  prove was.verdicts()[index] == now.verdicts()[index]
 }
 
 // The standings are the ones that the record's first `count` events give.

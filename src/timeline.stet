@@ -55,6 +55,8 @@ pub fn timeline_of(history: History, decisions: Decisions) -> List<Event> {
   while played < slips.size or decided < entries.size {
     invariant 0 <= played <= slips.size and 0 <= decided <= entries.size
     invariant games_in(events) == slips[..played] and decisions_in(events) == entries[..decided]
+
+    // What's merged so far is in order, and comes before all that's left.
     invariant is_in_order(events)
     invariant every event in events {
       (played == slips.size or event.is_before(:game(slips[played])))
@@ -102,6 +104,7 @@ pub proof fn timelines_begin_alike(one: [Event], other: [Event], minutes: Int) {
 
   claim one[..count_before(one, minutes)] == other[..count_before(other, minutes)]
 
+  // The two beginnings have the same events, and there's only one way to order those.
   events_come_from_lists(one)
   events_come_from_lists(other)
   prove every event in one {
@@ -128,7 +131,5 @@ pub proof fn earlier_games_come_first(events: [Event], index: Int, minutes: Int)
   spec cut = count_before(events, minutes)
   claim index < games_in(events[..cut]).size
 
-  prove games_in(events) == games_in(events[..cut]) + games_in(events[cut..])
-  events_come_from_lists(events[cut..])
   prove every slip in games_in(events[cut..]) { slip.played.minutes >= minutes }
 }
