@@ -106,12 +106,14 @@ fn describe(change: Change, before: Academy, after: Academy) -> List<Line> {
     :announce(pupil, _) => ["Announce {promotion_text(after, pupil)}"]
     :withdraw(pupil) => ["Withdraw {promotion_text(before, pupil)}"]
     :set_rules(rules) => ["Was: {rules_text(before.book.rules)}", "Now: {rules_text(rules)}"]
-    :decide(decision) => decision_texts("Add", after, decision)
+    :decide(decision) => decision_texts("Add", after, decision) + replayed_since(after, decision)
     :correct_decision(index, decision) => decision_texts(
       "Was",
       before,
       before.book.decisions.entries[index],
-    ) + decision_texts("Now", after, decision)
+    )
+      + decision_texts("Now", after, decision)
+      + replayed_since(after, decision)
     :remove_decision(index) =>
       decision_texts("Remove", before, before.book.decisions.entries[index])
   }
@@ -152,11 +154,17 @@ fn placement(academy: Academy, slip: Slip) -> List<Text> {
   }
 
   later = academy.book.history.slips[index..].count(other => other.played != slip.played)
-  if later > 0 {
-    texts.push("Replayed {later.with_noun("later game", "later games")}.")
-  }
+  texts + replayed(later)
+}
 
-  texts
+// A game in a decision's own minute comes after it.
+fn replayed_since(academy: Academy, decision: Decision) -> List<Text> {
+  replayed(academy.book.history.slips.count(slip => slip.played.minutes >= decision.from.minutes))
+}
+
+fn replayed(games: Int) -> List<Text> {
+  if games == 0 { return [] }
+  ["Replayed {games.with_noun("later game", "later games")}."]
 }
 
 // Without a regrade, a held rank moves only as the lines about the change itself say.

@@ -1,5 +1,5 @@
 import ./book { Book }
-import ./edits { Edit, Saved, saves, saves_from }
+import ./edits { Edit, Game, Saved, saves, saves_from }
 import ./samples {
   book_with, book_with_announcement, book_with_streak, class_of_three, december, game, game_at,
   handicap_at, jun, mina, regrade_at, seoyeon,
@@ -179,6 +179,15 @@ fn promotion_dates(book: Book, pupil: PupilId) -> Map<(Int, Int), SeoulTime> {
 }
 
 test "a preview gives each promotion that changes, and no other" (edits: List<Edit>) {
+  check_promotion_lines(edits)
+}
+
+test "a rank's second date isn't taken for a change to its first" {
+  even = Game { day: 1, black: mina, seats_away: 1, winner: :white, step: 0 }
+  check_promotion_lines([:set_rules(1, 1), :decide(:regrade(2, mina, 0)), :decide(:handicap(even))])
+}
+
+fn check_promotion_lines(edits: [Edit]) {
   for saved in saves(edits) + saves_from(book_with_rank_earned_twice(), edits) {
     for pupil in 0..4 {
       name = saved.after.name(pupil)
@@ -339,4 +348,10 @@ test "one change can lose the first of the two, and redate the second" {
     "Mina earns 19k on 2027-01-04 {clock}, not 2027-01-04 17:00",
     "Mina no longer earns 19k on 2027-01-04 14:00",
   ]
+}
+
+test "a decision in the past says how many games it replays, as a late slip does" {
+  book = class_of_three(["13:00", "14:00", "15:00"])
+  expect previewed(book, :decide(regrade_at("14:00", mina, "15k")))
+    .contains("Replayed 2 later games.")
 }
