@@ -11,11 +11,17 @@
 8. Nobody gains a qualifying win from an opponent ten or more ranks below them.
 9. When a decision takes effect, the rank or handicap is exactly what the teacher set, whatever earlier slips come in later.
 10. A decision never changes how an earlier game is judged, a slip or an announcement.
+11. A head start that's filled in is the one that the slip's preview then calls the ladder's, however late the slip.
+12. Filling in a form saves nothing, and changes no standings.
 
 ## Other rules
 - A slip needs the date and the minute that the game started, in Seoul's time, and can't be in the future.
 - A pupil can't have two games that start in the same minute, which also stops a slip from being entered twice. Simultaneous games are entered a minute apart.
-- A new slip has today's date filled in. Its time, head start and winner are always typed.
+- A new slip has today's date filled in. Its time and winner are always typed.
+- Once a slip's form has a time and two players that would be accepted, it says what was due: the pair's handicap after earlier games and that minute's decisions. It fills that in, unless White was due the help.
+- A minute in which either player already has another game would be refused, so nothing is due or filled in for it.
+- Stones and Komi are each filled in only while nothing is typed there. A typed value stays when the time or a player changes, and erasing it brings the filled-in one back. Enter doesn't stop a filled-in value from following.
+- A slip that's being corrected opens with its recorded head start, which counts as typed. What was due is worked out without that slip.
 - The two territories must fit on a 19 by 19 board. Komi is at most 361 either way, and captures and the ladder's two numbers are at most 9,999.
 - The margin is optional, and is checked if it's given. A whole komi can give a draw.
 - A streak is three wins and a promotion eight, until the teacher sets others.
