@@ -6,6 +6,7 @@ import ./form { Field }
 import ./preview { Line, Preview }
 import ./pupil_form { PupilForm }
 import ./rules_form { RulesForm }
+import ./seating { Due }
 import ./seoul_time { SeoulTime }
 import ./slip_form { SlipForm }
 import ./storage
@@ -29,6 +30,8 @@ pub type App {
   pub readonly is_preview_shown: Bool = false,
   pub page: Page,
   pub form: OpenForm? = none,
+  // What the slip's form last asked for, so that the history isn't replayed at every key.
+  last_due: Due? = none,
   pub notice: Line? = none,
   // A position in the history, counted back from the latest game.
   pub slip_row: Size = 0,
@@ -52,6 +55,17 @@ pub type App {
 pub fn App.new(take folder: Path, take academy: Academy) -> App {
   page: Page = if academy.book.pupils.size < 2 { :pupils } else { :slips }
   App { folder, academy: Frozen.of(academy), page }
+}
+
+// Returns none unless a slip's form is open, with a time and two players.
+pub fn App.look_up_due(edit self, now: SeoulTime) -> Due? {
+  some(:slip(typed)) = @form else return none
+  seating = try typed.seating(@academy.book, now)
+  if @last_due?.seating != seating {
+    @last_due = Due { seating, step: seating.due(@academy.book) }
+  }
+
+  @last_due
 }
 
 // Previews the open form's change. If a field is wrong, this returns it instead.
@@ -80,9 +94,10 @@ pub fn App.submit(edit self, now: SeoulTime) -> Field? {
     App.propose called
   }
 
+  due = @look_up_due(now)
   form = @form else panic("only an open form is submitted")
   change = match form {
-    :slip(slip) => slip.to_change(@academy.book, now)
+    :slip(slip) => slip.filled_in(due?.step).to_change(@academy.book, now)
     :pupil(pupil) => pupil.to_change()
     :rules(rules) => rules.to_change()
     :decision(decision) => decision.to_change(@academy.book, now)
@@ -140,6 +155,7 @@ pub fn App.confirm(edit self) {
   @academy = preview.outcome
   @preview = none
   @form = none
+  @last_due = none
   @select_subject(preview.change)
 }
 

@@ -12,6 +12,9 @@ pub data Seating {
   correcting: Size? = none,
 } where black != white
 
+// A seating, with the answer that `Seating.due` gave for it.
+pub data Due { seating: Seating, step: Step? }
+
 // Returns the help that Black is due, or none if the book would refuse the game. This replays the
 // history, so it's too slow to call at every key.
 pub fn Seating.due(self, book: Book) -> Step? {

@@ -1,10 +1,12 @@
 // A slip as the teacher types it, and the checks that it has to pass.
 import ./book { Book, Change }
 import ./form { Field, Problem, names, read_number, read_player, read_time, spells, spells_time }
+import ./handicap { Step, head_start_for }
 import ./pupil { Profile }
 import ./score {
   Color, Count, Ending, HeadStart, Komi, Stones, Tally, parse_points, points_text, written_halves,
 }
+import ./seating { Seating }
 import ./seoul_time { SeoulTime }
 import ./slip { PupilId, Slip }
 
@@ -20,8 +22,9 @@ pub table WinnerChoice | title: Str | color: Color? {
   draw                 | "Draw"     | none
 }
 
-// The time, head start and winner begin blank. A default could be accepted by a stray Enter, and
-// they have to come from the slip.
+// The time and winner begin blank. A default could be accepted by a stray Enter, and they have to
+// come from the slip. A head start that's filled in isn't kept here, so it can't outlast the time
+// and players that it was due for.
 pub data SlipForm {
   // The position in the history of the slip that this one replaces.
   correcting: Size? = none,
@@ -71,6 +74,26 @@ pub fn SlipForm.to_correct(book: Book, index: Size) -> SlipForm {
       form.white_territory = "{count.white.territory}"
       form.white_captures = "{count.white.captures}"
     }
+  }
+
+  form
+}
+
+// Returns none while the date, the time or a player is missing or wrong.
+pub fn SlipForm.seating(self, book: Book, now: SeoulTime) -> Seating? {
+  played = read_time(:date, @date, :clock, @clock, now) catch _ { return none }
+  (black, white) = @read_players(book) catch _ { return none }
+  Seating { played, black, white, correcting: @correcting }
+}
+
+// Returns the form with the head start that Black is due, wherever nothing is typed. If White is
+// due the help, no head start with these colors is the ladder's.
+pub fn SlipForm.filled_in(self, due: Step?) -> SlipForm {
+  var form = copy self
+  if due is some(step) and step >= 0 {
+    head_start = head_start_for(step)
+    if @stones.is_empty() { form.stones = "{head_start.stones}" }
+    if @komi.is_empty() { form.komi = points_text(head_start.komi_halves) }
   }
 
   form

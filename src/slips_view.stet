@@ -4,7 +4,9 @@ import ./academy { Academy }
 import ./app { App }
 import ./book { Book }
 import ./form { Field }
+import ./handicap { step_text }
 import ./score { points_text }
+import ./seating { Due }
 import ./seoul_time { SeoulTime }
 import ./slip_form { EndingChoice, SlipForm, WinnerChoice }
 import ./widgets { choice_field, player_field, text_field }
@@ -56,13 +58,19 @@ fn cell(academy: Academy, index: Size, column: Size) -> Text {
 }
 
 // Returns true when the form is submitted.
-pub fn show_form(edit typed: SlipForm, book: Book) -> Bool {
+pub fn show_form(edit typed: SlipForm, book: Book, due: Due?) -> Bool {
+  filled = typed.filled_in(due?.step)
   text_field(:date, edit typed.date, "of the game, even if the slip is late")
-  text_field(:clock, edit typed.clock, "as in 16:30 or 1630")
+  text_field(:clock, edit typed.clock, clock_hint(due))
   player_field(:black, edit typed.black, book)
   player_field(:white, edit typed.white, book)
-  text_field(:stones, edit typed.stones, "actually placed: 0, or 2 to 9")
-  text_field(:komi, edit typed.komi, "to White, or negative if to Black")
+  head_start_field(:stones, edit typed.stones, filled.stones, "actually placed: 0, or 2 to 9")
+  head_start_field(:komi, edit typed.komi, filled.komi, "to White, or negative if to Black")
+  if due is some(Due { seating, step: some(step) }) {
+    help = step_text(step, book.name(seating.black), book.name(seating.white))
+    ui.text("Ladder: {help}", style: widgets.accent)
+  }
+
   var fields: List<Field> = [:date, :clock, :black, :white, :stones, :komi, :ending]
 
   ui.separator()
@@ -94,8 +102,20 @@ pub fn show_form(edit typed: SlipForm, book: Book) -> Bool {
   // The sum appears once there's enough to add up. Mistakes are reported when the form is
   // submitted.
   ui.separator()
-  ui.text(score_text(typed) catch _ { "" }, style: widgets.accent)
+  ui.text(score_text(filled) catch _ { "" }, style: widgets.accent)
   widgets.navigate(fields)
+}
+
+// A clash is the only reason that a form with a time and two players has nothing due.
+fn clock_hint(due: Due?) -> Str {
+  is_clash = due is some(Due { step: none, .. })
+  if is_clash { "a player already has a game then" } else { "as in 16:30 or 1630" }
+}
+
+// A filled-in value is shown as the field's placeholder, so whatever is typed replaces it.
+fn head_start_field(field: Field, edit typed: Text, filled: Str, hint: Str) {
+  if filled == typed { return text_field(field, edit typed, hint) }
+  text_field(field, edit typed, "as due: Enter accepts, typing replaces", filled)
 }
 
 fn score_text(typed: SlipForm) -> Text {

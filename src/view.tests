@@ -2,7 +2,7 @@
 import io
 import system { FakeDisk }
 import ./academy { Academy }
-import ./book { Book }
+import ./book { Book, Change }
 import ./decision { Decision }
 import ./handicap_list
 import ./ladder { Rules }
@@ -21,11 +21,13 @@ import ./storage
 with Fs, Disk, FileInfo, FileControl = FakeDisk.new()
 
 const escape = "\x1b"
+const up = "\x1b[A"
 const down = "\x1b[B"
 const end = "\x1b[F"
 const left = "\x1b[D"
 const submit = "\x13"
 const erase = "\x15"
+const backspace = "\x7f"
 
 type Desk { app: App, session: ui.Session, now: SeoulTime = december(20) }
 
@@ -550,4 +552,152 @@ test "the Pupils page shows the selected pupil's latest regrade" {
   var desk = Desk(book)
   expect not desk.press("2").contains("Regraded")
   expect desk.press(end).contains("Regraded   17k on 2027-01-04 16:00")
+}
+
+// It's the evening after the lesson. Mina and Bo start at 20k, and Jun at 23k.
+fn desk_for_filling(changes: [Change] = []) -> Desk {
+  var book = class_of_three([]).after(:amend(jun, Profile { name: "Jun", starting_rank: 7 }))
+  for change in changes { book = book.after(change) }
+  Desk { ..Desk(book), now: lesson_time("18:00") }
+}
+
+fn three_wins_over_bo() -> List<Change> {
+  ["13:00", "14:00", "15:00"].map(clock => Change.record(game_at(clock, mina, bo, :black)))
+}
+
+fn rest_of_row(screen: Str, start: Str) -> Str? {
+  rest = try screen.cut_text(start).1
+  rest.cut_text("│").0.trim()
+}
+
+// Returns what the form shows as its stones and its komi, and then what it says was due.
+fn head_start_on(screen: Str) -> Text {
+  values = ["Stones used", "Komi used"].map(title => {
+    row = rest_of_row(screen, title) else panic("the form isn't open")
+    "{row.cut(' ').0}"
+  })
+
+  "{values.join(", ")}, {rest_of_row(screen, "Ladder: ") else "nothing due"}"
+}
+
+test "an even game's head start is filled in, and Enter accepts it" {
+  var desk = desk_for_filling()
+  screen = desk.press("n\r1300\rMina\rBo\r")
+  expect head_start_on(screen) == "0, 6.5, even" and screen.contains("Enter accepts")
+  expect not desk.save("\r\rw\rb\r").contains("*")
+  expect storage.load_book(".").history.slips == [game_at("13:00", mina, bo, :black)]
+}
+
+test "the running score, the winner and the margin use a filled-in komi" {
+  var desk = desk_for_filling()
+  expect head_start_on(desk.press("n\r1300\rJun\rMina\r")) == "3, 0.5, Jun takes 3 stones"
+  expect desk.press("\r\r\r40\r2\r38\r3\r").contains("White 38 + 3 + 0.5 = 41.5    B+0.5")
+  expect desk.press("w{submit}").contains("The slip says White, but the result is B+0.5.")
+  expect desk.press("b\r1\r").contains("The slip says by 1, but the result is B+0.5.")
+  expect desk.press("{erase}0.5\r").contains("Jun (B) v Mina (W), 3 stones, komi 0.5, B+0.5")
+}
+
+test "a filled-in head start follows the date, the time and the players, even after Enter" {
+  var desk = desk_for_filling(three_wins_over_bo())
+  expect head_start_on(desk.press("n\r1600\rBo\rMina\r\r\r")) == "0, 0.5, Bo takes Black"
+  expect head_start_on(desk.press("{up.repeat(6)}{erase}2027-01-03")) == "0, 6.5, even"
+  expect head_start_on(desk.press("{backspace}4")) == "0, 0.5, Bo takes Black"
+  expect head_start_on(desk.press("\r{erase}1430")) == "0, 6.5, even"
+  expect head_start_on(desk.press("\r{erase}Jun")) == "3, 0.5, Jun takes 3 stones"
+}
+
+test "a filled-in head start follows the decisions up to its minute" {
+  var desk = desk_for_filling([
+    :decide(handicap_at("15:00", jun, mina, 5)),
+    :decide(regrade_at("16:00", mina, "17k")),
+  ])
+
+  (clock, stones) = each(("14:59", 3), ("15:00", 5), ("16:00", 6))
+  expect head_start_on(desk.press("n\r{clock}\rJun\rMina"))
+    == "{stones}, 0.5, Jun takes {stones} stones"
+}
+
+test "nothing is filled in if White was due the help" {
+  var desk = desk_for_filling()
+  expect head_start_on(desk.press("n\r1300\rMina\rJun\r")) == "____, ____, Jun takes 3 stones"
+  expect desk.press("\r\rw\rb\r").contains("Stones must be")
+  expect desk.session.focused_name() == "stones"
+
+  screen = desk.save("0\r6.5{submit}")
+  expect screen.contains("komi 6.5 *") and screen.contains("neither streak nor promotion")
+  expect storage.load_book(".").history.slips == [game_at("13:00", mina, jun, :black)]
+}
+
+test "typing replaces one filled-in value, and leaves the other" {
+  var desk = desk_for_filling()
+  expect head_start_on(desk.press("n\r1300\rJun\rMina\r2")) == "2, 0.5, Jun takes 3 stones"
+  screen = desk.save("\r\rw\rb\r")
+  expect screen.contains("2 stones, komi 0.5 *") and screen.contains("for streak and promotion")
+  expect storage.load_book(".").history.slips == [game_at("13:00", jun, mina, :black, 2)]
+}
+
+test "a typed value stays when the players change, until it's erased" {
+  var desk = desk_for_filling()
+  expect head_start_on(desk.press("n\r1300\rJun\rMina\r\r0.5")) == "3, 0.5, Jun takes 3 stones"
+  expect head_start_on(desk.press("{up.repeat(3)}{erase}")) == "____, 0.5, nothing due"
+  expect head_start_on(desk.press("Bo")) == "0, 0.5, even"
+  expect head_start_on(desk.press("\r\r\r{erase}")) == "0, 6.5, even"
+}
+
+test "nothing is due while the time or a player is wrong, and filling in saves nothing" {
+  (rows_up, wrong, right) = each(
+    (2, "", "1300"),
+    (2, "1801", "1300"),
+    (3, "2027-01-05", "2027-01-04"),
+    (0, "Jun", "Mina"),
+    (0, "Nobody", "Mina"),
+  )
+
+  var desk = desk_for_filling()
+  academy = desk.app.academy
+  expect head_start_on(desk.press("n\r1300\rJun\rMina")) == "3, 0.5, Jun takes 3 stones"
+  expect head_start_on(desk.press("{up.repeat(rows_up)}{erase}{wrong}"))
+    == "____, ____, nothing due"
+  expect head_start_on(desk.press("{erase}{right}")) == "3, 0.5, Jun takes 3 stones"
+  expect desk.press(escape).contains("no slips yet")
+  expect desk.app.academy == academy and Fs.files.is_empty()
+}
+
+test "nothing is due in a minute when a player has another game, and the form says why" {
+  var desk = desk_for_filling(three_wins_over_bo())
+  screen = desk.press("n\r1400\rJun\rMina")
+  expect head_start_on(screen) == "____, ____, nothing due"
+  expect screen.contains("a player already has a game then")
+}
+
+test "a correction keeps its recorded head start, and says what was due without that slip" {
+  var desk = desk_for_filling(three_wins_over_bo())
+  expect head_start_on(desk.press("\r\r{erase}1600")) == "0, 6.5, even"
+  expect head_start_on(desk.press("\r{erase}Jun")) == "0, 6.5, Jun takes 3 stones"
+  _ = desk.save(submit)
+  expect storage.load_book(".").history.slips.last() == game_at("16:00", jun, bo, :black)
+}
+
+test "what's due is worked out again once the book has changed" {
+  var desk = desk_for_filling(three_wins_over_bo())
+  keys = "n\r1600\rBo\rMina"
+  expect head_start_on(desk.press(keys)) == "0, 0.5, Bo takes Black"
+  _ = desk.save("{escape}d")
+  expect head_start_on(desk.press(keys)) == "0, 6.5, even"
+}
+
+test "the form fits under a message, with all of a long name" {
+  name = each("Jun", "Jun 박하늘별님구름햇님보다사랑스러우리 Hwang Seung-hyeon (year 3)")
+  var desk = desk_for_filling([:amend(jun, Profile { name, starting_rank: 7 })])
+  screen = desk.press("n\r1300\rJun\rMina\r\r\r\r40\r2\r38\r3\rw{submit}")
+  words = screen.replace("│", " ").words().list().join(" ")
+  for shown in [
+    "Date played",
+    "Ladder: {name} takes 3 stones",
+    "41.5 B+0.5",
+    "says White",
+    "discard",
+  ] {
+    expect words.contains(shown)
+  }
 }

@@ -56,10 +56,10 @@ fn field_title(field: Field) {
   ui.label(field.title, style: style, width: :fixed(18))
 }
 
-pub fn text_field(field: Field, edit typed: Text, hint: Str = "") {
+pub fn text_field(field: Field, edit typed: Text, hint: Str = "", placeholder: Str = "____") {
   ui.row(gap: 1, () => {
     field_title(field)
-    _ = ui.text_input(field.name, edit typed, placeholder: "____", width: :fixed(16))
+    _ = ui.text_input(field.name, edit typed, placeholder: placeholder, width: :fixed(16))
     ui.label(hint, style: muted, width: :fill)
   })
 }
