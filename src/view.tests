@@ -4,6 +4,7 @@ import system { FakeDisk }
 import ./academy { Academy }
 import ./book { Book, Change }
 import ./decision { Decision }
+import ./edits { Edit, Game, saves }
 import ./handicap_list
 import ./ladder { Rules }
 import ./pupil { Profile }
@@ -699,5 +700,32 @@ test "the form fits under a message, with all of a long name" {
     "discard",
   ] {
     expect words.contains(shown)
+  }
+}
+
+test "whatever the history, the preview agrees with what the form said and filled in" (
+  edits: List<Edit>,
+  played: Game,
+  is_correction: Bool,
+) {
+  book = saves(edits).last()?.after else book_with_streak()
+  (black, white) = (book.name(played.black), book.name((played.black + played.seats_away) % 4))
+  opening = if is_correction and not book.history.slips.is_empty() { "\r" } else { "n" }
+  fields = ["{december(played.day).date()}", "1600", "{black}", "{white}", "", ""]
+
+  var desk = Desk(book)
+  filled = desk.press(opening + fields.map(text => "{erase}{text}\r").join(""))
+  previewed = desk.press("w\rb\r")
+  due = rest_of_row(filled, "Ladder: ") else {
+    expect desk.press("0\r6.5{submit}").contains("already has a slip for that minute")
+    return
+  }
+
+  if due.starts_with("{white} takes") {
+    expect head_start_on(filled).starts_with("____, ____")
+    expect rest_of_row(desk.press("0\r6.5{submit}"), "Ladder: ")?.cut('.').0 == due
+  } else {
+    expect rest_of_row(previewed, "Ladder: ")?.cut('.').0 == due
+    expect not previewed.contains("isn't the ladder's")
   }
 }

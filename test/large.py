@@ -1,5 +1,5 @@
 #!/usr/bin/env python3
-"""Enters a very late slip and a regrade into a book of 100,000 games, using the built program."""
+"""Enters slips and a regrade into a book of 100,000 games, using the built program."""
 import datetime
 import fcntl
 import json
@@ -37,6 +37,8 @@ def make_book():
                 {"handicap": {"taker": black, "giver": white, "step": rng.randrange(10)}},
             ])
             decisions.append({"from": slips[-1]["played"], "terms": terms, "reason": "겨울 캠프"})
+    terms = {"handicap": {"taker": 1, "giver": 2, "step": 7}}
+    decisions.append({"from": "2020-01-01 16:00", "terms": terms, "reason": ""})
     return {"rules": {}, "pupils": pupils, "history": slips, "decisions": decisions}
 
 
@@ -46,7 +48,9 @@ def press(keys, expected):
     screen = b""
     while expected.encode() not in screen:
         screen += os.read(keyboard, 65536)
-    print(f"{expected}: {time.monotonic() - started:.2f} s")
+    seconds = time.monotonic() - started
+    print(f"{expected}: {seconds:.2f} s")
+    return seconds
 
 
 book = make_book()
@@ -60,7 +64,16 @@ fcntl.ioctl(terminal, termios.TIOCSWINSZ, struct.pack("4H", 24, 80, 0, 0))
 program = subprocess.Popen([os.environ["PROGRAM"], "academy"], stdin=terminal, stdout=terminal)
 os.close(terminal)
 
-press("", "Played")
+opening = press("", "Played")
+
+# The book's last decision sets this pair's handicap.
+press("n\x152020-01-01\r1600\r학생1\r학생2", "Ladder: 학생1 takes 7 stones")
+
+# If each of these keys replayed the book, they would take many times as long as opening it.
+typing = press("\r\r\r\r" + "1\x7f" * 150 + "40\r2\r38\r3", "B+0.5")
+assert typing < 5 * opening + 2
+press("\x1b", "Played")
+
 press("n\x152009-12-31\r1600\r학생0\r학생20\r0\r6.5\rw\rb\r", "100,000 later games")
 press("", "save")
 press("y", "Saved")
