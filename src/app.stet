@@ -45,6 +45,8 @@ pub type App {
   claim if @preview is some(shown) {
     Preview(@academy.value, shown.change) returns fresh and identical(shown, fresh)
   }
+  // Nor is the handicap that a slip's form is told was due.
+  claim if @last_due is some(due) { due.step == due.seating.due(@academy.book) }
   // Only confirming changes the book, so a save can't carry anything that wasn't previewed.
   claim every method except [confirm] { identical(@academy, old @academy) }
   // Showing one preview never counts as showing another.
@@ -59,6 +61,12 @@ pub fn App.new(take folder: Path, take academy: Academy) -> App {
 
 // Returns none unless a slip's form is open, with a time and two players.
 pub fn App.look_up_due(edit self, now: SeoulTime) -> Due? {
+  claim identical(self, App { ..old self, last_due: @last_due })
+  claim if @form is some(:slip(typed)) {
+    result?.seating == typed.seating(@academy.book, now)
+      and result?.step == typed.due(@academy.book, now)
+  }
+
   some(:slip(typed)) = @form else return none
   seating = try typed.seating(@academy.book, now)
   if @last_due?.seating != seating {
@@ -70,15 +78,18 @@ pub fn App.look_up_due(edit self, now: SeoulTime) -> Due? {
 
 // Previews the open form's change. If a field is wrong, this returns it instead.
 pub fn App.submit(edit self, now: SeoulTime) -> Field? {
-  // A slip's form is previewed as the change that it was checked to be.
+  // A slip's form is previewed as the change that it was checked to be, once it's filled in.
   claim before App.propose(_, proposed) {
     if old @form is some(:slip(typed)) {
-      typed.to_change(old @academy.book, now) returns checked and proposed == checked
+      filled = typed.filled_in(typed.due(old @academy.book, now))
+      filled.to_change(old @academy.book, now) returns checked and proposed == checked
     }
   }
 
   // A slip that passes its checks isn't dropped.
-  claim if old @form is some(:slip(typed)) and typed.to_change(old @academy.book, now) succeeds {
+  claim if old @form is some(:slip(typed))
+      and typed.filled_in(typed.due(old @academy.book, now))
+        .to_change(old @academy.book, now) succeeds {
     App.propose called
   }
 

@@ -81,14 +81,45 @@ pub fn SlipForm.to_correct(book: Book, index: Size) -> SlipForm {
 
 // Returns none while the date, the time or a player is missing or wrong.
 pub fn SlipForm.seating(self, book: Book, now: SeoulTime) -> Seating? {
+  claim if result is some(seating) { @has_seating(seating, book, now) }
+  claim every seating: Seating {
+    if @has_seating(seating, book, now) { result == some(seating) }
+  }
+
   played = read_time(:date, @date, :clock, @clock, now) catch _ { return none }
   (black, white) = @read_players(book) catch _ { return none }
   Seating { played, black, white, correcting: @correcting }
 }
 
+// The help that Black is due. The screens get this from `App.look_up_due`, which remembers it.
+pub fn SlipForm.due(self, book: Book, now: SeoulTime) -> Step? {
+  (try @seating(book, now)).due(book)
+}
+
+spec fn SlipForm.has_seating(self, seating: Seating, book: Book, now: SeoulTime) -> Bool {
+  @has_time(seating.played)
+    and seating.played.minutes <= now.minutes
+    and names(@black, book, seating.black)
+    and names(@white, book, seating.white)
+    and @correcting == seating.correcting
+}
+
 // Returns the form with the head start that Black is due, wherever nothing is typed. If White is
 // due the help, no head start with these colors is the ladder's.
 pub fn SlipForm.filled_in(self, due: Step?) -> SlipForm {
+  // Nothing that was typed or recorded is replaced, and the players aren't swapped.
+  claim result == SlipForm { ..self, stones: result.stones, komi: result.komi }
+  claim @stones.is_empty() or result.stones == @stones
+  claim @komi.is_empty() or result.komi == @komi
+
+  claim if due is some(step) and step >= 0 {
+    listed = head_start_for(step)
+    (not @stones.is_empty() or spells(result.stones, listed.stones))
+      and (not @komi.is_empty() or written_halves(result.komi.trim()) == some(listed.komi_halves))
+  } else {
+    result == self
+  }
+
   var form = copy self
   if due is some(step) and step >= 0 {
     head_start = head_start_for(step)
