@@ -8,7 +8,7 @@ import ./seoul_time { SeoulTime }
 import ./slip { Slip }
 import ./timeline {
   Event, agree_before, count_before, decisions_in, earlier_games_come_first, games_in, is_in_order,
-  timelines_begin_alike,
+  timelines_begin_alike, differ_in_play, place_of, timelines_reach_a_game_alike,
 }
 
 pub spec fn is_between(game: Slip, pupil: Int, opponent: Int) -> Bool {
@@ -388,4 +388,48 @@ pub proof fn later_decisions_leave_verdicts(one: Record, other: Record, index: I
   verdicts_are_final(one, cut, cut)
   verdicts_are_final(one, cut, one.events.size)
   verdicts_are_final(other, cut, other.events.size)
+}
+
+// What's due for a game doesn't depend on the head start that's then used, or on who wins.
+pub proof fn play_leaves_what_was_due(one: Record, index: Int, other: Record, other_index: Int) {
+  require one.starting_ranks == other.starting_ranks and one.rules == other.rules
+  require is_in_order(one.events) and is_in_order(other.events)
+  require decisions_in(one.events) == decisions_in(other.events)
+
+  spec games = games_in(one.events)
+  spec other_games = games_in(other.events)
+
+  require 0 <= index < games.size and 0 <= other_index < other_games.size
+  require differ_in_play(games, games[index], other_games, other_games[other_index])
+
+  spec was = one.verdicts(one.events.size)
+  spec now = other.verdicts(other.events.size)
+  claim index < was.size and other_index < now.size and was[index].due == now[other_index].due
+
+  (at, other_at) = (place_of(one.events, index), place_of(other.events, other_index))
+  timelines_reach_a_game_alike(
+    one.events,
+    at,
+    other.events,
+    other_at,
+    games[index],
+    other_games[other_index],
+  )
+  only_the_past_counts(one, other, at)
+  due_is_the_handicap_before(one, index)
+  due_is_the_handicap_before(other, other_index)
+}
+
+// A game's verdict has the pair's handicap as the events before it left it.
+proof fn due_is_the_handicap_before(record: Record, index: Int) {
+  require 0 <= index < games_in(record.events).size
+
+  spec game = games_in(record.events)[index]
+  spec at = place_of(record.events, index)
+  spec verdicts = record.verdicts(record.events.size)
+  claim index < verdicts.size
+    and verdicts[index].due == record.pair(game.black, game.white, at).step
+
+  verdicts_are_final(record, at, at)
+  verdicts_are_final(record, at + 1, record.events.size)
 }

@@ -1,8 +1,11 @@
 // A game as it's about to start, and the handicap that's due for it.
+import ./academy { Academy }
 import ./book { Book, Change }
 import ./handicap { Step, head_start_for }
+import ./ladder_spec { Record, play_leaves_what_was_due }
 import ./seoul_time { SeoulTime }
 import ./slip { PupilId, Slip }
+import ./timeline { Event, differ_in_play, timeline_of }
 
 pub data Seating {
   played: SeoulTime,
@@ -18,20 +21,90 @@ pub data Due { seating: Seating, step: Step? }
 // Returns the help that Black is due, or none if the book would refuse the game. This replays the
 // history, so it's too slow to call at every key.
 pub fn Seating.due(self, book: Book) -> Step? {
-  // What's due doesn't depend on how the game then goes, so any slip can stand in for the real one.
-  trial = Slip {
+  // Nothing is due just when the book would refuse the game's slip.
+  claim every slip: Slip {
+    if @is_for(slip) { (result is none) == (book.after(@change(slip)) fails) }
+  }
+
+  trial = @trial_slip()
+  tried = book.after(@change(trial)) catch _ { return none }
+  index = tried.history.find(trial) else panic("the change recorded this slip")
+  tried.standings().rulings[index].due
+}
+
+// What's due doesn't depend on how the game then goes, so any slip can stand in for the real one.
+fn Seating.trial_slip(self) -> Slip {
+  Slip {
     played: @played,
     black: @black,
     white: @white,
     head_start: head_start_for(0),
     ending: :resigned(:white),
   }
-
-  tried = book.after(@change(trial)) catch _ { return none }
-  index = tried.history.find(trial) else panic("the change recorded this slip")
-  tried.standings().rulings[index].due
 }
 
-fn Seating.change(self, slip: Slip) -> Change {
+pub fn Seating.change(self, slip: Slip) -> Change {
   if @correcting is some(index) { :correct(index, slip) } else { :record(slip) }
+}
+
+pub spec fn Seating.is_for(self, slip: Slip) -> Bool {
+  slip.played == @played and slip.black == @black and slip.white == @white
+}
+
+// Whatever head start and result its slip then has, a game is judged by what was said to be due.
+pub proof fn games_are_judged_by_what_was_due(
+  seating: Seating,
+  book: Book,
+  due: Step?,
+  slip: Slip,
+  after: Academy,
+  index: Size,
+) {
+  require due == seating.due(book)
+  require seating.is_for(slip)
+  require book.after(seating.change(slip)) returns changed and identical(after.book, changed)
+  require after.book.history.slips.get(index) == some(slip)
+
+  // The two replays make these calls, so this rules out nothing more.
+  spec trial = seating.trial_slip()
+
+  require after.book.standings() returns _
+  require timeline_of(after.book.history, after.book.decisions) returns _
+  require if book.after(seating.change(trial)) returns tried {
+    timeline_of(tried.history, tried.decisions) returns _
+  }
+
+  claim due is some(step) and after.standings.rulings.get(index)?.due == some(step)
+
+  // The slip has no `*` if it has the head start that would be filled in.
+  claim if due is some(step) and step >= 0 and slip.head_start == head_start_for(step) {
+    after.followed_ladder(index)
+  }
+
+  prove book.after(seating.change(trial)) succeeds
+  if book.after(seating.change(trial)) returns tried
+      and tried.history.find(trial) is some(trial_index)
+      and tried.standings() returns standings
+      and timeline_of(tried.history, tried.decisions) returns tried_events
+      and timeline_of(after.book.history, after.book.decisions) returns events {
+    one = record_of(after.book, events)
+    other = record_of(tried, tried_events)
+    prove standings.rulings.get(trial_index)?.due == due
+    prove differ_in_play(after.book.history.slips, slip, tried.history.slips, trial)
+    prove tried.decisions == after.book.decisions
+    prove one.starting_ranks == other.starting_ranks
+    play_leaves_what_was_due(one, index, other, trial_index)
+    prove standings.verdicts() == other.verdicts(tried_events.size)
+    prove after.standings.verdicts() == one.verdicts(events.size)
+    prove after.standings.verdicts()[index].due == standings.verdicts()[trial_index].due
+    prove after.standings.rulings.get(index)?.due == due
+  }
+}
+
+spec fn record_of(book: Book, events: [Event]) -> Record {
+  Record {
+    starting_ranks: book.pupils.map(pupil => pupil.profile.starting_rank),
+    events,
+    rules: book.rules,
+  }
 }

@@ -147,6 +147,29 @@ pub fn SlipForm.to_change(self, book: Book, now: SeoulTime) -> Change {
   if @correcting is some(index) { :correct(index, slip) } else { :record(slip) }
 }
 
+// A form's slip is for the seating whose handicap it showed, and has what was filled in from that.
+pub proof fn slips_have_what_was_filled_in(
+  typed: SlipForm,
+  book: Book,
+  now: SeoulTime,
+  due: Step?,
+  change: Change,
+  slip: Slip,
+) {
+  require typed.filled_in(due).to_change(book, now) returns checked and change == checked
+  require change.new_slip() == some(slip)
+
+  claim typed.seating(book, now) is some(seating)
+    and seating.is_for(slip)
+    and change == seating.change(slip)
+
+  claim if due is some(step) and step >= 0 {
+    (not typed.stones.is_empty() or slip.head_start.stones == head_start_for(step).stones)
+      and (not typed.komi.is_empty()
+        or slip.head_start.komi_halves == head_start_for(step).komi_halves)
+  }
+}
+
 spec fn SlipForm.describes(self, slip: Slip, book: Book, now: SeoulTime) -> Bool {
   @has_time(slip.played)
     and slip.played.minutes <= now.minutes

@@ -133,3 +133,49 @@ pub proof fn earlier_games_come_first(events: [Event], index: Int, minutes: Int)
 
   prove every slip in games_in(events[cut..]) { slip.played.minutes >= minutes }
 }
+
+// The position in the timeline of the game with this index.
+pub spec fn place_of(events: [Event], index: Int) -> Int {
+  decreases events.size
+  claim if 0 <= index < games_in(events).size {
+    0 <= result < events.size
+      and events[result] == :game(games_in(events)[index])
+      and games_in(events[..result]).size == index
+  }
+
+  if events.size == 0 { return 0 }
+  earlier = events[..events.size - 1]
+  if index < games_in(earlier).size { place_of(earlier, index) } else { earlier.size }
+}
+
+// The two lists differ only in how one game went: its head start, or its ending.
+pub spec fn differ_in_play(one: [Slip], game: Slip, other: [Slip], replayed: Slip) -> Bool {
+  game.played == replayed.played
+    and game.black == replayed.black
+    and game.white == replayed.white
+    and (every slip in one { slip == game or other.has(slip) })
+    and every slip in other { slip == replayed or one.has(slip) }
+}
+
+// How a game went makes no difference to the timeline before it.
+pub proof fn timelines_reach_a_game_alike(
+  one: [Event],
+  at: Int,
+  other: [Event],
+  other_at: Int,
+  game: Slip,
+  replayed: Slip,
+) {
+  require is_in_order(one) and is_in_order(other) and decisions_in(one) == decisions_in(other)
+  require 0 <= at < one.size and one[at] == :game(game)
+  require 0 <= other_at < other.size and other[other_at] == :game(replayed)
+  require differ_in_play(games_in(one), game, games_in(other), replayed)
+
+  claim one[..at] == other[..other_at]
+
+  events_come_from_lists(one)
+  events_come_from_lists(other)
+  prove every event in one[..at] { event.is_before(:game(replayed)) and other.has(event) }
+  prove every event in other[..other_at] { event.is_before(:game(game)) and one.has(event) }
+  order_is_unique(one[..at], other[..other_at])
+}
