@@ -173,6 +173,7 @@ pub proof fn timelines_reach_a_game_alike(
 
   claim one[..at] == other[..other_at]
 
+  // Whatever comes before the game in either timeline also comes before it in the other.
   events_come_from_lists(one)
   events_come_from_lists(other)
   prove every event in one[..at] { event.is_before(:game(replayed)) and other.has(event) }
