@@ -18,7 +18,16 @@ The folder `academy` is created if it's missing. It holds `book.json`, which is 
 
 In a form, Enter, Tab, Up and Down move between fields, and Space or a first letter makes a choice. That letter can be small, a capital, or the Hangul letter on the same key. Enter on the last field, or Ctrl-S anywhere, checks the form and opens the preview. There `y` saves and Esc goes back. `q` quits from any page.
 
-To try it, enroll Mina and Jun, both 20k. Press `1` and `n`, and enter a game from yesterday at 16:00, with Mina as Black, 0 stones and komi 6.5. Give Black 45 territory and 5 captures, and White 41 and 3. If you mark Black as the winner, the form answers "The slip says Black, but the result is W+0.5."
+To try it, enroll Mina and Jun, both 20k. Press `1` and `n`, and enter a game from yesterday at 16:00, with Mina as Black and Jun as White. The form fills in 0 stones and komi 6.5. Give Black 45 territory and 5 captures, and White 41 and 3. If you mark Black as the winner, the form answers "The slip says Black, but the result is W+0.5."
+
+## The head start on a slip
+Once a slip's form has a date, a time and two different pupils, it says what was due, such as "Ladder: Jun takes 3 stones", and fills in Stones and Komi. That's the pair's handicap at that minute, after earlier games and that minute's decisions, so for a late slip it may not be what today's list says.
+
+- A filled-in value is dim, and follows any change to the date, the time or a player. Check it against the slip, since what's saved has to be what was played.
+- Enter accepts it, and typing replaces it. What you type stays until you erase it, and then the filled-in value comes back.
+- If the pupil who was due the help is entered as White, nothing is filled in. Type the head start that was used.
+- Nothing is due or filled in while the date, the time or a player is missing or wrong, or if a player already has a game in that minute.
+- A slip that you correct keeps its recorded stones and komi. Erase them to have what was due filled in.
 
 ## The ladder
 - A score is territory plus captures, with komi for White.
@@ -46,7 +55,8 @@ NOTES.md has the finer points.
 
 ## What's proved
 - **Scores.** A count is exact to the half point, and so is turning points into text and back. The words around them, such as `W+0.5`, are only tested.
-- **The slip's form.** An accepted slip has the players, time, head start and count or resignation that were typed. Its written winner is right, and so is a counted game's margin if one is given. A form that's filled in properly passes these checks, and is previewed unless the book refuses it. A slip opens for correction with what was recorded, and each name finds its own pupil again. Getting keys into the right fields is only tested.
+- **The slip's form.** An accepted slip has the players, time, head start and count or resignation that were typed or filled in. Its written winner is right, and so is a counted game's margin if one is given. A form that's filled in properly passes these checks, and is previewed unless the book refuses it. A slip opens for correction with what was recorded, and each name finds its own pupil again. Getting keys into the right fields is only tested.
+- **Filling in.** The handicap that a form finds due is the one that its slip is then judged by, however late the slip, and also when it's a correction. None is found just when the time or a player is missing or wrong, or the book would refuse the game. Unless White is due the help, an empty Stones or Komi gets the ladder's value, and a slip with both has no `*`. Otherwise nothing is filled in. Nothing that was typed or recorded is replaced, and looking up what's due saves nothing and changes no standings. What the form draws, including its running score and the words after "Ladder", is only tested.
 - **The decision's form.** An accepted decision has the time, pupils, rank or step, and reason that were typed, and isn't in the future. A form that's filled in properly is previewed unless the book refuses it, and a decision opens for correction with what was recorded. Which rank a text such as `15k` stands for is only tested.
 - **Late slips.** The same slips, decisions, starting ranks and ladder give the same standings, in whatever order they were entered or corrected. The book refuses a new or corrected slip between enrolled pupils only if one of them has another game in that minute.
 - **Decisions.** Every game and decision is replayed once, in order of time, with a minute's regrades first and its games last. When a decision takes effect, the earned rank or the handicap is exactly what was set, whatever came before. Entering, correcting or deleting one changes no slip, no announcement, and no ruling on a game that's earlier than both its old time and its new one. A decision stays until it's corrected or deleted. The book refuses one about enrolled pupils only if that pupil's rank, or that pair's handicap, is already set in that minute. A pupil holds the higher of their latest announced rank and their latest regrade, or their starting rank if they have no regrade.
@@ -58,7 +68,7 @@ NOTES.md has the finer points.
 Claims about a result cover the calls that return. That the program doesn't panic is only tested. Unicode's rules for comparing names come from Stet's library.
 
 ## What's only tested
-Besides what's named above, the replay is compared with a second, plain model on generated games and decisions, which include unusual komi, nine-stone gaps, ranks up to 9d and pairs that haven't played. Previews, saves and the printed list are tried on generated changes, and the forms on generated text. There are also tests of the screens and keys, books that earlier versions saved, damaged or missing files, a failure at each step of a save, a full disk, power cuts, a second copy on the same folder, and a book of 100,000 games and 5,000 decisions.
+Besides what's named above, the replay is compared with a second, plain model on generated games and decisions, which include unusual komi, nine-stone gaps, ranks up to 9d and pairs that haven't played. Previews, saves, the printed list and what a form says was due are tried on generated changes, and the forms on generated text. There are also tests of the screens and keys, books that earlier versions saved, damaged or missing files, a failure at each step of a save, a full disk, power cuts, a second copy on the same folder, and a book of 100,000 games and 5,000 decisions.
 
 ## What's checked at run time
 A saved book's ranges, players, clashes and order of announcements are checked each time that it's read, and so is that its names differ.
