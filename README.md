@@ -54,18 +54,33 @@ Entering, correcting or deleting a decision is previewed as a slip is. A book fr
 NOTES.md has the finer points.
 
 ## What's proved
-- **Scores.** A count is exact to the half point, and so is turning points into text and back. The words around them, such as `W+0.5`, are only tested.
-- **The slip's form.** An accepted slip has the players, time, head start and count or resignation that were typed or filled in. Its written winner is right, and so is a counted game's margin if one is given. A form that's filled in properly passes these checks, and is previewed unless the book refuses it. A slip opens for correction with what was recorded, and each name finds its own pupil again. Getting keys into the right fields is only tested.
-- **Filling in.** The handicap that a form finds due is the one that its slip is then judged by, however late the slip, and also when it's a correction. None is found just when the time or a player is missing or wrong, or the book would refuse the game. Unless White is due the help, an empty Stones or Komi gets the ladder's value, and a slip with both has no `*`. Otherwise nothing is filled in. Nothing that was typed or recorded is replaced, and looking up what's due saves nothing and changes no standings. What the form draws, including its running score and the words after "Ladder", is only tested.
-- **The decision's form.** An accepted decision has the time, pupils, rank or step, and reason that were typed, and isn't in the future. A form that's filled in properly is previewed unless the book refuses it, and a decision opens for correction with what was recorded. Which rank a text such as `15k` stands for is only tested.
+- **Scores.** A count is exact to the half point, and so is turning points into text and back.
+- **The slip's form.** An accepted slip has the players, time, head start and count or resignation that were typed or filled in. Its written winner is right, and so is a counted game's margin if one is given. A form with no mistakes is previewed, unless the book refuses the slip. A slip opens for correction with the players and all else that was recorded.
+- **Filling in.** A slip is judged by the handicap that its form found due, however late the slip, and also when it's a correction. The form always finds one, unless the time or a player is missing or wrong, or the book would refuse the game. Then it finds none, and fills in nothing. Nor does it fill in anything if White is due the help. Otherwise an empty Stones or Komi gets the ladder's value, and a slip that keeps both counts as played at the ladder's handicap. Filling in replaces nothing that was typed or recorded, saves nothing and changes no standings.
+- **The decision's form.** An accepted decision has the time, pupils, rank or step, and reason that were typed, and isn't in the future. A form with no mistakes is previewed, unless the book refuses the decision. A decision opens for correction with what was recorded.
 - **Late slips.** The same slips, decisions, starting ranks and ladder give the same standings, in whatever order they were entered or corrected. The book refuses a new or corrected slip between enrolled pupils only if one of them has another game in that minute.
-- **Decisions.** Every game and decision is replayed once, in order of time, with a minute's regrades first and its games last. When a decision takes effect, the earned rank or the handicap is exactly what was set, whatever came before. Entering, correcting or deleting one changes no slip, no announcement, and no ruling on a game that's earlier than both its old time and its new one. A decision stays until it's corrected or deleted. The book refuses one about enrolled pupils only if that pupil's rank, or that pair's handicap, is already set in that minute. A pupil holds the higher of their latest announced rank and their latest regrade, or their starting rank if they have no regrade.
-- **Changes to the book.** Each change does its own job and nothing else. A recorded slip and its head start stay until that slip is corrected or deleted, and then the old one is gone. An announcement adds one earned rank, a withdrawal takes back that pupil's latest, and no other change touches announcements. No pupil has two for one rank. Starting ranks and the ladder's numbers change only when they're edited. The forms for those two are only tested.
-- **The ladder.** For any history of games and decisions, every earned rank, count of wins, promotion date, handicap, streak and game's ruling is the one that the ladder gives, as it's written out in src/ladder_spec.stet. That covers which wins count, at any head start, and who is credited. A win at the pair's handicap always counts toward promotion, unless the winner's earned rank is 9d, or ten or more above the loser's. No game gives a pupil anything toward promotion if the opponent is ten or more ranks below them. A game leaves other pupils' progress alone, and other pairs that have played. Nobody is demoted by a game, or promoted on games that they didn't win. Once a pair has played, a game moves their handicap by one step at most, and only against a pupil who has just won a full streak. Nothing else moves it but setting that handicap, or regrading one of the two.
-- **The preview.** It has a line for every handicap that the change moves, unless the pair has never played and one of them has left. It has one for every promotion that's earned, lost or dated differently, even where a rank is earned twice. It also has one for every change in a count of qualifying wins, every held rank that a decision changes, and every announced rank whose shortfall is new or different. The wording is only tested, including which pupil is said to take the stones, and which of a rank's old dates goes with which new one. So are the lines about the change itself, streaks and games that are judged again, and that nothing is reported which didn't change.
-- **Saving.** The book changes and is saved only by confirming a preview, which is always a preview of the current book. After the start, nothing else writes the handicap list either. What's written is the previewed book, and its JSON reads back as the same book. A preview can't be confirmed until it's marked as shown, and that mark never carries over to another. That it's marked only once it's on screen is only tested, as are the files' names and the text of the handicap list.
+- **Decisions.** Every game and decision is replayed once, in order of time, with a minute's regrades first and its games last. When a decision takes effect, the earned rank or the handicap is exactly what was set, whatever came before. Entering, correcting or deleting one changes no slip or announcement. Nor does it change how a game is judged, if the game is earlier than the decision's old and new times. The book refuses a decision about enrolled pupils only if that pupil's rank, or that pair's handicap, is already set in that minute.
+- **Held ranks.** A pupil holds the rank of their latest regrade, or their starting rank if they have none. If their latest announced rank is higher, they hold that instead.
+- **Changes to the book.** A slip, with its head start, stays until it's corrected or deleted, and then the old one is gone. The same goes for a decision. An announcement adds one earned rank, a withdrawal takes back that pupil's latest, and no other change touches announcements. No pupil has two announcements for one rank. Starting ranks and the ladder's numbers change only when they're edited. The forms for those two are only tested.
+- **The ladder.** For any history, every earned rank, count of wins, promotion date, handicap and streak is the one that the ladder gives, and so is the ruling on each game. The ladder is written out for this in src/ladder_spec.stet. The rules below hold from one game or decision to the next, in order of time. They don't limit what a change to the past can do: a late or corrected slip, or a new starting rank, can lower an earned rank or move other pairs' handicaps.
+  - A win at the pair's handicap always counts toward promotion, unless the winner's earned rank is 9d, or ten or more above the loser's. Beating a pupil who is ten or more ranks below never counts toward it.
+  - Nobody is demoted by a game, or promoted on games that they didn't win.
+  - A game leaves other pupils' progress alone, and other pairs that have played.
+  - Once a pair has played, a game moves their handicap by one step at most, and only against a pupil who has just won a full streak. A decision moves it only by setting it, or by regrading one of the two.
+- **The preview.** It has a line for each of the changes below. Its other lines are only tested, and so is that it reports nothing which didn't change.
+  - A handicap that moves, unless the pair has never played and one of them has left.
+  - A promotion that's earned, lost or dated differently. Where a rank is earned twice, matching its old dates to its new ones is only tested.
+  - A change in a count of qualifying wins.
+  - A held rank that a decision changes.
+  - An announced rank that falls short of wins, or is now short by a different number.
+- **Saving.** The program changes and saves the book only when a preview is confirmed. After the start, that's also the only time that it writes the handicap list. What's written is the previewed book, and that text reads back as the same book. Each preview has to be marked as shown before it can be confirmed. That it's really on screen by then is only tested.
 
-Claims about a result cover the calls that return. That the program doesn't panic is only tested. Unicode's rules for comparing names come from Stet's library.
+These limits apply to all of the above:
+- "The book" is the one that the program read at the start, with the changes confirmed since. If `book.json` or its folder is replaced while the program is open, the next save overwrites the new book without warning. **Quit before you put back a backup.**
+- What the screens and the printed list say is only tested. That includes the running score, the words after "Ladder", the `*`, the ranks and numbers in a preview's lines, and which pupil is said to take the stones.
+- It's only tested that a key goes to the right field, and acts on the slip, pupil or decision that's selected. The same goes for which rank a text such as `15k` stands for, what the time is now in Seoul, and finding and opening the files.
+- A proof about an answer applies when the program gives one. That it doesn't crash instead is only tested.
+- Unicode's rules for comparing names come from Stet's library.
 
 ## What's only tested
 Besides what's named above, the replay is compared with a second, plain model on generated games and decisions, which include unusual komi, nine-stone gaps, ranks up to 9d and pairs that haven't played. Previews, saves, the printed list and what a form says was due are tried on generated changes, and the forms on generated text. There are also tests of the screens and keys, books that earlier versions saved, damaged or missing files, a failure at each step of a save, a full disk, power cuts, a second copy on the same folder, and a book of 100,000 games and 5,000 decisions.
