@@ -32,3 +32,33 @@ All of it was on the built program, in a terminal.
 - **Files.** A book that's cut short, empty, missing beside its list, or linked to outside the folder is refused. So is a second copy of the program, even through a link. A linked folder and a link inside it work. A save into a deleted folder says that it failed.
 - **Text and keys.** I tried decomposed Hangul, emoji, quotes, pasted control characters, `y` typed ahead, and 8,000 random keys with resizing, and saw no panic.
 - **Size.** With 200 pupils, 100,000 games and 5,000 decisions, each start, look-up, preview and save took under half a second, also with both of the ladder's numbers at 1 or at 9,999.
+
+## 2027-01-08, a second review, at 3ee665e
+I found three more bugs, all in the preview, and no wrong score, handicap or promotion. The code hasn't changed since the review above, so its bugs and questions are still open.
+
+### Bugs
+1. **If a preview is slow to appear, a `y` that was typed ahead saves it unseen.** It takes a very large book or a slow disk.
+   - Input: open a book of 100,000 games and 5,000 regrades among 2,000 pupils, of whom 100 still attend. On the Slips page press `d`, and `y` a tenth of a second later.
+   - Right answer: the `y` is ignored, as it is in a small book. NOTES.md says, "A preview ignores `y` for its first 0.3 seconds, so that keys typed ahead can't save it unseen."
+   - What it did: it deleted the latest slip, in six tries out of six. The preview appeared half a second after the `y`, and gave way to "Saved" in under a tenth of a second. There's no undo.
+   - With 1,000 pupils the preview takes about 0.3 seconds, and the slip was deleted in the tries where it took longer. Typing the name "Cody" on the Slips page was enough. With 200 pupils no slip was lost, but `y` was offered after 0.2 seconds on screen.
+   - It also happened in a book of three slips, with each disk sync slowed by 0.2 seconds. I confirmed one deletion with `y` and `d` arriving together, and pressed `y` again during that save. A second slip was deleted.
+2. **Withdrawing a promotion can drop a pupil by several ranks, and the preview doesn't say so.**
+   - Input: Mina and Bo start at 20k. Mina wins eight even games, and her 19k is announced. Correct her starting rank to 25k, and save. She's still 19k on the list. Press `w` on her.
+   - Right answer: the preview says "Mina: 19k → 25k". Rule 6 in NOTES.md says that nothing is saved before the teacher has seen its consequences. NOTES.md promises that line for a regraded pupil, "since a withdrawal can drop them by several ranks", and the same happens here.
+   - What it did: the whole preview was "Withdraw Mina's promotion to 19k", just as when she'd go back to 20k. After `y`, the printed list had "Mina, 25k".
+3. **The preview can say that games support a promotion when none do.** This is minor, since the ranks that are saved are right.
+   - Input: Mina and Bo start at 20k. Mina wins eight even games, and her 19k is announced. Delete her last win, so that she's one short. Then correct her starting rank to 19k.
+   - Right answer: the preview says that her starting rank now supports the 19k, as it would name a regrade that did. No game has earned it, and the Pupils page then says "Earned nothing yet".
+   - What it did: it said in green, "Mina's announced 19k is supported by the games again". It says the same in a book with no games at all.
+
+### For the owner to decide
+- **Should the warning about an old list stay until the list is written?** If the book is saved but the list can't be, "the handicap list is out of date" lasts for one key. A second press of `y` cleared it, and `q` then quit with no warning. The teacher could print the old list.
+
+### What I tried
+All of it was on the built program, in a terminal.
+- **What previews say.** I made 678 random changes by the keys, to slips, decisions, announcements, starting ranks, attendance and the ladder's numbers. I compared each preview with a separate model: ranks held, counts of wins, promotions gained, lost and redated, shortfalls, handicaps, streaks, and how many games were judged again. They differed only once, by bug 3's line, on deleting a regrade.
+- **Timing and size.** I typed ahead in books of up to 3,000 pupils, on a busy processor and on a slow disk. No start or preview took two seconds. A reason of a million characters was saved whole.
+- **Stopping.** Twenty kills around a save each left the old book or the new one. Closing the terminal on a preview saved nothing. Deleting a slip and entering it again gave back the same list.
+- **Folders.** One academy inside another, `.`, `../academy`, and names with Hangul, spaces or braces all work.
+- **Input.** 김민서 isn't taken for 김민석, nor 이수 for 이순신. Clicks select the right slip and field. The time is Seoul's under other time zones.
