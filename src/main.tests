@@ -1,14 +1,16 @@
 // These tests run the real main on a simulated machine.
+import io
 import json
 import tasks
 import extra/tui
 import server/scenarios {
-  HostProcess, becomes_true, read_file, run_command, start_command, write_file,
+  HostProcess, becomes_true, main_host, read_file, remove_file, run_command, start_command,
+  write_file,
 }
 import ./academy { Academy }
 import ./book { Book }
 import ./handicap_list
-import ./samples { book_with_streak }
+import ./samples { book_with_streak, lesson_time, mina, mina_and_bo, win_over_bo }
 
 fn screen(program: HostProcess) -> Text {
   var pane = tui.Pane.new(80, 24, 0)
@@ -183,5 +185,89 @@ test "a book from before decisions opens as it was, and then keeps one" with sce
     expect screen(second).contains("Reason: 겨울 캠프")
     list = read_file("academy/handicaps.txt") else panic("there's no list")
     expect list.contains("Jun, 17k") and list.contains("v Jun  Mina takes 2 stones")
+  })
+}
+
+const book_path = "academy/book.json"
+const list_path = "academy/handicaps.txt"
+const book_changed = "The book has changed on disk, so nothing was saved. Quit and start again."
+
+fn start_with(book: Book) -> HostProcess {
+  write_file(book_path, json.encode(book))
+  start()
+}
+
+fn preview_win(program: HostProcess, hour: Int) {
+  press(program, "n\x152027-01-04\r{hour}00\rMina\rBo\r0\r6.5\rw\rb\r", "y save")
+}
+
+fn save_win(program: HostProcess, hour: Int) {
+  preview_win(program, hour)
+  press(program, "y", "Saved")
+}
+
+fn expect_refusal(program: HostProcess) {
+  (book, list) = (read_file(book_path), read_file(list_path))
+  program.type_text("y")
+  _ = tasks.sleep(1s)
+  expect read_file(book_path) == book and read_file(list_path) == list
+  expect screen(program).contains(book_changed)
+}
+
+test "a backup that's put back while the program is open isn't overwritten" with scenarios {
+  is_during_preview = each(false, true)
+  backup = mina_and_bo([13, 14, 15], 3).after(:announce(mina, lesson_time("15:30").date()))
+  scenarios.run(main, autostart: false, () => {
+    first = start_with(mina_and_bo([13], 3))
+    if is_during_preview { preview_win(first, 16) }
+    write_file(book_path, json.encode(backup))
+    if not is_during_preview { preview_win(first, 16) }
+    expect_refusal(first)
+    expect_refusal(first)
+    first.type_text("\x03")
+    expect first.wait_for_exit(5s) == 130
+
+    save_win(start(), 16)
+    expect read_file(book_path) == json.encode(backup.after(:record(win_over_bo(16))))
+  })
+}
+
+test "a book that's moved into a newly opened folder isn't overwritten" with scenarios {
+  scenarios.run(main, autostart: false, () => {
+    program = start()
+    write_file(book_path, json.encode(mina_and_bo([13])))
+    press(program, "nJun\r20k\r\r", "y save")
+    expect_refusal(program)
+  })
+}
+
+// The lock stays with the folder that was renamed, so a second window can open the copy.
+fn swap_folder_for_a_copy() {
+  book = read_file(book_path) else panic("there's no book")
+  main_host().run_function(() => io.rename("academy", "renamed") catch e { panic("{e}") })
+  write_file(book_path, book)
+}
+
+test "a window whose folder was swapped doesn't save over another window's slip" with scenarios {
+  scenarios.run(main, autostart: false, () => {
+    first = start_with(mina_and_bo([13]))
+    swap_folder_for_a_copy()
+    save_win(start(), 16)
+    preview_win(first, 17)
+    expect_refusal(first)
+    expect read_file(book_path) == json.encode(mina_and_bo([13, 16]))
+  })
+}
+
+test "an identical copy, the window's own save and a missing book aren't changes" with scenarios {
+  scenarios.run(main, autostart: false, () => {
+    program = start_with(mina_and_bo([13]))
+    remove_file(book_path)
+    write_file(book_path, json.encode(mina_and_bo([13])))
+    save_win(program, 14)
+    save_win(program, 15)
+    remove_file(book_path)
+    save_win(program, 16)
+    expect read_file(book_path) == json.encode(mina_and_bo([13, 14, 15, 16]))
   })
 }
