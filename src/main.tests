@@ -4,12 +4,13 @@ import json
 import tasks
 import extra/tui
 import server/scenarios {
-  HostProcess, becomes_true, main_host, read_file, remove_file, run_command, start_command,
-  write_file,
+  HostProcess, becomes_true, main_host, read_file, remove_file, run_command, set_disk_fault,
+  start_command, write_file,
 }
 import ./academy { Academy }
 import ./book { Book }
 import ./handicap_list
+import ./pupil { Profile }
 import ./samples { book_with_streak, lesson_time, mina, mina_and_bo, win_over_bo }
 
 fn screen(program: HostProcess) -> Text {
@@ -270,4 +271,68 @@ test "an identical copy, the window's own save and a missing book aren't changes
     save_win(program, 16)
     expect read_file(book_path) == json.encode(mina_and_bo([13, 14, 15, 16]))
   })
+}
+
+type Window = Int where 0 <= it <= 1
+type SyncsLeft = Int where 0 <= it <= 3
+
+type FolderEvent =
+  // The disk fails after this many syncs, if there's a number.
+  | save(Window, SyncsLeft?)
+  // The file gets one of the texts that it has had, or one that it hasn't.
+  | put_back(u8)
+  | remove
+
+test "a save is refused just when the folder has a book that its window doesn't know" (
+  events: List<FolderEvent>,
+) with scenarios {
+  scenarios.run(main, autostart: false, () => {
+    opened = mina_and_bo([13])
+    first = start_with(opened)
+    swap_folder_for_a_copy()
+    windows = [first, start()]
+    var known = [opened, opened]
+    var texts: List<Text> = [json.encode(opened), json.encode(Book.new()), "", "shopping list"]
+    for number, event in events.first_items(8) {
+      match event {
+        :put_back(at) => write_file(book_path, texts[at % texts.size])
+        :remove => remove_file(book_path)
+        :save(window, syncs_left) => {
+          (program, profile) = (windows[window], Profile { name: "P{number}", starting_rank: 10 })
+          press(program, "2n{profile.name}\r20k\r\r", "y save")
+          if read_file(book_path) is some(found) and found != json.encode(known[window]) {
+            expect_refusal(program)
+          } else {
+            previewed = known[window].after(:enroll(profile))
+            confirm(program, syncs_left)
+            is_saved = read_file(book_path) == json.encode(previewed)
+            expect is_saved == (syncs_left != 0)
+            expect screen(program).contains(if is_saved { "Saved" } else { "Couldn't save" })
+            if is_saved { known[window] = previewed }
+            texts.push(json.encode(previewed))
+          }
+
+          discard(program)
+        }
+      }
+    }
+  })
+}
+
+fn confirm(program: HostProcess, syncs_left: SyncsLeft?) {
+  if syncs_left is some(count) {
+    set_disk_fault(:error_after(count), optional: true, checks_next_run: false)
+  }
+
+  program.type_text("y")
+  _ = tasks.sleep(1s)
+  set_disk_fault(:ok)
+}
+
+// Closes the preview and its form, if they're open.
+fn discard(program: HostProcess) {
+  for _ in 0..2 {
+    program.type_text("\x1b")
+    _ = tasks.sleep(100ms)
+  }
 }
