@@ -13,6 +13,7 @@
 10. A decision never changes how an earlier game is judged, a slip or an announcement.
 11. A head start that's filled in is the one that the slip's preview then calls the ladder's, however late the slip.
 12. Filling in a form saves nothing, and changes no standings.
+13. A save never overwrites a book that this window hasn't read or written.
 
 ## Other rules
 - A slip needs the date and the minute that the game started, in Seoul's time, and can't be in the future.
@@ -47,5 +48,6 @@
 - A preview leaves out a new pupil's first handicaps, and an unplayed pair in which one has left.
 - A preview ignores `y` for its first 0.3 seconds, so that keys typed ahead can't save it unseen.
 - If the disk fails once the book has been replaced, the change stands, with a warning. The list waits for the next save or start.
-- Only one copy of the program can have a folder open. Ctrl-C discards an open form or preview.
+- A book counts as changed if any byte differs from what this window last read or wrote, even if it's an older save of its own. A refused preview stays open, and saves if the known book is put back.
+- Only one copy of the program can have a folder open, but one that's put in its place is another folder. Ctrl-C discards an open form or preview.
 - The handicap list is written again at each start, so edits to that file are lost. The program won't start if that fails, or if the book is missing from a folder whose list isn't blank.

@@ -20,6 +20,15 @@ In a form, Enter, Tab, Up and Down move between fields, and Space or a first let
 
 To try it, enroll Mina and Jun, both 20k. Press `1` and `n`, and enter a game from yesterday at 16:00, with Mina as Black and Jun as White. The form fills in 0 stones and komi 6.5. Give Black 45 territory and 5 captures, and White 41 and 3. If you mark Black as the winner, the form answers "The slip says Black, but the result is W+0.5."
 
+## Putting back a backup
+Quit, copy the backup over `book.json`, and start again. If the folder gets a different book while the program is open, a save writes neither the book nor the list, and says "The book has changed on disk, so nothing was saved. Quit and start again." An identical copy isn't a change. If the book has only gone missing, the next save writes it again.
+
+The check has these limits:
+- It's made just before the new book takes the old one's place. A book that's put there in that very instant, or whose copying is still under way then, can be lost.
+- It's made only on saving, so until then the screens show the old book.
+- It goes by the file's bytes, so the same records with other spacing count as a change.
+- If a save fails and the file can't be read back, the window also counts the book that it tried to save as its own.
+
 ## The head start on a slip
 Once a slip's form has a date, a time and two different pupils, it says what was due, such as "Ladder: Jun takes 3 stones", and fills in Stones and Komi. That's the pair's handicap at that minute, after earlier games and that minute's decisions, so for a late slip it may not be what today's list says.
 
@@ -74,16 +83,17 @@ NOTES.md has the finer points.
   - A held rank that a decision changes.
   - An announced rank that falls short of wins, or is now short by a different number.
 - **Saving.** The program changes and saves the book only when a preview is confirmed. After the start, that's also the only time that it writes the handicap list. What's written is the previewed book, and that text reads back as the same book. Each preview has to be marked as shown before it can be confirmed. That it's really on screen by then is only tested.
+- **A book that has changed on disk.** A save replaces the book only on the condition that it's missing, or is one that this window knows, and is refused as changed only after finding another. A refusal writes no list, and leaves the screens' book as it was. After a save, even one with a warning, the window knows just the book that it wrote. That it knows the one that it read at the start is only tested, and the last check of that condition comes from Stet's library.
 
 These limits apply to all of the above:
-- "The book" is the one that the program read at the start, with the changes confirmed since. If `book.json` or its folder is replaced while the program is open, the next save overwrites the new book without warning. **Quit before you put back a backup.**
+- "The book" is the one that the program read at the start, with the changes confirmed since.
 - What the screens and the printed list say is only tested. That includes the running score, the words after "Ladder", the `*`, the ranks and numbers in a preview's lines, and which pupil is said to take the stones.
 - It's only tested that a key goes to the right field, and acts on the slip, pupil or decision that's selected. The same goes for which rank a text such as `15k` stands for, what the time is now in Seoul, and finding and opening the files.
 - A proof about an answer applies when the program gives one. That it doesn't crash instead is only tested.
 - Unicode's rules for comparing names come from Stet's library.
 
 ## What's only tested
-Besides what's named above, the replay is compared with a second, plain model on generated games and decisions, which include unusual komi, nine-stone gaps, ranks up to 9d and pairs that haven't played. Previews, saves, the printed list and what a form says was due are tried on generated changes, and the forms on generated text. There are also tests of the screens and keys, books that earlier versions saved, damaged or missing files, a failure at each step of a save, a full disk, power cuts, a second copy on the same folder, and a book of 100,000 games and 5,000 decisions.
+Besides what's named above, the replay is compared with a second, plain model on generated games and decisions, which include unusual komi, nine-stone gaps, ranks up to 9d and pairs that haven't played. Previews, saves, the printed list and what a form says was due are tried on generated changes, and the forms on generated text. There are also tests of the screens and keys, books that earlier versions saved, damaged or missing files, a failure at each step of a save, a full disk, power cuts, a second copy on the same folder, books and folders that are replaced while it's open, and a book of 100,000 games and 5,000 decisions.
 
 ## What's checked at run time
 A saved book's ranges, players, clashes and order of announcements are checked each time that it's read, and so is that its names differ.

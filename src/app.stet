@@ -9,7 +9,7 @@ import ./rules_form { RulesForm }
 import ./seating { Due }
 import ./seoul_time { SeoulTime }
 import ./slip_form { SlipForm }
-import ./storage
+import ./storage { Folder }
 
 pub table Page | title: Str  | key: Char {
   slips        | "Slips"     | '1'
@@ -22,7 +22,7 @@ pub table Page | title: Str  | key: Char {
 pub type OpenForm = slip(SlipForm) | pupil(PupilForm) | rules(RulesForm) | decision(DecisionForm)
 
 pub type App {
-  folder: Path,
+  folder: Folder,
   // The state is copied at each key, so the large part is shared.
   pub readonly academy: Frozen<Academy>,
   pub readonly preview: Preview? = none,
@@ -54,7 +54,7 @@ pub type App {
     if @is_preview_shown and @preview is not none { identical(@preview, old @preview) }
   }
 
-pub fn App.new(take folder: Path, take academy: Academy) -> App {
+pub fn App.new(take folder: Folder, take academy: Academy) -> App {
   page: Page = if academy.book.pupils.size < 2 { :pupils } else { :slips }
   App { folder, academy: Frozen.of(academy), page }
 }
@@ -143,23 +143,25 @@ pub fn App.close_preview(edit self) { @preview = none }
 pub fn App.confirm(edit self) {
   proved require @is_preview_shown
 
-  claim before storage.save(_, saved) {
+  claim before Folder.save(_, saved) {
     old @preview is some(shown) and identical(saved, shown.outcome.value)
   }
 
   // The screens move on to the previewed book just when it has been saved.
-  claim if storage.save returned :book_failed(_) {
+  claim if Folder.save returned :book_changed or Folder.save returned :book_failed(_) {
     identical(@academy, old @academy) and identical(@preview, old @preview)
   } else {
-    storage.save called and old @preview is some(shown) and identical(@academy, shown.outcome)
+    Folder.save called and old @preview is some(shown) and identical(@academy, shown.outcome)
   }
 
   preview = @preview else panic("only an open preview is confirmed")
-  match storage.save(@folder, preview.outcome.value) {
+  match @folder.save(preview.outcome.value) {
     :saved => @notice = Line { text: "Saved, with the new handicap list.", tone: :good }
     :list_failed(reason) => @warn("Saved, but the handicap list is out of date: {reason}")
     :book_unsynced(reason) =>
       @warn("Saved, but a power cut could undo it, and the handicap list is out of date: {reason}")
+    :book_changed =>
+      return @warn("The book has changed on disk, so nothing was saved. Quit and start again.")
     :book_failed(reason) => return @warn("Couldn't save: {reason}")
   }
 

@@ -9,7 +9,7 @@ import extra/term_ui as ui
 import ./academy { Academy }
 import ./app { App }
 import ./seoul_time { SeoulTime }
-import ./storage
+import ./storage { Folder }
 import ./view
 
 // Takes a go academy's result slips, and keeps its handicap list and promotions in FOLDER.
@@ -21,8 +21,8 @@ Options is cli.Cli { folder as "FOLDER" }
 const time_to_stop = 5s
 
 // The book is written only by confirming a preview, and nothing else is written but its list.
-claim never uses storage.save except [App.confirm]
-claim never uses files except [files.read, lock_folder, storage.save, storage.save_handicap_list]
+claim never uses Folder.save except [App.confirm]
+claim never uses files except [files.read, lock_folder, Folder.save, storage.save_handicap_list]
 
 // Takes over the terminal, runs the view until it ends, and then puts the terminal back.
 fn run_on_screen(edit app: App) -> ui.Ending {
@@ -40,7 +40,7 @@ fn run_on_screen(edit app: App) -> ui.Ending {
   ending
 }
 
-// A second copy of the program would preview against an old book, and save over the first's slips.
+// A second copy of the program would preview against an old book, and have its saves refused.
 fn lock_folder(folder: Path) -> io.Lock {
   io.make_folders(folder)
   io.lock("{folder}/", 0s)
@@ -48,8 +48,8 @@ fn lock_folder(folder: Path) -> io.Lock {
 
 fn main() -> u8 {
   options = cli.read<Options>("slips") catch e { return cli.report(e) }
-  folder = options.folder.path()
-  _lock = lock_folder(folder) catch e {
+  path = options.folder.path()
+  _lock = lock_folder(path) catch e {
     if e.reason is :busy {
       return io.report(1, "slips: that folder is open in another window")
     }
@@ -57,14 +57,13 @@ fn main() -> u8 {
     return io.report(1, "slips: can't open the folder: {e}")
   }
 
-  book = storage.load_book(folder) catch e {
-    return io.report(1, "slips: can't read the book: {e}")
-  }
+  var folder = Folder(path)
+  book = folder.load_book() catch e { return io.report(1, "slips: can't read the book: {e}") }
 
   academy = Academy(book)
 
   // The last run may have stopped between saving the book and saving the list.
-  storage.save_handicap_list(folder, academy) catch e {
+  storage.save_handicap_list(path, academy) catch e {
     return io.report(1, "slips: can't write the handicap list: {e}")
   }
 

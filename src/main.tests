@@ -336,3 +336,47 @@ fn discard(program: HostProcess) {
     _ = tasks.sleep(100ms)
   }
 }
+
+test "a book that's replaced or removed while the new one is being synced is noticed"
+    with scenarios {
+  is_removed = each(false, true)
+  scenarios.run(main, autostart: false, () => {
+    program = start_with(mina_and_bo([13]))
+    preview_win(program, 16)
+    set_disk_fault(:slow(200ms))
+    program.type_text("y")
+    _ = tasks.sleep(100ms)
+    if is_removed {
+      remove_file(book_path)
+    } else {
+      write_file(book_path, json.encode(mina_and_bo([14])))
+    }
+
+    _ = tasks.sleep(2s)
+    expect read_file(book_path)
+      == json.encode(mina_and_bo(if is_removed { [13, 16] } else { [14] }))
+    expect screen(program).contains(if is_removed { "Saved" } else { book_changed })
+  })
+}
+
+test "of two windows that save at once, one is refused" with scenarios {
+  scenarios.run(main, autostart: false, () => {
+    first = start_with(mina_and_bo([13]))
+    swap_folder_for_a_copy()
+    second = start()
+    preview_win(first, 16)
+    preview_win(second, 17)
+    set_disk_fault(:slow(200ms))
+    first.type_text("y")
+    second.type_text("y")
+    _ = tasks.sleep(3s)
+    (saver, hour, other) = if screen(first).contains("Saved") {
+      (first, 16, second)
+    } else {
+      (second, 17, first)
+    }
+
+    expect screen(saver).contains("Saved") and screen(other).contains(book_changed)
+    expect read_file(book_path) == json.encode(mina_and_bo([13, hour]))
+  })
+}

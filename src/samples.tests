@@ -114,7 +114,10 @@ pub fn class_of_three(wins: [Str], wins_to_promote: WinCount = 8) -> Book {
 // Mina and Bo are the only pupils, and start at 20k. She beats him in an even game at each hour.
 pub fn mina_and_bo(hours: [Int], wins_to_promote: WinCount = 8) -> Book {
   var book = Book.new().after(:set_rules(Rules { wins_to_promote }))
-  for name in ["Mina", "Bo"] { book = book.after(:enroll(Profile { name, starting_rank: 10 })) }
+  for name in ["Mina", "Bo"] {
+    book = book.after(:enroll(Profile { name, starting_rank: 10 }))
+  }
+
   for hour in hours { book = book.after(:record(win_over_bo(hour))) }
   book
 }

@@ -1,5 +1,6 @@
 // The academy's folder. The book is the only record, and is replaced whole or not at all. The
 // handicap list is made from it, so a list that a crash left stale can always be written again.
+import file_changes { Snapshot, snapshot }
 import io
 import json
 import ./academy { Academy }
@@ -14,13 +15,26 @@ pub LostBook is Shown {
   }
 }
 
-pub fn load_book(folder: Path) -> Book {
-  saved = io.read("{folder}/book.json") catch io.Error { reason: :missing, .. } {
-    if has_used_list(folder) { fail LostBook {} }
+// The folder as one window knows it. Its lock can't keep out a backup that's copied in, or a window
+// on a copy of the folder, so each save first looks at the book that it would replace.
+pub type Folder {
+  path: Path,
+  // What book.json held when this window last read or wrote it, if it ever has. A failed save that
+  // couldn't be read back may or may not be in place, so it's kept here too.
+  known: List<Frozen<List<u8>>> = [],
+}
+
+pub fn Folder.new(take path: Path) -> Folder { Folder { path } }
+
+pub fn Folder.load_book(edit self) -> Book {
+  saved = io.read("{@path}/book.json") catch io.Error { reason: :missing, .. } {
+    if has_used_list(@path) { fail LostBook {} }
     return Book.new()
   }
 
-  json.decode_saved<Book>(saved)
+  book = json.decode_saved<Book>(saved)
+  @known = [Frozen.of(saved)]
+  book
 }
 
 // A folder in which nothing was ever confirmed has no list, or just the blank one.
@@ -38,44 +52,93 @@ pub fn save_handicap_list(folder: Path, academy: Academy) {
 
 pub type SaveResult =
   | saved
+  // The folder has a book that this window doesn't know, so nothing was written.
+  | book_changed
   | book_failed(Text)
   // The new book is in place, but a power cut could undo that, so the list wasn't written.
   | book_unsynced(Text)
   | list_failed(Text)
 
-pub fn save(folder: Path, academy: Academy) -> SaveResult {
+pub fn Folder.save(edit self, academy: Academy) -> SaveResult {
+  spec encoded = json.encode(academy.book).bytes
+
   // The list is never ahead of the book.
-  claim before save_handicap_list(_, _) { save_book returned _ }
+  claim before save_handicap_list(_, _) { Folder.replace_book returned true }
 
   // Both files are made from this academy, and a failure is never passed off as a save.
-  claim before save_book(_, book) { identical(book, academy.book) }
+  claim before Folder.replace_book(folder, written) {
+    identical(folder, old self) and written == encoded
+  }
+
   claim before save_handicap_list(_, listed) { identical(listed, academy) }
-  claim (result is :book_failed(_) | :book_unsynced(_)) == not save_book returned _
-  claim (result is :book_unsynced(_)) == holds_book returned true
+  claim (result is :saved | :list_failed(_)) == Folder.replace_book returned true
+  claim (result is :book_changed) == Folder.replace_book returned false
+  claim (result is :book_unsynced(_)) == Folder.holds returned true
   claim (result is :saved) == save_handicap_list returned _
 
-  save_book(folder, academy.book) catch e {
-    // A save's last step comes after it has replaced the file.
-    return if holds_book(folder, academy.book) {
-      :book_unsynced("{e}")
-    } else {
-      :book_failed("{e}")
+  // The window knows its own save, and a refusal doesn't make the other book known.
+  claim every found: List<u8> {
+    match result {
+      :saved | :list_failed(_) | :book_unsynced(_) => @knows(found) == (found == encoded)
+      :book_changed => @knows(found) == (old self).knows(found)
+      :book_failed(_) => found == encoded or @knows(found) == (old self).knows(found)
     }
   }
 
-  save_handicap_list(folder, academy) catch e { return :list_failed("{e}") }
+  contents = Frozen.of(json.encode(academy.book).into_bytes())
+  is_replaced = @replace_book(contents.value) catch e {
+    // A save's last step comes after it has replaced the file.
+    is_in_place = @holds(contents.value) catch _ {
+      @known.push(contents)
+      false
+    }
+
+    if not is_in_place { return :book_failed("{e}") }
+    @known = [contents]
+    return :book_unsynced("{e}")
+  }
+
+  if not is_replaced { return :book_changed }
+  @known = [contents]
+  save_handicap_list(@path, academy) catch e { return :list_failed("{e}") }
   :saved
 }
 
-fn save_book(folder: Path, book: Book) {
-  claim before io.save(_, written, _) { written == json.encode(book).bytes }
-  claim if succeeds { io.save returned _ }
+// Returns false, and writes nothing, if the folder has a book that this window doesn't know.
+fn Folder.replace_book(self, contents: [u8]) -> Bool {
+  // A book is replaced only on the condition that it's still missing, or still a known one.
+  claim never uses files except [files.read, Snapshot.replace_if_unchanged]
+  claim before Snapshot.replace_if_unchanged(expected, _, written, _) {
+    written == contents and if expected.bytes is some(found) { @knows(found) }
+  }
 
-  io.save("{folder}/book.json", json.encode(book))
+  claim if succeeds { result == Snapshot.replace_if_unchanged returned _ }
+
+  // A save is refused for no other reason.
+  claim if succeeds and not result {
+    any snapshot(_, _) returned read { read.bytes is some(found) and not @knows(found) }
+  }
+
+  loop {
+    current = snapshot("{@path}/book.json")
+    if current.bytes is some(found) and not @knows(found) { return false }
+
+    // If the file changes while the new one is written, it may only have gone missing.
+    current.replace_if_unchanged(
+      "{@path}/book.json",
+      contents,
+    ) catch io.Error { reason: :changed, .. } {
+      continue
+    }
+
+    return true
+  }
 }
 
-fn holds_book(folder: Path, book: Book) -> Bool {
-  (load_book(folder) == book) catch _ { false }
+fn Folder.knows(self, found: [u8]) -> Bool { @known.any(contents => contents.value == found) }
+
+fn Folder.holds(self, contents: [u8]) -> Bool {
+  snapshot("{@path}/book.json").bytes is some(found) and found == contents
 }
 
 // No slip, head start or announcement is lost or altered by the book's format.

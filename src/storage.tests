@@ -9,57 +9,88 @@ import ./slip { Slip }
 
 with Fs, Disk, FileInfo, FileControl = FakeDisk.new()
 
-test "a folder with no book starts a new one" { expect load_book(".") == Book.new() }
+fn saved_book() -> Book {
+  var folder = Folder(".")
+  folder.load_book()
+}
+
+test "a folder with no book starts a new one" { expect saved_book() == Book.new() }
 
 test "a saved book reads back, beside its handicap list" {
+  var folder = Folder(".")
   academy = Academy(book_with_announcement())
-  expect save(".", academy) == :saved
-  expect load_book(".") == academy.book
+  expect folder.save(academy) == :saved
+  expect saved_book() == academy.book
   expect io.read_text("handicaps.txt") == handicap_list.render(academy)
 }
 
 test "a book reads back after any changes" (edits: List<Edit>) {
+  var folder = Folder(".")
   for saved in saves(edits) {
-    expect save(".", Academy(saved.after)) == :saved
-    expect load_book(".") == saved.after
+    expect folder.save(Academy(saved.after)) == :saved
+    expect saved_book() == saved.after
   }
 }
 
 test "any slip reads back" (played: SeoulTime, head_start: HeadStart, ending: Ending) {
+  var folder = Folder(".")
   slip = Slip { played, black: seoyeon, white: mina, head_start, ending }
-  expect save(".", Academy(book_with([slip]))) == :saved
-  expect load_book(".").history.slips == [slip]
+  expect folder.save(Academy(book_with([slip]))) == :saved
+  expect saved_book().history.slips == [slip]
 }
 
 test "a full disk leaves the old book and list" {
+  var folder = Folder(".")
   academy = Academy(book_with_streak())
-  expect save(".", academy) == :saved
+  expect folder.save(academy) == :saved
   Fs.free_bytes = 0
-  expect save(".", Academy(book_with_announcement())) is :book_failed(_)
-  expect load_book(".") == academy.book
+  expect folder.save(Academy(book_with_announcement())) is :book_failed(_)
+  expect saved_book() == academy.book
   expect io.read_text("handicaps.txt") == handicap_list.render(academy)
 }
 
 test "a power cut leaves a whole book, and never a list that's ahead of it" {
-  expect save(".", Academy(book_with_streak())) == :saved
+  var folder = Folder(".")
+  expect folder.save(Academy(book_with_streak())) == :saved
   Disk.power_loss_after = each(0..14)
-  result = save(".", Academy(book_with_announcement()))
+  result = folder.save(Academy(book_with_announcement()))
   Disk.restart(each(0..6))
 
-  if result is :book_failed(_) and load_book(".") == book_with_streak() {
+  if result is :book_failed(_) and saved_book() == book_with_streak() {
     expect io.read_text("handicaps.txt").contains("Mina, 20k")
   } else {
-    expect load_book(".") == book_with_announcement()
+    expect saved_book() == book_with_announcement()
   }
+}
+
+test "whichever steps of a save fail, the next doesn't take it for somebody else's" {
+  var folder = Folder(".")
+  expect folder.save(Academy(book_with_streak())) == :saved
+
+  // Once one call has failed, so may all the rest, even those that read the book back.
+  Fs.failing_calls = [each(0..60)] + List.filled(each(0, 50), 0)
+  _ = folder.save(Academy(book_with_announcement()))
+  Fs.failing_calls = []
+  expect folder.save(Academy(book_with([]))) == :saved
+  expect saved_book() == book_with([])
+}
+
+test "a book that can't be looked at isn't replaced" {
+  var folder = Folder(".")
+  expect folder.save(Academy(book_with_streak())) == :saved
+  Fs.denied = ["book.json"]
+  expect folder.save(Academy(book_with([]))) is :book_failed(_)
+  Fs.denied = []
+  expect saved_book() == book_with_streak()
 }
 
 test "a book that announces one rank twice is refused" {
   twice = `"announcements":[{"rank":11,"date":"2026-12-06"},{`
   io.save("book.json", json.encode(book_with_announcement()).replace(`"announcements":[{`, twice))
-  expect load_book(".") fails json.Error { .. }
+  expect saved_book() fails json.Error { .. }
 
   io.save("book.json", io.read_text("book.json").replace(`[{"rank":11`, `[{"rank":10`))
-  expect load_book(".").pupils[mina].announcements.size == 2
+  expect saved_book().pupils[mina].announcements.size == 2
 }
 
 test "a damaged book is refused" {
@@ -73,7 +104,7 @@ test "a damaged book is refused" {
   )
 
   io.save("book.json", json.encode(book_with_announcement()).replace(good, bad))
-  expect load_book(".") fails json.Error { .. }
+  expect saved_book() fails json.Error { .. }
 }
 
 test "a book with a damaged decision is refused" {
@@ -83,7 +114,7 @@ test "a book with a damaged decision is refused" {
     .after(:decide(handicap_at("16:00", mina, jun, 3)))
 
   io.save("book.json", json.encode(book))
-  expect load_book(".") == book
+  expect saved_book() == book
 
   (good, bad) = each(
     (`"pupil":0`, `"pupil":4`),
@@ -96,12 +127,12 @@ test "a book with a damaged decision is refused" {
   )
 
   io.save("book.json", json.encode(book).replace(good, bad))
-  expect load_book(".") fails json.Error { .. }
+  expect saved_book() fails json.Error { .. }
 }
 
 test "a book with two pupils of one name is refused" {
   io.save("book.json", json.encode(book_with_streak()).replace("Jun", each("Mina", "mina ")))
-  expect load_book(".") fails json.Error { .. }
+  expect saved_book() fails json.Error { .. }
 }
 
 // The program saved this, without the line breaks, when only the ranks decided which wins qualify.
@@ -123,7 +154,7 @@ const earlier_book = """
 
 test "a book from before the ladder changed keeps its records, and is judged by the new rules" {
   io.save("book.json", earlier_book)
-  academy = Academy(load_book("."))
+  academy = Academy(saved_book())
   records = earlier_book.lines().map(line => line.trim()).join("")
   expect json.encode(academy.book) == records.trim_suffix("}") + `,"decisions":[]}`
   expect academy.book.name_and_rank(mina) == "Mina, 19k" and academy.rank_status(mina) == :settled
@@ -139,7 +170,7 @@ test "a rank that an earlier book announced for beating a far weaker pupil stand
       .replace(`"rank":11`, `"rank":31`),
   )
 
-  academy = Academy(load_book("."))
+  academy = Academy(saved_book())
   expect academy.book.name_and_rank(mina) == "Mina, 2d"
   expect academy.rank_status(mina) == :unsupported(2)
 }

@@ -17,7 +17,7 @@ import ./score { Ending, HeadStart }
 import ./seoul_time { SeoulTime }
 import ./slip { Slip }
 import ./slip_form { SlipForm }
-import ./storage
+import ./storage { Folder }
 
 with Fs, Disk, FileInfo, FileControl = FakeDisk.new()
 
@@ -33,7 +33,20 @@ const backspace = "\x7f"
 type Desk { app: App, session: ui.Session, now: SeoulTime = december(20) }
 
 fn Desk.new(take book: Book) -> Desk {
-  Desk { app: App(".", Academy(book)), session: ui.Session.new((80, 24)) }
+  Desk { app: App(Folder("."), Academy(book)), session: ui.Session.new((80, 24)) }
+}
+
+// Starts with the book and its list already in the folder.
+fn Desk.saved(take book: Book) -> Desk {
+  var folder = Folder(".")
+  academy = Academy(book)
+  expect folder.save(academy) == :saved
+  Desk { app: App(folder, academy), session: ui.Session.new((80, 24)) }
+}
+
+fn saved_book() -> Book {
+  var folder = Folder(".")
+  folder.load_book()
 }
 
 // Presses these keys all at once, and returns the screen once the teacher has had a second to look.
@@ -60,7 +73,7 @@ test "a pupil is saved only when the preview is confirmed" {
   expect desk.press("n김 서연\r17급\r\r\r\r").contains("Enroll 김 서연, starting at 17k")
   expect Fs.files.is_empty()
   expect desk.press(each("y", "ㅛ")).contains("0 of 8 toward 16k")
-  expect storage.load_book(".").name(0) == "김 서연"
+  expect saved_book().name(0) == "김 서연"
 }
 
 test "Esc goes back to the form, and then discards it" {
@@ -153,7 +166,7 @@ test "a late slip that undoes a handicap takes back the credit for a win at it" 
   expect screen.contains("now: Ladder: even. Counts for neither streak nor promotion.")
 
   _ = desk.press("y")
-  saved = Academy(storage.load_book("."))
+  saved = Academy(saved_book())
   expect saved.handicap_text(mina, jun) == "even" and saved.streak_text(mina, jun) == "no streak"
   expect saved.progress_text(jun) == "1 of 8 toward 19k"
   expect saved.progress_text(mina) == "3 of 8 toward 19k"
@@ -164,8 +177,7 @@ test "the selected slip is the one that's corrected or deleted" {
   var desk = Desk(book_with_streak())
   _ = desk.save("\r{down.repeat(6)}b\rw\r")
   _ = desk.save("{down}{down}d")
-  expect storage.load_book(".").history.slips
-    == [game(3, mina, jun, :black), game(5, mina, jun, :white)]
+  expect saved_book().history.slips == [game(3, mina, jun, :black), game(5, mina, jun, :white)]
 }
 
 test "the second player's copy of a slip is refused" {
@@ -216,8 +228,7 @@ test "the Ladder page explains qualifying and decisions, and fits even under a n
 }
 
 test "whatever is pressed, the book changes only to what was previewed" (choices: List<u8>) {
-  var desk = Desk(book_with_streak())
-  expect storage.save(".", desk.app.academy.value) == :saved
+  var desk = Desk.saved(book_with_streak())
   _ = desk.press("")
   for choice in choices.first_items(60) {
     (book, previewed) = (desk.app.academy.book, desk.app.preview?.outcome.book)
@@ -225,7 +236,7 @@ test "whatever is pressed, the book changes only to what was previewed" (choices
     desk.session.send_event(events[choice % events.size])
     _ = desk.press("")
     expect desk.app.academy.book == book or desk.app.academy.book == previewed
-    expect storage.load_book(".") == desk.app.academy.book
+    expect saved_book() == desk.app.academy.book
   }
 }
 
@@ -288,26 +299,25 @@ test "if only the list can't be written, the change is kept and the teacher is t
   io.make_folders("handicaps.txt")
   expect desk.save("d").contains("the handicap list is out of date")
   expect desk.app.academy.book.history.slips.size == 2
-  expect storage.load_book(".") == desk.app.academy.book
+  expect saved_book() == desk.app.academy.book
 }
 
 test "a book that was replaced isn't reported as unsaved" {
   var desk = Desk(book_with_streak())
   Fs.syncs_before_failure = 1  // The new file is synced and renamed, and then its folder fails.
   screen = desk.save("d")
-  expect storage.load_book(".").history.slips.size == 2
+  expect saved_book().history.slips.size == 2
   expect not screen.contains("nothing is saved yet") and screen.contains("Saved, but")
 }
 
 test "whichever step of a save fails, the screens agree with the folder" {
-  var desk = Desk(book_with_streak())
-  expect storage.save(".", desk.app.academy.value) == :saved
+  var desk = Desk.saved(book_with_streak())
   old_list = io.read_text("handicaps.txt")
   Fs.failing_calls = [each(0..60)]
   screen = desk.save("d")
   Fs.failing_calls = []
 
-  (book, list) = (storage.load_book("."), io.read_text("handicaps.txt"))
+  (book, list) = (saved_book(), io.read_text("handicaps.txt"))
   expect book == desk.app.academy.book
   expect screen.contains("Couldn't save") == (book == book_with_streak())
   is_current = list == handicap_list.render(Academy(book))
@@ -356,7 +366,7 @@ test "a drawn game is entered as one, and ends the streak" {
   screen = desk.press("n\r1530\rmina\rj\r0\r6\r\r45\r5\r41\r3\rd\r\r")
   expect screen.contains("A draw ends any streak") and screen.contains("Mina 1 of 3 → no streak")
   _ = desk.press("y")
-  expect storage.load_book(".").history.slips.map(slip => slip.notation()) == ["B+R", "Draw"]
+  expect saved_book().history.slips.map(slip => slip.notation()) == ["B+R", "Draw"]
 }
 
 test "a long name doesn't hide the stones on the Handicaps page" {
@@ -400,7 +410,7 @@ test "any text in any field gives a preview or a message" (at: u8, text: Text) {
   _ = desk.press(submit)
   expect (desk.app.preview is none) == (desk.app.notice is not none)
   if desk.app.preview?.outcome.book is some(previewed) {
-    expect desk.press("y").contains("Saved") and storage.load_book(".") == previewed
+    expect desk.press("y").contains("Saved") and saved_book() == previewed
   }
 }
 
@@ -450,15 +460,15 @@ test "correcting or deleting a regrade judges later games again, and leaves thei
   expect screen.contains("now: Ladder: even. Counts for neither streak nor promotion.")
 
   _ = desk.press("y")
-  expect Academy(storage.load_book(".")).progress_text(jun) == "0 of 8 toward 19k"
+  expect Academy(saved_book()).progress_text(jun) == "0 of 8 toward 19k"
   expect printed_list().contains("v Jun Jun takes 5 stones komi 0.5 no streak")
 
   expect desk.press("d").contains("Mina: 15k → 20k")
   expect desk.press("y").contains("no decisions yet")
-  expect Academy(storage.load_book(".")).progress_text(mina) == "2 of 8 toward 19k"
+  expect Academy(saved_book()).progress_text(mina) == "2 of 8 toward 19k"
   expect printed_list()
     .ends_with("Mina, 20k v Bo even komi 6.5 no games yet v Jun even komi 6.5 no streak")
-  expect storage.load_book(".").history.slips.last() == last
+  expect saved_book().history.slips.last() == last
 }
 
 test "a handicap can be set before any game" {
@@ -520,7 +530,7 @@ test "the latest decision is first, and the selected one is shown, corrected or 
 
   expect desk.save("\r{down.repeat(4)}{erase}4{submit}").contains("Jun takes 4 stones from Mina")
   expect desk.save("d").contains("Reason: 겨울 캠프")
-  expect storage.load_book(".").decisions.entries
+  expect saved_book().decisions.entries
     == [Decision { ..regrade_at("15:00", mina, "15k"), reason: "겨울 캠프" }, late]
 }
 
@@ -586,7 +596,7 @@ test "an even game's head start is filled in, and Enter accepts it" {
   screen = desk.press("n\r1300\rMina\rBo\r")
   expect head_start_on(screen) == "0, 6.5, even" and screen.contains("Enter accepts")
   expect not desk.save("\r\rw\rb\r").contains("*")
-  expect storage.load_book(".").history.slips == [game_at("13:00", mina, bo, :black)]
+  expect saved_book().history.slips == [game_at("13:00", mina, bo, :black)]
 }
 
 test "the running score, the winner and the margin use a filled-in komi" {
@@ -626,7 +636,7 @@ test "nothing is filled in if White was due the help" {
 
   screen = desk.save("0\r6.5{submit}")
   expect screen.contains("komi 6.5 *") and screen.contains("neither streak nor promotion")
-  expect storage.load_book(".").history.slips == [game_at("13:00", mina, jun, :black)]
+  expect saved_book().history.slips == [game_at("13:00", mina, jun, :black)]
 }
 
 test "typing replaces one filled-in value, and leaves the other" {
@@ -634,7 +644,7 @@ test "typing replaces one filled-in value, and leaves the other" {
   expect head_start_on(desk.press("n\r1300\rJun\rMina\r2")) == "2, 0.5, Jun takes 3 stones"
   screen = desk.save("\r\rw\rb\r")
   expect screen.contains("2 stones, komi 0.5 *") and screen.contains("for streak and promotion")
-  expect storage.load_book(".").history.slips == [game_at("13:00", jun, mina, :black, 2)]
+  expect saved_book().history.slips == [game_at("13:00", jun, mina, :black, 2)]
 }
 
 test "a typed value stays when the players change, until it's erased" {
@@ -676,7 +686,7 @@ test "a correction keeps its recorded head start, and says what was due without 
   expect head_start_on(desk.press("\r\r{erase}1600")) == "0, 6.5, even"
   expect head_start_on(desk.press("\r{erase}Jun")) == "0, 6.5, Jun takes 3 stones"
   _ = desk.save(submit)
-  expect storage.load_book(".").history.slips.last() == game_at("16:00", jun, bo, :black)
+  expect saved_book().history.slips.last() == game_at("16:00", jun, bo, :black)
 }
 
 test "what's due is worked out again once the book has changed" {
