@@ -380,3 +380,17 @@ test "of two windows that save at once, one is refused" with scenarios {
     expect read_file(book_path) == json.encode(mina_and_bo([13, hour]))
   })
 }
+
+test "a y that's pressed during a slow save doesn't confirm the next preview" with scenarios {
+  scenarios.run(main, autostart: false, () => {
+    program = start_with(mina_and_bo([13, 14, 15]))
+    press(program, "d", "y save")
+    set_disk_fault(:slow(200ms))
+    program.type_text("yd")
+    _ = tasks.sleep(300ms)
+    program.type_text("y")
+    _ = tasks.sleep(5s)
+    expect read_file(book_path) == json.encode(mina_and_bo([13, 14]))
+    expect screen(program).contains("Remove: 2027-01-04 14:00")
+  })
+}
