@@ -394,3 +394,70 @@ test "a y that's pressed during a slow save doesn't confirm the next preview" wi
     expect screen(program).contains("Remove: 2027-01-04 14:00")
   })
 }
+
+// The teacher looks at the terminal every tick, and knows how long it has shown the same slip.
+type Teacher { program: HostProcess, removal: Text? = none, ticks_seen: Int = 0, drawn: Size = 0 }
+
+const tick = 10ms
+
+fn Teacher.watch(edit self, ticks: Int) {
+  for _ in 0..ticks {
+    _ = tasks.sleep(tick)
+    @ticks_seen += 1
+    drawn = @program.terminal_output().size
+    if replace(edit @drawn, drawn) == drawn { continue }
+    removal: Text? = screen(@program).cut_text("Remove: ").1?.cut_text(" Mina").0
+    if removal != @removal { (@removal, @ticks_seen) = (removal, 1) }
+  }
+}
+
+type Ticks = Int where 1 <= it <= 60
+
+table Burst | keys: Str {
+  delete    | "d"
+  save      | "y"
+  next      | "yd"
+  scroll    | "\x1b[B"
+}
+
+// The machine may be too busy to run the program, from just before the keys are pressed.
+data Turn { busy: Ticks?, burst: Burst, pause: Ticks }
+
+test "whatever holds it up, a y counts only if its preview had been on screen for 0.3 seconds" (
+  sync: Ticks?,
+  turns: List<Turn>,
+) with scenarios {
+  scenarios.run(main, autostart: false, () => {
+    book = mina_and_bo(List.filled_by(10, it => 10 + it))
+    var teacher = Teacher { program: start_with(book) }, confirmed = Set<Text>()
+    if sync is some(ticks) { set_disk_fault(:slow(tick * ticks), optional: true) }
+    teacher.program.type_text("d")
+    teacher.watch(1)
+    for turn in turns.first_items(8) {
+      if turn.busy is some(ticks) { main_host().pause(tick * ticks) }
+      if turn.burst is :save | :next
+          and teacher.removal is some(played)
+          and tick * teacher.ticks_seen >= 300ms {
+        confirmed.add(played)
+      }
+
+      teacher.program.type_text(turn.burst.keys)
+      teacher.watch(turn.pause)
+    }
+
+    // However many keys were ignored, an open preview can be confirmed in the end.
+    _ = tasks.sleep(1m)
+    teacher.watch(1)
+    if teacher.removal is some(played) {
+      expect screen(teacher.program).contains("y save")
+      press(teacher.program, "y", "Saved")
+      expect read_file(book_path)?.contains(played) == false
+      confirmed.add(played)
+    }
+
+    for slip in book.history.slips {
+      played = "{slip.played}"
+      expect confirmed.has(played) or read_file(book_path)?.contains(played) == true
+    }
+  })
+}
