@@ -14,6 +14,7 @@
 11. A head start that's filled in is the one that the slip's preview then calls the ladder's, however late the slip.
 12. Filling in a form saves nothing, and changes no standings.
 13. A save never overwrites a book that this window hasn't read or written.
+14. Nothing is saved by a key that was pressed before its preview was on screen.
 
 ## Other rules
 - A slip needs the date and the minute that the game started, in Seoul's time, and can't be in the future.
@@ -46,7 +47,7 @@
 - Every preview shows a change in the rank that a regraded pupil holds, since a withdrawal can drop them by several ranks.
 - A preview calls a promotion dated differently only if no regrade of that pupil lies between the two dates both before and after the change. Otherwise it's one lost and another earned.
 - A preview leaves out a new pupil's first handicaps, and an unplayed pair in which one has left.
-- A preview ignores `y` for its first 0.3 seconds, so that keys typed ahead can't save it unseen.
+- A `y` is ignored if it was pressed before its preview had been on screen for 0.3 seconds, however long the preview, or a save before it, took. Time spent suspended by Ctrl-Z doesn't count. The preview offers `y` a moment later, once no key is waiting to be read.
 - If the disk fails once the book has been replaced, the change stands, with a warning. The list waits for the next save or start.
 - A book counts as changed if any byte differs from what this window last read or wrote, even if it's an older save of its own. A refused preview stays open, and saves if the known book is put back.
 - Only one copy of the program can have a folder open, but one that's put in its place is another folder. Ctrl-C discards an open form or preview.

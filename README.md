@@ -18,6 +18,8 @@ The folder `academy` is created if it's missing. It holds `book.json`, which is 
 
 In a form, Enter, Tab, Up and Down move between fields, and Space or a first letter makes a choice. That letter can be small, a capital, or the Hangul letter on the same key. Enter on the last field, or Ctrl-S anywhere, checks the form and opens the preview. There `y` saves and Esc goes back. `q` quits from any page.
 
+A preview offers `y` once it has been on screen for 0.3 seconds, and ignores one that was pressed sooner. That time starts when the terminal takes the preview, so a delay beyond it, as on a slow remote connection, isn't allowed for.
+
 To try it, enroll Mina and Jun, both 20k. Press `1` and `n`, and enter a game from yesterday at 16:00, with Mina as Black and Jun as White. The form fills in 0 stones and komi 6.5. Give Black 45 territory and 5 captures, and White 41 and 3. If you mark Black as the winner, the form answers "The slip says Black, but the result is W+0.5."
 
 ## Putting back a backup
@@ -82,7 +84,7 @@ NOTES.md has the finer points.
   - A change in a count of qualifying wins.
   - A held rank that a decision changes.
   - An announced rank that falls short of wins, or is now short by a different number.
-- **Saving.** The program changes and saves the book only when a preview is confirmed. After the start, that's also the only time that it writes the handicap list. What's written is the previewed book, and that text reads back as the same book. Each preview has to be marked as shown before it can be confirmed. That it's really on screen by then is only tested.
+- **Saving.** The program changes and saves the book only when a preview is confirmed. After the start, that's also the only time that it writes the handicap list. What's written is the previewed book, and that text reads back as the same book. A preview can't be confirmed until it has been open at two moments 0.3 seconds apart. That it's really on screen at those moments, with no earlier key still to be read, is only tested.
 - **A book that has changed on disk.** A save replaces the book only on the condition that it's missing, or is one that this window knows, and is refused as changed only after finding another. A refusal writes no list, and leaves the screens' book as it was. After a save, even one with a warning, the window knows just the book that it wrote. That it knows the one that it read at the start is only tested, and the last check of that condition comes from Stet's library.
 
 These limits apply to all of the above:
@@ -93,7 +95,7 @@ These limits apply to all of the above:
 - Unicode's rules for comparing names come from Stet's library.
 
 ## What's only tested
-Besides what's named above, the replay is compared with a second, plain model on generated games and decisions, which include unusual komi, nine-stone gaps, ranks up to 9d and pairs that haven't played. Previews, saves, the printed list and what a form says was due are tried on generated changes, and the forms on generated text. There are also tests of the screens and keys, books that earlier versions saved, damaged or missing files, a failure at each step of a save, a full disk, power cuts, a second copy on the same folder, books and folders that are replaced while it's open, and a book of 100,000 games and 5,000 decisions.
+Besides what's named above, the replay is compared with a second, plain model on generated games and decisions, which include unusual komi, nine-stone gaps, ranks up to 9d and pairs that haven't played. Previews, saves, the printed list and what a form says was due are tried on generated changes, and the forms on generated text. There are also tests of the screens and keys, books that earlier versions saved, damaged or missing files, a failure at each step of a save, a full disk, power cuts, a second copy on the same folder, books and folders that are replaced while it's open, keys typed ahead of a slow preview, disk or terminal, and a book of 100,000 games and 5,000 decisions.
 
 ## What's checked at run time
 A saved book's ranges, players, clashes and order of announcements are checked each time that it's read, and so is that its names differ.

@@ -21,6 +21,9 @@ pub table Page | title: Str  | key: Char {
 
 pub type OpenForm = slip(SlipForm) | pupil(PupilForm) | rules(RulesForm) | decision(DecisionForm)
 
+// Nobody reads a preview this quickly, so a `y` that comes sooner was typed without seeing it.
+const time_to_notice = 300ms
+
 pub type App {
   folder: Folder,
   // The state is copied at each key, so the large part is shared.
@@ -28,6 +31,8 @@ pub type App {
   pub readonly preview: Preview? = none,
   // Keys can arrive faster than the screen is drawn, so an open preview may not have been shown.
   pub readonly is_preview_shown: Bool = false,
+  // The first quiet moment with this preview on screen.
+  preview_drawn_at: MonotonicTime? = none,
   pub page: Page,
   pub form: OpenForm? = none,
   // What the slip's form last asked for, so that the history isn't replayed at every key.
@@ -51,7 +56,14 @@ pub type App {
   claim every method except [confirm] { identical(@academy, old @academy) }
   // Showing one preview never counts as showing another.
   claim every method {
-    if @is_preview_shown and @preview is not none { identical(@preview, old @preview) }
+    if (@is_preview_shown or @preview_drawn_at is not none) and @preview is not none {
+      identical(@preview, old @preview)
+    }
+  }
+  // Nothing else marks a preview as shown, or starts its wait.
+  claim every method except [watch_preview] {
+    (old @is_preview_shown or not @is_preview_shown)
+      and (@preview_drawn_at is none or @preview_drawn_at == old @preview_drawn_at)
   }
 
 pub fn App.new(take folder: Folder, take academy: Academy) -> App {
@@ -129,13 +141,22 @@ pub fn App.propose(edit self, take change: Change) {
     @preview is some(shown) and shown.change == change
   }
 
-  @is_preview_shown = false
+  (@is_preview_shown, @preview_drawn_at) = (false, none)
   @preview = Preview(@academy.value, change) catch refusal {
     return @warn(refusal_text(refusal, @academy.value))
   }
 }
 
-pub fn App.mark_preview_shown(edit self) { @is_preview_shown = true }
+// At a quiet moment the preview is on screen, and every key that was pressed earlier has been
+// handled. So once two are far enough apart, no `y` that came too soon is still to be read.
+pub fn App.watch_preview(edit self, quiet_at: MonotonicTime) {
+  claim @preview_drawn_at == (old @preview_drawn_at else quiet_at)
+  claim @is_preview_shown == (old @preview_drawn_at is some(drawn) and quiet_at - drawn >= 300ms)
+
+  drawn_at = @preview_drawn_at else quiet_at
+  @preview_drawn_at = drawn_at
+  @is_preview_shown = quiet_at - drawn_at >= time_to_notice
+}
 
 pub fn App.close_preview(edit self) { @preview = none }
 

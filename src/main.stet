@@ -8,6 +8,7 @@ import terminal
 import extra/term_ui as ui
 import ./academy { Academy }
 import ./app { App }
+import ./quiet { Listener, Lull, Quiet }
 import ./seoul_time { SeoulTime }
 import ./storage { Folder }
 import ./view
@@ -30,9 +31,11 @@ fn run_on_screen(edit app: App) -> ui.Ending {
   claim never uses files except [App.confirm]
 
   (ending, received) = terminal.full_screen(time_to_stop, screen => with ScreenIo = screen.io() {
-    ui.run(edit app, (edit draft, edit provider) => with ui.View = edit provider {
-      view.show(edit draft, SeoulTime.at(Clock.now()))
-    })
+    with Quiet = Lull(), ScreenIo = Listener {} {
+      ui.run(edit app, (edit draft, edit provider) => with ui.View = edit provider {
+        view.show(edit draft, SeoulTime.at(Clock.now()), Quiet.latest())
+      })
+    }
   })
 
   // If a signal stopped the program, it exits by that signal once main has returned.

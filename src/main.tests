@@ -461,3 +461,20 @@ test "whatever holds it up, a y counts only if its preview had been on screen fo
     }
   })
 }
+
+test "a y that's held down saves once the preview has been seen" with scenarios {
+  scenarios.run(main, autostart: false, () => {
+    program = start_with(mina_and_bo([13, 14]))
+    program.type_text("d")
+    for repeats in 1..=13 {
+      _ = tasks.sleep(30ms)
+      if repeats == 10 {
+        expect read_file(book_path) == json.encode(mina_and_bo([13, 14]))
+      }
+
+      program.type_text("y")
+    }
+
+    expect read_file(book_path) == json.encode(mina_and_bo([13]))
+  })
+}

@@ -9,10 +9,11 @@ import ./seoul_time { SeoulTime }
 import ./slips_view
 import ./widgets
 
-// Nobody reads a preview this quickly, so a `y` that comes sooner was typed without seeing it.
-const time_to_notice = 300ms
+// How often a new preview looks for a quiet moment. It's shorter than a held key takes to repeat.
+const time_between_looks = 10ms
 
-pub fn show(edit app: App, now: SeoulTime) {
+// `quiet_at` is what `Quiet.latest` gives.
+pub fn show(edit app: App, now: SeoulTime, quiet_at: MonotonicTime?) {
   // A notice lasts until the next key.
   ui.intercept_keys(_ => {
     app.notice = none
@@ -21,7 +22,7 @@ pub fn show(edit app: App, now: SeoulTime) {
 
   header(app)
   ui.panel(title(app), height: :fill, padding: (1, 0), () => {
-    if app.preview is not none { return preview(edit app) }
+    if app.preview is not none { return preview(edit app, quiet_at) }
     if app.form is not none { return form(edit app, now) }
     page(edit app, now)
   })
@@ -85,11 +86,15 @@ fn form(edit app: App, now: SeoulTime) {
   if ui.is_pressed(:escape, help: "discard") { app.form = none }
 }
 
-fn preview(edit app: App) {
+fn preview(edit app: App, quiet_at: MonotonicTime?) {
   lines = app.preview?.lines else return
   ui.scroll_list("preview", lines.value.size, row => widgets.line(lines.value[row]))
 
-  if not app.is_preview_shown and ui.after("preview", time_to_notice) { app.mark_preview_shown() }
+  if not app.is_preview_shown
+      and ui.every("preview", time_between_looks)
+      and quiet_at is some(moment) {
+    app.watch_preview(moment)
+  }
 
   // This isn't Enter, since one press too many at the end of a form would then skip the preview.
   if app.is_preview_shown and widgets.is_pressed(:save, "save") { app.confirm() }

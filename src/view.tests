@@ -30,7 +30,12 @@ const submit = "\x13"
 const erase = "\x15"
 const backspace = "\x7f"
 
-type Desk { app: App, session: ui.Session, now: SeoulTime = december(20) }
+type Desk {
+  app: App,
+  session: ui.Session,
+  now: SeoulTime = december(20),
+  clock: MonotonicTime = MonotonicTime.distant_past(),
+}
 
 fn Desk.new(take book: Book) -> Desk {
   Desk { app: App(Folder("."), Academy(book)), session: ui.Session.new((80, 24)) }
@@ -54,8 +59,17 @@ fn saved_book() -> Book {
 fn Desk.press(edit self, keys: Str) -> Text {
   @session.send_keys(keys, uses_alt: false)
   _ = @screen()
-  @session.advance(1s)
+  @wait(1s)
   @screen()
+}
+
+// No key is pressed for this long, from just after the screen was drawn.
+fn Desk.wait(edit self, time: Duration) {
+  for step in [time_between_looks, time - time_between_looks] {
+    @session.advance(step)
+    @clock += step
+    _ = @render(@clock)
+  }
 }
 
 // Presses the keys that open a preview, and then confirms it.
@@ -64,8 +78,12 @@ fn Desk.save(edit self, keys: Str) -> Text {
   @press("y")
 }
 
-fn Desk.screen(edit self) -> Text {
-  @session.render((edit provider) => with ui.View = edit provider { show(edit @app, @now) }).text()
+fn Desk.screen(edit self) -> Text { @render(none) }
+
+fn Desk.render(edit self, quiet_at: MonotonicTime?) -> Text {
+  @session
+    .render((edit provider) => with ui.View = edit provider { show(edit @app, @now, quiet_at) })
+    .text()
 }
 
 test "a pupil is saved only when the preview is confirmed" {
@@ -275,7 +293,7 @@ test "a preview that has only just appeared can't be confirmed, even straight af
   for keys in ["d", "{escape}{down}d", "y"] {
     desk.session.send_keys(keys, uses_alt: false)
     expect not desk.screen().contains("y save")
-    desk.session.advance(200ms)
+    desk.wait(200ms)
   }
 
   expect desk.press("").contains("y save") and Fs.files.is_empty()
