@@ -11,7 +11,7 @@ import ./pupil { Profile }
 import ./pupil_form { PupilForm }
 import ./samples {
   bo, book_with, book_with_lesson, book_with_streak, class_of_three, december, game, game_at,
-  handicap_at, jun, lesson_time, mina, regrade_at, seoyeon,
+  handicap_at, jun, lesson_time, mina, mina_and_bo, regrade_at, seoyeon,
 }
 import ./score { Ending, HeadStart }
 import ./seoul_time { SeoulTime }
@@ -756,4 +756,36 @@ test "whatever the history, the preview agrees with what the form said and fille
     expect rest_of_row(previewed, "Ladder: ")?.cut('.').0 == due
     expect not previewed.contains("isn't the ladder's")
   }
+}
+
+// Mina has won the eight games that earn her 19k, and is selected on the Pupils page.
+fn desk_with_eight_wins() -> Desk {
+  var desk = Desk {
+    ..Desk(mina_and_bo([9, 10, 11, 12, 13, 14, 15, 16])),
+    now: lesson_time("18:00"),
+  }
+
+  _ = desk.press("2{end}")
+  desk
+}
+
+fn starting_rank_keys(rank: Str) -> Text { "\r\r{erase}{rank}{submit}" }
+
+test "a withdrawal shows the whole drop to a starting rank that was lowered" {
+  var desk = desk_with_eight_wins()
+  expect desk.press("a").contains("Mina: 20k → 19k")
+  expect desk.press("y").contains("Saved")
+  expect desk.press("w").contains("Mina: 19k → 20k")
+  expect not desk.press("{escape}2{end}{starting_rank_keys("25k")}").contains("Ranks held")
+  expect desk.press("y").contains("Saved")
+  expect desk.press("w").contains("Mina: 19k → 25k")
+}
+
+test "a starting rank above the announced one is shown as held, and a withdrawal leaves it" {
+  var desk = desk_with_eight_wins()
+  _ = desk.save("a")
+  expect desk.press(starting_rank_keys("15k")).contains("Mina: 19k → 15k")
+  expect desk.press("y").contains("Saved")
+  screen = desk.press("w")
+  expect screen.contains("Withdraw Mina's promotion to 19k") and not screen.contains("→")
 }
