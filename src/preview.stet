@@ -27,8 +27,8 @@ pub fn Preview.new(before: Academy, take change: Change) -> Preview {
     succeeds and result.lines.value == consequences(change, before, result.outcome.value)
   }
 
-  // A decision never changes the rank that anyone holds without a line to say so.
-  claim if succeeds and change is :decide(_) | :correct_decision(_, _) | :remove_decision(_) {
+  // Nothing changes the rank that anyone holds without a line to say so.
+  claim if succeeds {
     every pupil in 0..before.book.pupils.size {
       before.book.held_rank(pupil) == result.outcome.book.held_rank(pupil)
         or result.lines.value.has(held_line(before, result.outcome.value, pupil))

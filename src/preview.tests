@@ -1,5 +1,6 @@
 import ./book { Book }
 import ./edits { Edit, Game, Saved, saves, saves_from }
+import ./rank { parse_rank }
 import ./samples {
   book_with, book_with_announcement, book_with_streak, class_of_three, december, game, game_at,
   handicap_at, jun, mina, regrade_at, seoyeon,
@@ -354,4 +355,24 @@ test "a decision in the past says how many games it replays, as a late slip does
   book = class_of_three(["13:00", "14:00", "15:00"])
   expect previewed(book, :decide(regrade_at("14:00", mina, "15k")))
     .contains("Replayed 2 later games.")
+}
+
+// Matches a line such as "Mina: 19k → 25k", whoever it's about.
+fn is_held_line(line: Str) -> Bool {
+  (start, some(now)) = line.cut_text(" → ") else return false
+  parse_rank(now) is not none and parse_rank(start.cut_last(' ').1 else "") is not none
+}
+
+test "a preview gives each held rank that changes once, and no other" (edits: List<Edit>) {
+  for saved in saves(edits) {
+    var expected = List<Text>()
+    for pupil in 0..saved.before.pupils.size {
+      (was, now) = (saved.before.held_rank(pupil), saved.after.held_rank(pupil))
+      if was == now { continue }
+      expected.push("{saved.after.name(pupil)}: {rank_text(was)} → {rank_text(now)}")
+    }
+
+    shown = previewed(saved.before, saved.change).lines().filter(is_held_line).join("\n")
+    expect shown == expected.join("\n")
+  }
 }
