@@ -15,6 +15,7 @@
 12. Filling in a form saves nothing, and changes no standings.
 13. A save never overwrites a book that this window hasn't read or written.
 14. Nothing is saved by a key that was pressed before its preview was on screen.
+15. A preview shows every change in a held rank.
 
 ## Other rules
 - A slip needs the date and the minute that the game started, in Seoul's time, and can't be in the future.
@@ -44,7 +45,7 @@
 - A form's choice is made by its small first letter, by that letter's capital, or by the Hangul letter on the same key: ㅊ for c, ㅠ for b, ㅈ for w, ㅇ for d, ㅁ for a and ㅗ for h. Text fields take them all as text.
 - A decision's reason can be any text, of any length. It isn't on the handicap list.
 - A correction can change all of a decision but its kind. A pupil who has left can be in one, by their full name.
-- Every preview shows a change in the rank that a regraded pupil holds, since a withdrawal can drop them by several ranks.
+- A preview has one line such as "Mina: 19k → 25k" for each pupil whose held rank changes, even one who has left. A pupil who's being enrolled has none.
 - A preview calls a promotion dated differently only if no regrade of that pupil lies between the two dates both before and after the change. Otherwise it's one lost and another earned.
 - A preview leaves out a new pupil's first handicaps, and an unplayed pair in which one has left.
 - A `y` is ignored if it was pressed before its preview had been on screen for 0.3 seconds, however long the preview, or a save before it, took. Time spent suspended by Ctrl-Z doesn't count. The preview offers `y` a moment later, once no key is waiting to be read.

@@ -82,7 +82,7 @@ NOTES.md has the finer points.
   - A handicap that moves, unless the pair has never played and one of them has left.
   - A promotion that's earned, lost or dated differently. Where a rank is earned twice, matching its old dates to its new ones is only tested.
   - A change in a count of qualifying wins.
-  - A held rank that a decision changes.
+  - A held rank that changes, whatever the cause. That it's given just once is only tested.
   - An announced rank that falls short of wins, or is now short by a different number.
 - **Saving.** The program changes and saves the book only when a preview is confirmed. After the start, that's also the only time that it writes the handicap list. What's written is the previewed book, and that text reads back as the same book. A preview can't be confirmed until it has been open at two moments 0.3 seconds apart. That it's really on screen at those moments, with no earlier key still to be read, is only tested.
 - **A book that has changed on disk.** A save replaces the book only on the condition that it's missing, or is one that this window knows, and is refused as changed only after finding another. A refusal writes no list, and leaves the screens' book as it was. After a save, even one with a warning, the window knows just the book that it wrote. That it knows the one that it read at the start is only tested, and the last check of that condition comes from Stet's library.

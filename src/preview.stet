@@ -59,10 +59,9 @@ fn consequences(change: Change, before: Academy, after: Academy) -> List<Line> {
     every line in pupil_changes(before, after, pupil) { result.has(line) }
   }
 
-  // So is each change in the rank that a regraded pupil holds.
+  // So is each change in the rank that a pupil holds.
   claim every pupil in 0..before.book.pupils.size {
-    if is_regraded(before, after, pupil)
-        and before.book.held_rank(pupil) != after.book.held_rank(pupil) {
+    if before.book.held_rank(pupil) != after.book.held_rank(pupil) {
       result.has(held_line(before, after, pupil))
     }
   }
@@ -167,11 +166,9 @@ fn replayed(games: Int) -> List<Text> {
   ["Replayed {games.with_noun("later game", "later games")}."]
 }
 
-// Without a regrade, a held rank moves only as the lines about the change itself say.
 fn held_changes(before: Academy, after: Academy) -> List<Line> {
   claim every pupil in 0..before.book.pupils.size {
-    if is_regraded(before, after, pupil)
-        and before.book.held_rank(pupil) != after.book.held_rank(pupil) {
+    if before.book.held_rank(pupil) != after.book.held_rank(pupil) {
       result.has(held_line(before, after, pupil))
     }
   }
@@ -179,14 +176,10 @@ fn held_changes(before: Academy, after: Academy) -> List<Line> {
   var lines = List<Line>()
   for pupil in 0..before.book.pupils.size {
     if before.book.held_rank(pupil) == after.book.held_rank(pupil) { continue }
-    if is_regraded(before, after, pupil) { lines.push(held_line(before, after, pupil)) }
+    lines.push(held_line(before, after, pupil))
   }
 
   lines
-}
-
-fn is_regraded(before: Academy, after: Academy, pupil: PupilId) -> Bool {
-  before.book.regraded_rank(pupil) is not none or after.book.regraded_rank(pupil) is not none
 }
 
 fn held_line(before: Academy, after: Academy, pupil: PupilId) -> Line {

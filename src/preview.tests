@@ -66,7 +66,8 @@ test "a win that makes up the shortfall says so, and a withdrawal doesn't" {
   book = book_with_announcement().after(:remove(0))
   expect previewed(book, :record(game(9, mina, jun, :black)))
     .contains("19k is supported by the games again")
-  expect previewed(book, :withdraw(mina)) == "Change\nWithdraw Mina's promotion to 19k"
+  expect previewed(book, :withdraw(mina))
+    == "Change\nWithdraw Mina's promotion to 19k\n\nRanks held\nMina: 19k → 20k"
 }
 
 test "a late win brings a promotion forward" {
