@@ -789,3 +789,27 @@ test "a starting rank above the announced one is shown as held, and a withdrawal
   screen = desk.press("w")
   expect screen.contains("Withdraw Mina's promotion to 19k") and not screen.contains("→")
 }
+
+fn desk_with_one_win() -> Desk {
+  Desk { ..Desk(mina_and_bo([13])), now: lesson_time("18:00") }
+}
+
+test "a slip that's entered twice is told so, whatever is wrong further down" {
+  var desk = desk_with_one_win()
+  rest = each("\r\rw\rb", "1\r\rw\rb", "0\r6.5\rw", "0\r6.5\rw\rb")
+  expect desk.press("n\r1300\rMina\rBo\r{rest}{submit}")
+    .contains("A player already has a slip for that minute: 2027-01-04 13:00 Mina (B) v Bo (W).")
+  expect desk.session.focused_name() == "clock" and desk.app.preview is none
+}
+
+test "once a clashing slip's time is changed, its head start is filled in" {
+  var desk = desk_with_one_win()
+  _ = desk.press("n\r1300\rMina\rBo\r\r\rw\rb\r")
+  expect head_start_on(desk.press("{erase}1400")) == "0, 6.5, even"
+  expect desk.press(submit).contains("Add: 2027-01-04 14:00 Mina (B) v Bo (W), no stones, komi 6.5")
+}
+
+test "a slip that's corrected doesn't clash with itself" {
+  var desk = desk_with_one_win()
+  expect desk.press("\r{submit}").contains("Now: 2027-01-04 13:00 Mina (B) v Bo (W)")
+}
