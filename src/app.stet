@@ -117,6 +117,13 @@ pub fn App.submit(edit self, now: SeoulTime) -> Field? {
     App.propose called
   }
 
+  // A slip for a minute that's taken is blamed on its time, whatever else is wrong with it.
+  claim if old @form is some(:slip(typed)) and typed.seating(old @academy.book, now) is some(seating) {
+    every index, slip in old @academy.book.history.slips {
+      if seating.is_taken_by(index, slip) { result == some(:clock) }
+    }
+  }
+
   due = @look_up_due(now)
   form = @form else panic("only an open form is submitted")
   change = match form {

@@ -51,6 +51,11 @@ pub spec fn Seating.is_for(self, slip: Slip) -> Bool {
   slip.played == @played and slip.black == @black and slip.white == @white
 }
 
+// The slip at this position is another game of either player's in the same minute.
+pub spec fn Seating.is_taken_by(self, index: Size, slip: Slip) -> Bool {
+  @correcting != some(index) and slip.played == @played and (slip.involves(@black) or slip.involves(@white))
+}
+
 // Whatever head start and result its slip then has, a game is judged by what was said to be due.
 pub proof fn games_are_judged_by_what_was_due(
   seating: Seating,

@@ -813,3 +813,43 @@ test "a slip that's corrected doesn't clash with itself" {
   var desk = desk_with_one_win()
   expect desk.press("\r{submit}").contains("Now: 2027-01-04 13:00 Mina (B) v Bo (W)")
 }
+
+test "with a valid time and players, a form reports a clash just when there is one" (
+  edits: List<Edit>,
+  played: Game,
+  corrected: u8?,
+  rest: SlipForm,
+) {
+  book = saves(edits).last()?.after else book_with_streak()
+  count = book.history.slips.size
+  correcting = if corrected is some(at) and count > 0 { Size.of(at % count) } else { none }
+  (black, white) = (played.black, (played.black + played.seats_away) % 4)
+  for day in 1..=12 {
+    var app = App(Folder("."), Academy(book))
+    date = "{december(day).date()}"
+    app.form = :slip(SlipForm {
+      ..rest,
+      correcting,
+      date,
+      clock: "1600",
+      black: book.name(black),
+      white: book.name(white),
+    })
+
+    blamed = app.submit(december(20))
+
+    var answers = List<Text>()
+    for index, slip in book.history.slips {
+      if correcting != index
+          and slip.played == december(day)
+          and (slip.involves(black) or slip.involves(white)) {
+        answers.push(
+          "A player already has a slip for that minute: {app.academy.value.game_text(slip)}."
+        )
+      }
+    }
+
+    expect (blamed == :clock) == not answers.is_empty()
+    if answers.first() is some(first) { expect app.notice?.text == first and app.preview is none }
+  }
+}
