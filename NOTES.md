@@ -22,7 +22,7 @@
 - A pupil can't have two games that start in the same minute, which also stops a slip from being entered twice. Simultaneous games are entered a minute apart.
 - A new slip has today's date filled in. Its time and winner are always typed.
 - Once a slip's form has a time and two players that would be accepted, it says what was due: the pair's handicap after earlier games and that minute's decisions. It fills that in, unless White was due the help.
-- A minute in which either player already has another game would be refused, so nothing is due or filled in for it.
+- A minute in which either player already has another game would be refused, so nothing is due or filled in for it. Once the date, time and players are valid, that clash is reported before any mistake further down the form, and puts the cursor on Time started. If both players have another game then, the message names one of the two slips.
 - Stones and Komi are each filled in only while nothing is typed there. A typed value stays when the time or a player changes, and erasing it brings the filled-in one back. Enter doesn't stop a filled-in value from following.
 - A slip that's being corrected opens with its recorded head start, which counts as typed. What was due is worked out without that slip.
 - The two territories must fit on a 19 by 19 board. Komi is at most 361 either way, and captures and the ladder's two numbers are at most 9,999.

@@ -66,7 +66,7 @@ NOTES.md has the finer points.
 
 ## What's proved
 - **Scores.** A count is exact to the half point, and so is turning points into text and back.
-- **The slip's form.** An accepted slip has the players, time, head start and count or resignation that were typed or filled in. Its written winner is right, and so is a counted game's margin if one is given. A form with no mistakes is previewed, unless the book refuses the slip. A slip opens for correction with the players and all else that was recorded.
+- **The slip's form.** An accepted slip has the players, time, head start and count or resignation that were typed or filled in. Its written winner is right, and so is a counted game's margin if one is given. A form with no mistakes is previewed, unless the book refuses the slip. If its time and players are valid, and one of them has another game in that minute, the time is blamed, whatever else is wrong. The message that names that game is only tested. A slip opens for correction with the players and all else that was recorded.
 - **Filling in.** A slip is judged by the handicap that its form found due, however late the slip, and also when it's a correction. The form always finds one, unless the time or a player is missing or wrong, or the book would refuse the game. Then it finds none, and fills in nothing. Nor does it fill in anything if White is due the help. Otherwise an empty Stones or Komi gets the ladder's value, and a slip that keeps both counts as played at the ladder's handicap. Filling in replaces nothing that was typed or recorded, saves nothing and changes no standings.
 - **The decision's form.** An accepted decision has the time, pupils, rank or step, and reason that were typed, and isn't in the future. A form with no mistakes is previewed, unless the book refuses the decision. A decision opens for correction with what was recorded.
 - **Late slips.** The same slips, decisions, starting ranks and ladder give the same standings, in whatever order they were entered or corrected. The book refuses a new or corrected slip between enrolled pupils only if one of them has another game in that minute.

@@ -100,6 +100,7 @@ pub fn App.submit(edit self, now: SeoulTime) -> Field? {
 
   // A slip that passes its checks isn't dropped.
   claim if old @form is some(:slip(typed))
+      and typed.seating(old @academy.book, now)?.clash(old @academy.book) is none
       and typed.filled_in(typed.due(old @academy.book, now))
         .to_change(old @academy.book, now) succeeds {
     App.propose called
@@ -118,13 +119,21 @@ pub fn App.submit(edit self, now: SeoulTime) -> Field? {
   }
 
   // A slip for a minute that's taken is blamed on its time, whatever else is wrong with it.
-  claim if old @form is some(:slip(typed)) and typed.seating(old @academy.book, now) is some(seating) {
+  claim if old @form is some(:slip(typed))
+      and typed.seating(old @academy.book, now) is some(seating) {
     every index, slip in old @academy.book.history.slips {
       if seating.is_taken_by(index, slip) { result == some(:clock) }
     }
   }
 
   due = @look_up_due(now)
+
+  // A clash leaves the head start unfilled, so it's reported before the fields below the players.
+  if due?.seating.clash(@academy.book) is some(recorded) {
+    @warn(refusal_text(:clash(recorded), @academy.value))
+    return :clock
+  }
+
   form = @form else panic("only an open form is submitted")
   change = match form {
     :slip(slip) => slip.filled_in(due?.step).to_change(@academy.book, now)

@@ -32,6 +32,28 @@ pub fn Seating.due(self, book: Book) -> Step? {
   tried.standings().rulings[index].due
 }
 
+// Returns the first slip that has one of these players in another game in this minute.
+pub fn Seating.clash(self, book: Book) -> Slip? {
+  claim match result {
+    some(found) => any index, slip in book.history.slips {
+      slip == found and @is_taken_by(index, slip)
+    }
+    none => every index, slip in book.history.slips { not @is_taken_by(index, slip) }
+  }
+
+  // A game that the book would accept never clashes.
+  claim every slip: Slip {
+    if @is_for(slip) and book.after(@change(slip)) returns _ { result is none }
+  }
+
+  trial = @trial_slip()
+  for index, slip in book.history.slips {
+    if @correcting != index and slip.clashes_with(trial) { return slip }
+  }
+
+  none
+}
+
 // What's due doesn't depend on how the game then goes, so any slip can stand in for the real one.
 fn Seating.trial_slip(self) -> Slip {
   Slip {
@@ -53,7 +75,9 @@ pub spec fn Seating.is_for(self, slip: Slip) -> Bool {
 
 // The slip at this position is another game of either player's in the same minute.
 pub spec fn Seating.is_taken_by(self, index: Size, slip: Slip) -> Bool {
-  @correcting != some(index) and slip.played == @played and (slip.involves(@black) or slip.involves(@white))
+  @correcting != some(index)
+    and slip.played == @played
+    and (slip.involves(@black) or slip.involves(@white))
 }
 
 // Whatever head start and result its slip then has, a game is judged by what was said to be due.

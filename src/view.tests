@@ -745,7 +745,8 @@ test "whatever the history, the preview agrees with what the form said and fille
   filled = desk.press(opening + fields.map(text => "{erase}{text}\r").join(""))
   previewed = desk.press("w\rb\r")
   due = rest_of_row(filled, "Ladder: ") else {
-    expect desk.press("0\r6.5{submit}").contains("already has a slip for that minute")
+    expect previewed.contains("already has a slip for that minute")
+    expect desk.press("\r\r\r0\r6.5{submit}").contains("already has a slip for that minute")
     return
   }
 
