@@ -854,3 +854,17 @@ test "with a valid time and players, a form reports a clash just when there is o
     if answers.first() is some(first) { expect app.notice?.text == first and app.preview is none }
   }
 }
+
+test "a preview names what makes up for an announced rank's lost win" {
+  var desk = desk_with_eight_wins()
+  _ = desk.save("a")
+  expect desk.press("1d").contains("is 1 qualifying win short")
+  _ = desk.press("y")
+  (keys, support) = each(
+    ("2{end}{starting_rank_keys("19k")}", "the starting rank"),
+    ("n\r1600\rMina\rBo\r0\r6.5\rw\rb\r", "the games again"),
+    ("5r\r\rMina\r19k\r\r", "a regrade"),
+  )
+
+  expect desk.press(keys).contains("Mina's announced 19k is supported by {support}")
+}
