@@ -377,3 +377,56 @@ test "a preview gives each held rank that changes once, and no other" (edits: Li
     expect shown == expected.join("\n")
   }
 }
+
+// Goes through the pupil's record in order of time, for what last brought them to this rank.
+fn what_gave(book: Book, pupil: PupilId, rank: Int) -> Str? {
+  var steps = List<(Int, Int, Str)>()
+  steps.push((Int.min_value(), book.pupils[pupil].profile.starting_rank, "the starting rank"))
+  for decision in book.decisions.entries {
+    if decision.rank_for(pupil) is some(given) {
+      steps.push((decision.from.minutes, given, "a regrade"))
+    }
+  }
+
+  for promotion in book.standings().progress[pupil].promotions {
+    steps.push((promotion.earned.minutes, promotion.rank, "the games again"))
+  }
+
+  var cause: Str? = none
+  for (_, reached, source) in steps.sorted_by(step => step.0) {
+    if reached < rank { cause = none }
+    if reached == rank { cause = source }
+  }
+
+  cause
+}
+
+test "a preview says what really supports an announced rank, just when it stops being short" (
+  edits: List<Edit>,
+) {
+  // Mina's 19k is a win short, or is above a regrade that a starting rank of 19k can't make up for.
+  short = book_with_announcement().after(:remove(0))
+  regraded =
+    short.after(:decide(Decision { ..regrade_at("16:00", mina, "20k"), from: december(2) }))
+  raised = regraded.after(:amend(mina, Profile { name: "Mina", starting_rank: 11 }))
+  for first in [short, regraded, raised] {
+    for saved in saves_from(first, edits) + edits.flat_map(one => saves_from(first, [one])) {
+      check_support_lines(saved)
+    }
+  }
+}
+
+fn check_support_lines(saved: Saved) {
+  lines = previewed(saved.before, saved.change).lines()
+  for pupil in 0..4 {
+    held = saved.before.held_rank(pupil)
+    is_made_up = saved.after.held_rank(pupil) == held
+      and saved.before.standings().progress[pupil].rank < held
+      and saved.after.standings().progress[pupil].rank >= held
+
+    start = "{saved.after.name(pupil)}'s announced {rank_text(held)} is supported by "
+    named = lines.filter_map(line => line.strip_prefix(start))
+    expect named.size == Int(is_made_up)
+    if is_made_up { expect named[0] == what_gave(saved.after, pupil, held) }
+  }
+}
