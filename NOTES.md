@@ -15,7 +15,7 @@
 12. Filling in a form saves nothing, and changes no standings.
 13. A save never overwrites a book that this window hasn't read or written.
 14. Nothing is saved by a key that was pressed before its preview was on screen.
-15. A preview shows every change in a held rank.
+15. A preview shows every change in a held rank, and truly names what supports an announced one.
 
 ## Other rules
 - A slip needs the date and the minute that the game started, in Seoul's time, and can't be in the future.
@@ -46,6 +46,7 @@
 - A decision's reason can be any text, of any length. It isn't on the handicap list.
 - A correction can change all of a decision but its kind. A pupil who has left can be in one, by their full name.
 - A preview has one line such as "Mina: 19k → 25k" for each pupil whose held rank changes, even one who has left. A pupil who's being enrolled has none.
+- When an announced rank stops being short and is still the one held, the preview names the latest regrade if it's to that rank, or the starting rank if it's that rank and there's no regrade. Otherwise it names the games.
 - A preview calls a promotion dated differently only if no regrade of that pupil lies between the two dates both before and after the change. Otherwise it's one lost and another earned.
 - A preview leaves out a new pupil's first handicaps, and an unplayed pair in which one has left.
 - A `y` is ignored if it was pressed before its preview had been on screen for 0.3 seconds, however long the preview, or a save before it, took. Time spent suspended by Ctrl-Z doesn't count. The preview offers `y` a moment later, once no key is waiting to be read.

@@ -78,7 +78,7 @@ NOTES.md has the finer points.
   - Nobody is demoted by a game, or promoted on games that they didn't win.
   - A game leaves other pupils' progress alone, and other pairs that have played.
   - Once a pair has played, a game moves their handicap by one step at most, and only against a pupil who has just won a full streak. A decision moves it only by setting it, or by regrading one of the two.
-- **The preview.** It has a line for each of the changes below. Its other lines are only tested, and so is that it reports nothing which didn't change.
+- **The preview.** It has a line for each of the changes below. Its other lines are only tested, including what's said to support an announced rank, and so is that it reports nothing which didn't change.
   - A handicap that moves, unless the pair has never played and one of them has left.
   - A promotion that's earned, lost or dated differently. Where a rank is earned twice, matching its old dates to its new ones is only tested.
   - A change in a count of qualifying wins.

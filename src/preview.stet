@@ -332,18 +332,27 @@ fn lost_line(name: Str, promotion: Promotion) -> Line {
   Line { text, tone: :warning }
 }
 
-// Reports an announced promotion that loses the support of the games, or gets it back.
+// Reports an announced promotion that loses its support, or gets it back.
 fn support_change(before: Academy, after: Academy, pupil: PupilId) -> Line? {
   (was, now) = (before.rank_status(pupil), after.rank_status(pupil))
   if now == was { return none }
   if now is :unsupported(short) { return shortfall_line(after, pupil, short) }
   if was is :unsupported(_) and after.book.held_rank(pupil) == before.book.held_rank(pupil) {
-    is_by_regrade = after.book.regraded_rank(pupil) == after.book.held_rank(pupil)
-    support = if is_by_regrade { "a regrade" } else { "the games again" }
+    support = support_text(after, pupil)
     return Line { text: "{announced_text(after, pupil)} is supported by {support}", tone: :good }
   }
 
   none
+}
+
+// Games take a pupil up from their latest regrade, or from their starting rank if they have none.
+fn support_text(academy: Academy, pupil: PupilId) -> Str {
+  held = academy.book.held_rank(pupil)
+  match academy.book.regraded_rank(pupil) {
+    some(regraded) if regraded == held => "a regrade"
+    none if academy.book.pupils[pupil].profile.starting_rank == held => "the starting rank"
+    else => "the games again"
+  }
 }
 
 fn shortfall_line(academy: Academy, pupil: PupilId, wins_short: Int) -> Line {
