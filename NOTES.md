@@ -5,7 +5,7 @@
 2. Standings depend on the times of games and decisions, and never on the order in which they were entered.
 3. An announced promotion stays until a teacher withdraws it by hand, and nobody is given the same promotion twice.
 4. A game's recorded handicap is the one actually used. Nothing but correcting that slip changes it.
-5. A played pair's handicap moves only by a decision, or after a full winning streak, by one step, against the winner.
+5. Within one replay, a played pair's handicap moves only by a decision, or after a full winning streak, by one step, against the winner. A change to the past makes a new replay, which can move it in other ways.
 6. Nothing is saved before the teacher has seen its consequences, and what's saved is what was previewed.
 7. A win at the pair's handicap always counts toward promotion, unless the winner is 9d, or ten or more ranks above the loser.
 8. Nobody gains a qualifying win from an opponent ten or more ranks below them.

@@ -18,7 +18,11 @@ The folder `academy` is created if it's missing. It holds `book.json`, which is 
 
 In a form, Enter, Tab, Up and Down move between fields, and Space or a first letter makes a choice. That letter can be small, a capital, or the Hangul letter on the same key. Enter on the last field, or Ctrl-S anywhere, checks the form and opens the preview. There `y` saves and Esc goes back. `q` quits from any page.
 
-A preview offers `y` once it has been on screen for 0.3 seconds, and ignores one that was pressed sooner. That time starts when the terminal takes the preview, so a delay beyond it, as on a slow remote connection, isn't allowed for.
+A preview offers `y` once it has been on screen for 0.3 seconds, and ignores one that was pressed sooner. That time starts when the terminal takes the preview, so a delay beyond it, as on a slow remote connection, isn't allowed for. A long preview scrolls, and `y` doesn't wait for its end.
+
+The start of a name is enough for a pupil who attends, and a full name picks that pupil even if they've left. A very old date isn't questioned, and nor is a name that only looks like another.
+
+If the book is saved but the list can't be, a warning says that the list is out of date. It shows once, and the next save or start tries again.
 
 To try it, enroll Mina and Jun, both 20k. Press `1` and `n`, and enter a game from yesterday at 16:00, with Mina as Black and Jun as White. The form fills in 0 stones and komi 6.5. Give Black 45 territory and 5 captures, and White 41 and 3. If you mark Black as the winner, the form answers "The slip says Black, but the result is W+0.5."
 
@@ -36,8 +40,9 @@ Once a slip's form has a date, a time and two different pupils, it says what was
 
 - A filled-in value is dim, and follows any change to the date, the time or a player. Check it against the slip, since what's saved has to be what was played.
 - Enter accepts it, and typing replaces it. What you type stays until you erase it, and then the filled-in value comes back.
+- Typing Stones leaves Komi as it was filled in.
 - If the pupil who was due the help is entered as White, nothing is filled in. Type the head start that was used.
-- Nothing is due or filled in while the date, the time or a player is missing or wrong, or if a player already has a game in that minute.
+- Nothing is due or filled in while the date, the time or a player is missing or wrong, or if a player already has a game in that minute. In that last case, checking the form names that game's slip.
 - A slip that you correct keeps its recorded stones and komi. Erase them to have what was due filled in.
 
 ## The ladder
