@@ -90,7 +90,7 @@ NOTES.md has the finer points.
   - A held rank that changes, whatever the cause. That it's given just once is only tested.
   - An announced rank that falls short of wins, or is now short by a different number.
 - **Saving.** The program changes and saves the book only when a preview is confirmed. After the start, that's also the only time that it writes the handicap list. What's written is the previewed book, and that text reads back as the same book. A preview can't be confirmed until it has been open at two moments 0.3 seconds apart. That it's really on screen at those moments, with no earlier key still to be read, is only tested.
-- **A book that has changed on disk.** A save replaces the book only on the condition that it's missing, or is one that this window knows, and is refused as changed only after finding another. A refusal writes no list, and leaves the screens' book as it was. After a save, even one with a warning, the window knows just the book that it wrote. That it knows the one that it read at the start is only tested, and the last check of that condition comes from Stet's library.
+- **A book that has changed on disk.** A save replaces the book only on the condition that it's missing, or is one that this window knows, and is refused as changed only after finding another. A refusal writes no list, and leaves the screens' book as it was. Once a book is saved, even with a warning, the window knows just the book that it wrote. That it knows the one that it read at the start is only tested, and the last check of that condition comes from Stet's library.
 
 These limits apply to all of the above:
 - "The book" is the one that the program read at the start, with the changes confirmed since.
