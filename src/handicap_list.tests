@@ -1,3 +1,4 @@
+import ./desk { flattened }
 import ./edits { Edit, saves }
 import ./pupil { Profile }
 import ./rank { rank_text }
@@ -37,7 +38,7 @@ test "each section has the handicap of every other pupil who attends" (edits: Li
       expect (found is not none) == book.pupils[pupil].profile.is_attending
 
       own = found else continue
-      rows = own.lines()[1..].map(line => line.words().list().join(" "))
+      rows = own.lines()[1..].map(line => flattened(line))
       expect rows.size == book.pupils.count(other => other.profile.is_attending) - 1
       for opponent in 0..4 {
         if opponent == pupil or not book.pupils[opponent].profile.is_attending { continue }

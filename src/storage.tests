@@ -9,7 +9,7 @@ import ./slip { Slip }
 
 with Fs, Disk, FileInfo, FileControl = FakeDisk.new()
 
-fn saved_book() -> Book {
+pub fn saved_book() -> Book {
   var folder = Folder(".")
   folder.load_book()
 }

@@ -10,7 +10,7 @@ import ./slips_view
 import ./widgets
 
 // How often a new preview looks for a quiet moment. It's shorter than a held key takes to repeat.
-const time_between_looks = 10ms
+pub const time_between_looks = 10ms
 
 // `quiet_at` is what `Quiet.latest` gives.
 pub fn show(edit app: App, now: SeoulTime, quiet_at: MonotonicTime?) {

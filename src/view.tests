@@ -4,6 +4,9 @@ import system { FakeDisk }
 import ./academy { Academy }
 import ./book { Book, Change }
 import ./decision { Decision }
+import ./desk {
+  Desk, backspace, down, end, erase, escape, flattened, left, printed_list, submit, up,
+}
 import ./edits { Edit, Game, saves }
 import ./handicap_list
 import ./ladder { Rules }
@@ -14,77 +17,11 @@ import ./samples {
   handicap_at, jun, lesson_time, mina, mina_and_bo, regrade_at, seoyeon,
 }
 import ./score { Ending, HeadStart }
-import ./seoul_time { SeoulTime }
 import ./slip { Slip }
 import ./slip_form { SlipForm }
-import ./storage { Folder }
+import ./storage { Folder, saved_book }
 
 with Fs, Disk, FileInfo, FileControl = FakeDisk.new()
-
-const escape = "\x1b"
-const up = "\x1b[A"
-const down = "\x1b[B"
-const end = "\x1b[F"
-const left = "\x1b[D"
-const submit = "\x13"
-const erase = "\x15"
-const backspace = "\x7f"
-
-type Desk {
-  app: App,
-  session: ui.Session,
-  now: SeoulTime = december(20),
-  clock: MonotonicTime = MonotonicTime.distant_past(),
-}
-
-fn Desk.new(take book: Book) -> Desk {
-  Desk { app: App(Folder("."), Academy(book)), session: ui.Session.new((80, 24)) }
-}
-
-// Starts with the book and its list already in the folder.
-fn Desk.saved(take book: Book) -> Desk {
-  var folder = Folder(".")
-  academy = Academy(book)
-  expect folder.save(academy) == :saved
-  Desk { app: App(folder, academy), session: ui.Session.new((80, 24)) }
-}
-
-fn saved_book() -> Book {
-  var folder = Folder(".")
-  folder.load_book()
-}
-
-// Presses these keys all at once, and returns the screen once the teacher has had a second to look.
-// An Esc among them is a key of its own, and never Alt.
-fn Desk.press(edit self, keys: Str) -> Text {
-  @session.send_keys(keys, uses_alt: false)
-  _ = @screen()
-  @wait(1s)
-  @screen()
-}
-
-// No key is pressed for this long, from just after the screen was drawn.
-fn Desk.wait(edit self, time: Duration) {
-  for step in [time_between_looks, time - time_between_looks] {
-    @session.advance(step)
-    @clock += step
-    _ = @render(@clock)
-  }
-}
-
-// Presses the keys that open a preview, and then confirms it.
-fn Desk.save(edit self, keys: Str) -> Text {
-  _ = @press(keys)
-  @press("y")
-}
-
-fn Desk.screen(edit self) -> Text { @render(none) }
-
-fn Desk.render(edit self, quiet_at: MonotonicTime?) -> Text {
-  @session
-    .render((edit provider) => with ui.View = edit provider { show(edit @app, @now, quiet_at) })
-    .text()
-}
 
 test "a pupil is saved only when the preview is confirmed" {
   var desk = Desk(Book.new())
@@ -177,7 +114,7 @@ test "a late slip is previewed, and then listed where it was played" {
 
 test "a late slip that undoes a handicap takes back the credit for a win at it" {
   last = game_at("16:00", jun, mina, :black, 1)
-  var desk = Desk { ..Desk(book_with_lesson().after(:record(last))), now: last.played }
+  var desk = Desk.after_lesson(book_with_lesson().after(:record(last)))
   screen = desk.press("n\r1330\rmina\rj\r0\r6.5\rb\rw\r")
   expect screen.contains("2027-01-04 16:00 Jun (B) v Mina (W), no stones, komi 0.5, B+R")
   expect screen.contains("was: Ladder: Jun takes Black. Counts for streak and promotion.")
@@ -240,7 +177,7 @@ test "the Ladder page explains qualifying and decisions, and fits even under a n
   expect screen.contains("only a teacher can withdraw it.") and not screen.contains("…")
   expect screen.contains("can regrade a pupil") and screen.contains("leaves earlier games alone.")
 
-  words = screen.replace("│", " ").words().list().join(" ")
+  words = flattened(screen)
   expect words.contains("more help than the pair's handicap and more than their ranks call for")
   expect words.contains("never qualifies if the winner's earned rank is 9d, or is 10 or more ranks")
 }
@@ -371,12 +308,7 @@ test "a preview opens at its top, wherever the last one was left" {
 test "a long name doesn't push the new handicap off a preview" {
   profile = Profile { name: "박하늘별님구름햇님보다사랑스러우리", starting_rank: 13 }
   var desk = Desk(book_with_streak().after(:amend(seoyeon, profile)))
-  expect desk.press("d")
-    .replace("│", " ")
-    .words()
-    .list()
-    .join(" ")
-    .contains("Mina takes 2 stones → Mina takes 3 stones")
+  expect flattened(desk.press("d")).contains("Mina takes 2 stones → Mina takes 3 stones")
 }
 
 test "a drawn game is entered as one, and ends the streak" {
@@ -432,26 +364,17 @@ test "any text in any field gives a preview or a message" (at: u8, text: Text) {
   }
 }
 
-// It's the evening after the lesson, and the Decisions page is open.
-fn desk_for_decisions(take book: Book) -> Desk {
-  var desk = Desk { ..Desk(book), now: lesson_time("18:00") }
-  _ = desk.press("5")
-  desk
-}
-
 // The keys that fill in a decision from that time, and ask for its preview.
 fn regrade_keys(clock: Str, pupil: Str, rank: Str) -> Text {
-  "r\r{erase}{clock}\r{pupil}\r{rank}\r\r"
+  "5r\r{erase}{clock}\r{pupil}\r{rank}\r\r"
 }
 
 fn handicap_keys(clock: Str, taker: Str, giver: Str, step: Int) -> Text {
-  "h\r{erase}{clock}\r{taker}\r{giver}\r{step}\r\r"
+  "5h\r{erase}{clock}\r{taker}\r{giver}\r{step}\r\r"
 }
 
-fn printed_list() -> Text { io.read_text("handicaps.txt").words().list().join(" ") }
-
 test "a regrade is previewed, and then is on the list without an announcement" {
-  var desk = desk_for_decisions(class_of_three(["13:00", "14:00"]))
+  var desk = Desk.after_lesson(class_of_three(["13:00", "14:00"]))
   expect desk.press(regrade_keys("1500", "m", "15k")).contains("Mina: 20k → 15k")
     and Fs.files.is_empty()
   expect desk.press("y").contains("2027-01-04 15:00 Mina is regraded to 15k")
@@ -470,8 +393,8 @@ test "a regrade is previewed, and then is on the list without an announcement" {
 test "correcting or deleting a regrade judges later games again, and leaves their slips" {
   last = game_at("15:00", jun, mina, :black, 5)
   book = class_of_three(["13:00", "14:00"]).after(:decide(regrade_at("15:00", mina, "15k")))
-  var desk = desk_for_decisions(book.after(:record(last)))
-  screen = desk.press("\r\r{erase}1501{submit}")
+  var desk = Desk.after_lesson(book.after(:record(last)))
+  screen = desk.press("5\r\r{erase}1501{submit}")
   expect screen.contains("Was: 2027-01-04 15:00 Mina")
     and screen.contains("Now: 2027-01-04 15:01 Mina")
   expect screen.contains("2027-01-04 15:00 Jun (B) v Mina (W), 5 stones")
@@ -490,7 +413,7 @@ test "correcting or deleting a regrade judges later games again, and leaves thei
 }
 
 test "a handicap can be set before any game" {
-  var desk = desk_for_decisions(class_of_three([], 2))
+  var desk = Desk.after_lesson(class_of_three([], 2))
   (step, shown, listed) = each(
     (0, "Jun and Mina play even", "even komi 6.5"),
     (1, "Jun takes Black from Mina", "Jun takes Black komi 0.5"),
@@ -503,7 +426,7 @@ test "a handicap can be set before any game" {
 
 test "an announced rank above a regrade is listed until the teacher withdraws it" {
   book = class_of_three(["13:00", "14:00"], 2).after(:announce(mina, lesson_time("14:30").date()))
-  var desk = desk_for_decisions(book)
+  var desk = Desk.after_lesson(book)
   expect desk.press(regrade_keys("1500", "m", "22k"))
     .contains("19k stands, but is 6 qualifying wins short")
   expect desk.press("y2{end}").contains("0 of 2 toward 21k")
@@ -529,10 +452,10 @@ test "a decision that can't be made is refused with its reason, and nothing is s
     (handicap_keys("1600", "j", "m", 10), "Step must be a whole number from 0 to 9."),
     (regrade_keys("1600", "m", "31k"), "A rank is 30k to 1k, or 1d to 9d."),
     (regrade_keys("1600", "", "15k"), "Which pupil?"),
-    ("r{erase}2027-01-05\r\rm\r15k\r\r", "That day hasn't come yet."),
+    ("5r{erase}2027-01-05\r\rm\r15k\r\r", "That day hasn't come yet."),
   )
 
-  var desk = desk_for_decisions(book)
+  var desk = Desk.after_lesson(book)
   expect desk.press(keys).contains(reason) and desk.app.preview is none
   _ = desk.press("y")
   expect desk.app.academy.book == book and Fs.files.is_empty()
@@ -540,8 +463,8 @@ test "a decision that can't be made is refused with its reason, and nothing is s
 
 test "the latest decision is first, and the selected one is shown, corrected or deleted" {
   (early, late) = (handicap_at("13:00", jun, mina, 2), regrade_at("17:00", bo, "18k"))
-  var desk = desk_for_decisions(class_of_three([]).after(:decide(late)).after(:decide(early)))
-  screen = desk.save("r\r{erase}1500\rm\r15k\r겨울 캠프\r")
+  var desk = Desk.after_lesson(class_of_three([]).after(:decide(late)).after(:decide(early)))
+  screen = desk.save("5r\r{erase}1500\rm\r15k\r겨울 캠프\r")
   expect screen.words().filter(word => word.ends_with(":00")) == ["17:00", "15:00", "13:00"]
   expect screen.contains("Reason: 겨울 캠프")
   expect desk.press(down).contains("No reason was given.")
@@ -553,15 +476,15 @@ test "the latest decision is first, and the selected one is shown, corrected or 
 }
 
 test "a new decision is from now, and the page's keys answer to Hangul" {
-  var desk = desk_for_decisions(class_of_three([]))
-  expect desk.save("ㄱ\r\rm\r15k\r\r").contains("2027-01-04 18:00 Mina is regraded")
+  var desk = Desk.after_lesson(class_of_three([]))
+  expect desk.save("5ㄱ\r\rm\r15k\r\r").contains("2027-01-04 18:00 Mina is regraded")
   expect desk.save("ㅗ\r\rj\rm\r2\r\r").contains("2027-01-04 18:00 Jun takes 2 stones")
   expect desk.press("ㅇ").contains("Remove: 2027-01-04 18:00 Jun takes 2 stones from Mina")
 }
 
 test "a very long reason hides neither the consequences nor the table, and can all be read" {
-  var desk = desk_for_decisions(class_of_three([]))
-  _ = desk.press("r\r\rm\r15k\r")
+  var desk = Desk.after_lesson(class_of_three([]))
+  _ = desk.press("5r\r\rm\r15k\r")
   desk.session.send_event(:paste("won again ".repeat(250) + "at last"))
   expect desk.press("\r").contains("Add: ")
   screen = desk.press(end)
@@ -583,11 +506,11 @@ test "the Pupils page shows the selected pupil's latest regrade" {
   expect desk.press(end).contains("Regraded   17k on 2027-01-04 16:00")
 }
 
-// It's the evening after the lesson. Mina and Bo start at 20k, and Jun at 23k.
-fn desk_for_filling(changes: [Change] = []) -> Desk {
+// Mina and Bo start at 20k, and Jun at 23k.
+fn uneven_class(changes: [Change] = []) -> Book {
   var book = class_of_three([]).after(:amend(jun, Profile { name: "Jun", starting_rank: 7 }))
   for change in changes { book = book.after(change) }
-  Desk { ..Desk(book), now: lesson_time("18:00") }
+  book
 }
 
 fn three_wins_over_bo() -> List<Change> {
@@ -610,7 +533,7 @@ fn head_start_on(screen: Str) -> Text {
 }
 
 test "an even game's head start is filled in, and Enter accepts it" {
-  var desk = desk_for_filling()
+  var desk = Desk.after_lesson(uneven_class())
   screen = desk.press("n\r1300\rMina\rBo\r")
   expect head_start_on(screen) == "0, 6.5, even" and screen.contains("Enter accepts")
   expect not desk.save("\r\rw\rb\r").contains("*")
@@ -618,7 +541,7 @@ test "an even game's head start is filled in, and Enter accepts it" {
 }
 
 test "the running score, the winner and the margin use a filled-in komi" {
-  var desk = desk_for_filling()
+  var desk = Desk.after_lesson(uneven_class())
   expect head_start_on(desk.press("n\r1300\rJun\rMina\r")) == "3, 0.5, Jun takes 3 stones"
   expect desk.press("\r\r\r40\r2\r38\r3\r").contains("White 38 + 3 + 0.5 = 41.5    B+0.5")
   expect desk.press("w{submit}").contains("The slip says White, but the result is B+0.5.")
@@ -627,7 +550,7 @@ test "the running score, the winner and the margin use a filled-in komi" {
 }
 
 test "a filled-in head start follows the date, the time and the players, even after Enter" {
-  var desk = desk_for_filling(three_wins_over_bo())
+  var desk = Desk.after_lesson(uneven_class(three_wins_over_bo()))
   expect head_start_on(desk.press("n\r1600\rBo\rMina\r\r\r")) == "0, 0.5, Bo takes Black"
   expect head_start_on(desk.press("{up.repeat(6)}{erase}2027-01-03")) == "0, 6.5, even"
   expect head_start_on(desk.press("{backspace}4")) == "0, 0.5, Bo takes Black"
@@ -636,10 +559,10 @@ test "a filled-in head start follows the date, the time and the players, even af
 }
 
 test "a filled-in head start follows the decisions up to its minute" {
-  var desk = desk_for_filling([
+  var desk = Desk.after_lesson(uneven_class([
     :decide(handicap_at("15:00", jun, mina, 5)),
     :decide(regrade_at("16:00", mina, "17k")),
-  ])
+  ]))
 
   (clock, stones) = each(("14:59", 3), ("15:00", 5), ("16:00", 6))
   expect head_start_on(desk.press("n\r{clock}\rJun\rMina"))
@@ -647,7 +570,7 @@ test "a filled-in head start follows the decisions up to its minute" {
 }
 
 test "nothing is filled in if White was due the help" {
-  var desk = desk_for_filling()
+  var desk = Desk.after_lesson(uneven_class())
   expect head_start_on(desk.press("n\r1300\rMina\rJun\r")) == "____, ____, Jun takes 3 stones"
   expect desk.press("\r\rw\rb\r").contains("Stones must be")
   expect desk.session.focused_name() == "stones"
@@ -658,7 +581,7 @@ test "nothing is filled in if White was due the help" {
 }
 
 test "typing replaces one filled-in value, and leaves the other" {
-  var desk = desk_for_filling()
+  var desk = Desk.after_lesson(uneven_class())
   expect head_start_on(desk.press("n\r1300\rJun\rMina\r2")) == "2, 0.5, Jun takes 3 stones"
   screen = desk.save("\r\rw\rb\r")
   expect screen.contains("2 stones, komi 0.5 *") and screen.contains("for streak and promotion")
@@ -666,7 +589,7 @@ test "typing replaces one filled-in value, and leaves the other" {
 }
 
 test "a typed value stays when the players change, until it's erased" {
-  var desk = desk_for_filling()
+  var desk = Desk.after_lesson(uneven_class())
   expect head_start_on(desk.press("n\r1300\rJun\rMina\r\r0.5")) == "3, 0.5, Jun takes 3 stones"
   expect head_start_on(desk.press("{up.repeat(3)}{erase}")) == "____, 0.5, nothing due"
   expect head_start_on(desk.press("Bo")) == "0, 0.5, even"
@@ -682,7 +605,7 @@ test "nothing is due while the time or a player is wrong, and filling in saves n
     (0, "Nobody", "Mina"),
   )
 
-  var desk = desk_for_filling()
+  var desk = Desk.after_lesson(uneven_class())
   academy = desk.app.academy
   expect head_start_on(desk.press("n\r1300\rJun\rMina")) == "3, 0.5, Jun takes 3 stones"
   expect head_start_on(desk.press("{up.repeat(rows_up)}{erase}{wrong}"))
@@ -693,14 +616,14 @@ test "nothing is due while the time or a player is wrong, and filling in saves n
 }
 
 test "nothing is due in a minute when a player has another game, and the form says why" {
-  var desk = desk_for_filling(three_wins_over_bo())
+  var desk = Desk.after_lesson(uneven_class(three_wins_over_bo()))
   screen = desk.press("n\r1400\rJun\rMina")
   expect head_start_on(screen) == "____, ____, nothing due"
   expect screen.contains("a player already has a game then")
 }
 
 test "a correction keeps its recorded head start, and says what was due without that slip" {
-  var desk = desk_for_filling(three_wins_over_bo())
+  var desk = Desk.after_lesson(uneven_class(three_wins_over_bo()))
   expect head_start_on(desk.press("\r\r{erase}1600")) == "0, 6.5, even"
   expect head_start_on(desk.press("\r{erase}Jun")) == "0, 6.5, Jun takes 3 stones"
   _ = desk.save(submit)
@@ -708,7 +631,7 @@ test "a correction keeps its recorded head start, and says what was due without 
 }
 
 test "what's due is worked out again once the book has changed" {
-  var desk = desk_for_filling(three_wins_over_bo())
+  var desk = Desk.after_lesson(uneven_class(three_wins_over_bo()))
   keys = "n\r1600\rBo\rMina"
   expect head_start_on(desk.press(keys)) == "0, 0.5, Bo takes Black"
   _ = desk.save("{escape}d")
@@ -717,9 +640,9 @@ test "what's due is worked out again once the book has changed" {
 
 test "the form fits under a message, with all of a long name" {
   name = each("Jun", "Jun 박하늘별님구름햇님보다사랑스러우리 Hwang Seung-hyeon (year 3)")
-  var desk = desk_for_filling([:amend(jun, Profile { name, starting_rank: 7 })])
+  var desk = Desk.after_lesson(uneven_class([:amend(jun, Profile { name, starting_rank: 7 })]))
   screen = desk.press("n\r1300\rJun\rMina\r\r\r\r40\r2\r38\r3\rw{submit}")
-  words = screen.replace("│", " ").words().list().join(" ")
+  words = flattened(screen)
   for shown in [
     "Date played",
     "Ladder: {name} takes 3 stones",
@@ -759,22 +682,14 @@ test "whatever the history, the preview agrees with what the form said and fille
   }
 }
 
-// Mina has won the eight games that earn her 19k, and is selected on the Pupils page.
-fn desk_with_eight_wins() -> Desk {
-  var desk = Desk {
-    ..Desk(mina_and_bo([9, 10, 11, 12, 13, 14, 15, 16])),
-    now: lesson_time("18:00"),
-  }
-
-  _ = desk.press("2{end}")
-  desk
-}
+// Mina has won the eight games that earn her 19k.
+fn book_with_eight_wins() -> Book { mina_and_bo([9, 10, 11, 12, 13, 14, 15, 16]) }
 
 fn starting_rank_keys(rank: Str) -> Text { "\r\r{erase}{rank}{submit}" }
 
 test "a withdrawal shows the whole drop to a starting rank that was lowered" {
-  var desk = desk_with_eight_wins()
-  expect desk.press("a").contains("Mina: 20k → 19k")
+  var desk = Desk.after_lesson(book_with_eight_wins())
+  expect desk.press("2{end}a").contains("Mina: 20k → 19k")
   expect desk.press("y").contains("Saved")
   expect desk.press("w").contains("Mina: 19k → 20k")
   expect not desk.press("{escape}2{end}{starting_rank_keys("25k")}").contains("Ranks held")
@@ -783,20 +698,16 @@ test "a withdrawal shows the whole drop to a starting rank that was lowered" {
 }
 
 test "a starting rank above the announced one is shown as held, and a withdrawal leaves it" {
-  var desk = desk_with_eight_wins()
-  _ = desk.save("a")
+  var desk = Desk.after_lesson(book_with_eight_wins())
+  _ = desk.save("2{end}a")
   expect desk.press(starting_rank_keys("15k")).contains("Mina: 19k → 15k")
   expect desk.press("y").contains("Saved")
   screen = desk.press("w")
   expect screen.contains("Withdraw Mina's promotion to 19k") and not screen.contains("→")
 }
 
-fn desk_with_one_win() -> Desk {
-  Desk { ..Desk(mina_and_bo([13])), now: lesson_time("18:00") }
-}
-
 test "a slip that's entered twice is told so, whatever is wrong further down" {
-  var desk = desk_with_one_win()
+  var desk = Desk.after_lesson(mina_and_bo([13]))
   rest = each("\r\rw\rb", "1\r\rw\rb", "0\r6.5\rw", "0\r6.5\rw\rb")
   expect desk.press("n\r1300\rMina\rBo\r{rest}{submit}")
     .contains("A player already has a slip for that minute: 2027-01-04 13:00 Mina (B) v Bo (W).")
@@ -804,14 +715,14 @@ test "a slip that's entered twice is told so, whatever is wrong further down" {
 }
 
 test "once a clashing slip's time is changed, its head start is filled in" {
-  var desk = desk_with_one_win()
+  var desk = Desk.after_lesson(mina_and_bo([13]))
   _ = desk.press("n\r1300\rMina\rBo\r\r\rw\rb\r")
   expect head_start_on(desk.press("{erase}1400")) == "0, 6.5, even"
   expect desk.press(submit).contains("Add: 2027-01-04 14:00 Mina (B) v Bo (W), no stones, komi 6.5")
 }
 
 test "a slip that's corrected doesn't clash with itself" {
-  var desk = desk_with_one_win()
+  var desk = Desk.after_lesson(mina_and_bo([13]))
   expect desk.press("\r{submit}").contains("Now: 2027-01-04 13:00 Mina (B) v Bo (W)")
 }
 
@@ -856,8 +767,8 @@ test "with a valid time and players, a form reports a clash just when there is o
 }
 
 test "a preview names what makes up for an announced rank's lost win" {
-  var desk = desk_with_eight_wins()
-  _ = desk.save("a")
+  var desk = Desk.after_lesson(book_with_eight_wins())
+  _ = desk.save("2{end}a")
   expect desk.press("1d").contains("is 1 qualifying win short")
   _ = desk.press("y")
   (keys, support) = each(
