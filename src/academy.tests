@@ -1,9 +1,6 @@
-import ./ladder { Rules }
-import ./pupil { Profile }
-import ./rank { parse_rank }
 import ./samples {
-  book_with_announcement, book_with_lesson, book_with_streak, class_of_three, game_at, handicap_at,
-  jun, mina, regrade_at,
+  bo, book_with_announcement, book_with_lesson, book_with_streak, class_of, class_of_three, game_at,
+  hana, handicap_at, jun, mina, regrade_at,
 }
 
 test "a promotion is due, then settled, and unsupported if a win is taken away" {
@@ -13,7 +10,7 @@ test "a promotion is due, then settled, and unsupported if a win is taken away" 
 }
 
 test "a win at the pair's handicap qualifies, though the winner has just been promoted" {
-  academy = Academy(book_with_lesson(Rules { wins_to_promote: 2 }))
+  academy = Academy(book_with_lesson(2))
   expect academy.standings.progress[mina].promotions.map(it => "{it.earned}")
     == ["2027-01-04 14:00"]
   expect academy.ruling_text(2) == "Ladder: even. Counts for streak and promotion."
@@ -40,41 +37,25 @@ test "a win beyond the pair's handicap qualifies if it's within their ranks" {
   expect academy.progress_text(mina) == "4 of 8 toward 19k"
 }
 
-const hana = 0
-const bo = 1
-
-fn hana_and_bo(bo_rank: Str, rules: Rules = Rules {}) -> Book {
-  var book = Book.new().after(:set_rules(rules))
-  for (name, rank) in [("Hana", "1d"), ("Bo", bo_rank)] {
-    starting_rank = parse_rank(rank) else panic("that's a rank")
-    book = book.after(:enroll(Profile { name, starting_rank }))
-  }
-
-  book
-}
-
 test "ten ranks apart, both pupils' wins count for the streak, but only the weaker's qualify" {
-  book = hana_and_bo("10k")
-    .after(:record(game_at("13:00", bo, hana, :white, 9)))
-    .after(:record(game_at("14:00", bo, hana, :black, 9)))
-
-  academy = Academy(book)
+  games = [game_at("13:00", bo, mina, :white, 9), game_at("14:00", bo, mina, :black, 9)]
+  academy = Academy(class_of([("Mina", "1d"), ("Bo", "10k")], games))
   expect academy.ruling_text(0) == "Ladder: Bo takes 9 stones. Counts for streak, not promotion."
   expect academy.ruling_text(1) == "Ladder: Bo takes 9 stones. Counts for streak and promotion."
-  expect academy.progress_text(hana) == "0 of 8 toward 2d"
+  expect academy.progress_text(mina) == "0 of 8 toward 2d"
   expect academy.progress_text(bo) == "1 of 8 toward 9k"
 }
 
 test "a promotion can put an opponent ten ranks below, whether or not it's announced" {
-  first = game_at("13:00", bo, hana, :white, 9)
-  var book = hana_and_bo("9k", Rules { wins_to_promote: 1 }).after(:record(first))
-  expect Academy(book).rank_status(hana) == :promotion_due(31)
-  if each(false, true) { book = book.after(:announce(hana, first.played.date())) }
+  first = game_at("13:00", bo, mina, :white, 9)
+  var book = class_of([("Mina", "1d"), ("Bo", "9k")], [first], 1)
+  expect Academy(book).rank_status(mina) == :promotion_due(31)
+  if each(false, true) { book = book.after(:announce(mina, first.played.date())) }
 
-  academy = Academy(book.after(:record(game_at("14:00", bo, hana, :white, 9))))
+  academy = Academy(book.after(:record(game_at("14:00", bo, mina, :white, 9))))
   expect academy.ruling_text(1) == "Ladder: Bo takes 9 stones. Counts for streak, not promotion."
-  expect academy.progress_text(hana) == "0 of 1 toward 3d"
-  expect academy.streak_text(hana, bo) == "Hana 2 of 3"
+  expect academy.progress_text(mina) == "0 of 1 toward 3d"
+  expect academy.streak_text(mina, bo) == "Mina 2 of 3"
 }
 
 test "a game in a regrade's minute is judged after it, and a late slip doesn't undo it" {
@@ -101,7 +82,7 @@ test "a promotion doesn't move a set handicap, and streaks and wins work from it
   expect Academy(book).streak_text(mina, jun) == "no streak"
 
   for clock in ["13:10", "13:20"] {
-    book = book.after(:record(game_at(clock, mina, samples.bo, :black)))
+    book = book.after(:record(game_at(clock, mina, hana, :black)))
   }
 
   expect Academy(book).rank_status(mina) == :promotion_due(11)

@@ -3,7 +3,7 @@ import ./edits { Edit, saves }
 import ./pupil { Profile }
 import ./rank { rank_text }
 import ./samples {
-  bo, book_with_announcement, class_of_three, game_at, handicap_at, jun, mina, minho, regrade_at,
+  book_with_announcement, class_of_three, game_at, hana, handicap_at, jun, mina, minho, regrade_at,
 }
 
 test "the list has announced ranks and every pair, without pupils who have left" {
@@ -60,9 +60,9 @@ test "three decisions in one minute give one list, in whatever order they're ent
   decisions = [
     handicap_at("15:00", jun, mina, 2),
     regrade_at("15:00", mina, "15k"),
-    regrade_at("15:00", bo, "18k"),
+    regrade_at("15:00", hana, "18k"),
   ]
-  var book = class_of_three(["13:00"]).after(:record(game_at("14:00", mina, bo, :black)))
+  var book = class_of_three(["13:00"]).after(:record(game_at("14:00", mina, hana, :black)))
   (first, stride) = (each(0..3), each(1, 2))
   for turn in 0..3 {
     book = book.after(:decide(decisions[(first + turn * stride) % 3]))
@@ -70,6 +70,6 @@ test "three decisions in one minute give one list, in whatever order they're ent
 
   academy = Academy(book)
   expect row(academy, mina, jun) == ["Jun", "Jun takes 2 stones", "komi 0.5", "no streak"]
-  expect row(academy, mina, bo) == ["Bo", "Bo takes 3 stones", "komi 0.5", "no streak"]
-  expect row(academy, jun, bo) == ["Bo", "Jun takes 2 stones", "komi 0.5", "no games yet"]
+  expect row(academy, mina, hana) == ["Hana", "Hana takes 3 stones", "komi 0.5", "no streak"]
+  expect row(academy, jun, hana) == ["Hana", "Jun takes 2 stones", "komi 0.5", "no games yet"]
 }

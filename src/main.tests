@@ -1,5 +1,4 @@
 // These tests run the real main on a simulated machine.
-import io
 import json
 import tasks
 import extra/tui
@@ -7,11 +6,10 @@ import server/scenarios {
   HostProcess, becomes_true, main_host, read_file, remove_file, run_command, set_disk_fault,
   start_command, write_file,
 }
-import ./academy { Academy }
 import ./book { Book }
 import ./handicap_list
 import ./pupil { Profile }
-import ./samples { book_with_streak, lesson_time, mina, mina_and_bo, win_over_bo }
+import ./samples { bo, book_with_streak, game_at, lesson_time, mina, mina_and_bo }
 
 fn screen(program: HostProcess) -> Text {
   var pane = tui.Pane.new(80, 24, 0)
@@ -198,12 +196,12 @@ fn start_with(book: Book) -> HostProcess {
   start()
 }
 
-fn preview_win(program: HostProcess, hour: Int) {
-  press(program, "n\x152027-01-04\r{hour}00\rMina\rBo\r0\r6.5\rw\rb\r", "y save")
+fn preview_win(program: HostProcess, clock: Str) {
+  press(program, "n\x152027-01-04\r{clock}\rMina\rBo\r0\r6.5\rw\rb\r", "y save")
 }
 
-fn save_win(program: HostProcess, hour: Int) {
-  preview_win(program, hour)
+fn save_win(program: HostProcess, clock: Str) {
+  preview_win(program, clock)
   press(program, "y", "Saved")
 }
 
@@ -217,26 +215,28 @@ fn expect_refusal(program: HostProcess) {
 
 test "a backup that's put back while the program is open isn't overwritten" with scenarios {
   is_during_preview = each(false, true)
-  backup = mina_and_bo([13, 14, 15], 3).after(:announce(mina, lesson_time("15:30").date()))
+  backup =
+    mina_and_bo(["13:00", "14:00", "15:00"], 3).after(:announce(mina, lesson_time("15:30").date()))
   scenarios.run(main, autostart: false, () => {
-    first = start_with(mina_and_bo([13], 3))
-    if is_during_preview { preview_win(first, 16) }
+    first = start_with(mina_and_bo(["13:00"], 3))
+    if is_during_preview { preview_win(first, "16:00") }
     write_file(book_path, json.encode(backup))
-    if not is_during_preview { preview_win(first, 16) }
+    if not is_during_preview { preview_win(first, "16:00") }
     expect_refusal(first)
     expect_refusal(first)
     first.type_text("\x03")
     expect first.wait_for_exit(5s) == 130
 
-    save_win(start(), 16)
-    expect read_file(book_path) == json.encode(backup.after(:record(win_over_bo(16))))
+    save_win(start(), "16:00")
+    expect read_file(book_path)
+      == json.encode(backup.after(:record(game_at("16:00", mina, bo, :black))))
   })
 }
 
 test "a book that's moved into a newly opened folder isn't overwritten" with scenarios {
   scenarios.run(main, autostart: false, () => {
     program = start()
-    write_file(book_path, json.encode(mina_and_bo([13])))
+    write_file(book_path, json.encode(mina_and_bo(["13:00"])))
     press(program, "nJun\r20k\r\r", "y save")
     expect_refusal(program)
   })
@@ -251,25 +251,25 @@ fn swap_folder_for_a_copy() {
 
 test "a window whose folder was swapped doesn't save over another window's slip" with scenarios {
   scenarios.run(main, autostart: false, () => {
-    first = start_with(mina_and_bo([13]))
+    first = start_with(mina_and_bo(["13:00"]))
     swap_folder_for_a_copy()
-    save_win(start(), 16)
-    preview_win(first, 17)
+    save_win(start(), "16:00")
+    preview_win(first, "17:00")
     expect_refusal(first)
-    expect read_file(book_path) == json.encode(mina_and_bo([13, 16]))
+    expect read_file(book_path) == json.encode(mina_and_bo(["13:00", "16:00"]))
   })
 }
 
 test "an identical copy, the window's own save and a missing book aren't changes" with scenarios {
   scenarios.run(main, autostart: false, () => {
-    program = start_with(mina_and_bo([13]))
+    program = start_with(mina_and_bo(["13:00"]))
     remove_file(book_path)
-    write_file(book_path, json.encode(mina_and_bo([13])))
-    save_win(program, 14)
-    save_win(program, 15)
+    write_file(book_path, json.encode(mina_and_bo(["13:00"])))
+    save_win(program, "14:00")
+    save_win(program, "15:00")
     remove_file(book_path)
-    save_win(program, 16)
-    expect read_file(book_path) == json.encode(mina_and_bo([13, 14, 15, 16]))
+    save_win(program, "16:00")
+    expect read_file(book_path) == json.encode(mina_and_bo(["13:00", "14:00", "15:00", "16:00"]))
   })
 }
 
@@ -287,7 +287,7 @@ test "a save is refused just when the folder has a book that its window doesn't 
   events: List<FolderEvent>,
 ) with scenarios {
   scenarios.run(main, autostart: false, () => {
-    opened = mina_and_bo([13])
+    opened = mina_and_bo(["13:00"])
     first = start_with(opened)
     swap_folder_for_a_copy()
     windows = [first, start()]
@@ -341,56 +341,56 @@ test "a book that's replaced or removed while the new one is being synced is not
     with scenarios {
   is_removed = each(false, true)
   scenarios.run(main, autostart: false, () => {
-    program = start_with(mina_and_bo([13]))
-    preview_win(program, 16)
+    program = start_with(mina_and_bo(["13:00"]))
+    preview_win(program, "16:00")
     set_disk_fault(:slow(200ms))
     program.type_text("y")
     _ = tasks.sleep(100ms)
     if is_removed {
       remove_file(book_path)
     } else {
-      write_file(book_path, json.encode(mina_and_bo([14])))
+      write_file(book_path, json.encode(mina_and_bo(["14:00"])))
     }
 
     _ = tasks.sleep(2s)
     expect read_file(book_path)
-      == json.encode(mina_and_bo(if is_removed { [13, 16] } else { [14] }))
+      == json.encode(mina_and_bo(if is_removed { ["13:00", "16:00"] } else { ["14:00"] }))
     expect screen(program).contains(if is_removed { "Saved" } else { book_changed })
   })
 }
 
 test "of two windows that save at once, one is refused" with scenarios {
   scenarios.run(main, autostart: false, () => {
-    first = start_with(mina_and_bo([13]))
+    first = start_with(mina_and_bo(["13:00"]))
     swap_folder_for_a_copy()
     second = start()
-    preview_win(first, 16)
-    preview_win(second, 17)
+    preview_win(first, "16:00")
+    preview_win(second, "17:00")
     set_disk_fault(:slow(200ms))
     first.type_text("y")
     second.type_text("y")
     _ = tasks.sleep(3s)
-    (saver, hour, other) = if screen(first).contains("Saved") {
-      (first, 16, second)
+    (saver, clock, other) = if screen(first).contains("Saved") {
+      (first, "16:00", second)
     } else {
-      (second, 17, first)
+      (second, "17:00", first)
     }
 
     expect screen(saver).contains("Saved") and screen(other).contains(book_changed)
-    expect read_file(book_path) == json.encode(mina_and_bo([13, hour]))
+    expect read_file(book_path) == json.encode(mina_and_bo(["13:00", clock]))
   })
 }
 
 test "a y that's pressed during a slow save doesn't confirm the next preview" with scenarios {
   scenarios.run(main, autostart: false, () => {
-    program = start_with(mina_and_bo([13, 14, 15]))
+    program = start_with(mina_and_bo(["13:00", "14:00", "15:00"]))
     press(program, "d", "y save")
     set_disk_fault(:slow(200ms))
     program.type_text("yd")
     _ = tasks.sleep(300ms)
     program.type_text("y")
     _ = tasks.sleep(5s)
-    expect read_file(book_path) == json.encode(mina_and_bo([13, 14]))
+    expect read_file(book_path) == json.encode(mina_and_bo(["13:00", "14:00"]))
     expect screen(program).contains("Remove: 2027-01-04 14:00")
   })
 }
@@ -428,7 +428,7 @@ test "whatever holds it up, a y counts only if its preview had been on screen fo
   turns: List<Turn>,
 ) with scenarios {
   scenarios.run(main, autostart: false, () => {
-    book = mina_and_bo(List.filled_by(10, it => 10 + it))
+    book = mina_and_bo(List.filled_by(10, it => "{10 + it}:00"))
     var teacher = Teacher { program: start_with(book) }, confirmed = Set<Text>()
     if sync is some(ticks) { set_disk_fault(:slow(tick * ticks), optional: true) }
     teacher.program.type_text("d")
@@ -464,17 +464,17 @@ test "whatever holds it up, a y counts only if its preview had been on screen fo
 
 test "a y that's held down saves once the preview has been seen" with scenarios {
   scenarios.run(main, autostart: false, () => {
-    program = start_with(mina_and_bo([13, 14]))
+    program = start_with(mina_and_bo(["13:00", "14:00"]))
     program.type_text("d")
     for repeats in 1..=13 {
       _ = tasks.sleep(30ms)
       if repeats == 10 {
-        expect read_file(book_path) == json.encode(mina_and_bo([13, 14]))
+        expect read_file(book_path) == json.encode(mina_and_bo(["13:00", "14:00"]))
       }
 
       program.type_text("y")
     }
 
-    expect read_file(book_path) == json.encode(mina_and_bo([13]))
+    expect read_file(book_path) == json.encode(mina_and_bo(["13:00"]))
   })
 }

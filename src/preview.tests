@@ -256,7 +256,7 @@ test "a regrade shows the rank that's held, and all that follows from it" {
       streak: Mina 2 of 3 → no streak
 
     Pairs that haven't played yet
-    Mina and Bo: even → Bo takes 5 stones
+    Mina and Hana: even → Hana takes 5 stones
     """
 }
 

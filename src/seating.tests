@@ -1,7 +1,7 @@
 import ./edits { Day, Edit, Few, saves }
 import ./samples {
-  bo, book_with_announcement, class_of_three, december, decisions_of, handicap_at, history_of, jun,
-  lesson_time, mina, regrade_at,
+  book_with_announcement, class_of_three, december, decisions_of, hana, handicap_at, history_of,
+  jun, lesson_time, mina, regrade_at,
 }
 import ./standings { Standings }
 
@@ -27,12 +27,12 @@ test "a decision counts from its own minute" {
 
 test "a pair that hasn't played is due what their earned ranks then called for" {
   book = class_of_three(["13:00", "14:00"], 2)
-  expect seated("13:30", bo, mina).due(book) == 0 and seated("14:30", bo, mina).due(book) == 1
+  expect seated("13:30", hana, mina).due(book) == 0 and seated("14:30", hana, mina).due(book) == 1
 }
 
 test "nothing is due in a minute when a player has another game" {
   book = class_of_three(["13:00", "14:00"])
-  expect seated("13:00", bo, each(mina, jun), each(none, some(1))).due(book) is none
+  expect seated("13:00", hana, each(mina, jun), each(none, some(1))).due(book) is none
 }
 
 test "a slip that's being corrected neither clashes with itself nor counts toward what's due" {

@@ -13,8 +13,8 @@ import ./ladder { Rules }
 import ./pupil { Profile }
 import ./pupil_form { PupilForm }
 import ./samples {
-  bo, book_with, book_with_lesson, book_with_streak, class_of_three, december, game, game_at,
-  handicap_at, jun, lesson_time, mina, mina_and_bo, regrade_at, seoyeon,
+  book_with, book_with_lesson, book_with_streak, class_of_three, december, game, game_at, hana,
+  handicap_at, jun, lesson_time, mina, mina_and_bo, regrade_at, seoyeon, wins_over,
 }
 import ./score { Ending, HeadStart }
 import ./slip { Slip }
@@ -379,7 +379,7 @@ test "a regrade is previewed, and then is on the list without an announcement" {
     and Fs.files.is_empty()
   expect desk.press("y").contains("2027-01-04 15:00 Mina is regraded to 15k")
   expect printed_list().contains(
-    "Mina, 15k v Bo Bo takes 5 stones komi 0.5 no games yet"
+    "Mina, 15k v Hana Hana takes 5 stones komi 0.5 no games yet"
       + " v Jun Jun takes 5 stones komi 0.5 no streak"
   )
 
@@ -408,7 +408,7 @@ test "correcting or deleting a regrade judges later games again, and leaves thei
   expect desk.press("y").contains("no decisions yet")
   expect Academy(saved_book()).progress_text(mina) == "2 of 8 toward 19k"
   expect printed_list()
-    .ends_with("Mina, 20k v Bo even komi 6.5 no games yet v Jun even komi 6.5 no streak")
+    .ends_with("Mina, 20k v Hana even komi 6.5 no games yet v Jun even komi 6.5 no streak")
   expect saved_book().history.slips.last() == last
 }
 
@@ -440,10 +440,10 @@ test "an announced rank above a regrade is listed until the teacher withdraws it
 
 test "a decision that can't be made is refused with its reason, and nothing is saved" {
   book = class_of_three(["13:00"])
-    .after(:record(game_at("14:00", mina, bo, :black)))
+    .after(:record(game_at("14:00", mina, hana, :black)))
     .after(:decide(handicap_at("15:00", jun, mina, 2)))
     .after(:decide(regrade_at("15:00", mina, "15k")))
-    .after(:decide(regrade_at("15:00", bo, "18k")))
+    .after(:decide(regrade_at("15:00", hana, "18k")))
 
   (keys, reason) = each(
     (regrade_keys("1500", "m", "14k"), "already has a decision: Mina is regraded to 15k."),
@@ -462,7 +462,7 @@ test "a decision that can't be made is refused with its reason, and nothing is s
 }
 
 test "the latest decision is first, and the selected one is shown, corrected or deleted" {
-  (early, late) = (handicap_at("13:00", jun, mina, 2), regrade_at("17:00", bo, "18k"))
+  (early, late) = (handicap_at("13:00", jun, mina, 2), regrade_at("17:00", hana, "18k"))
   var desk = Desk.after_lesson(class_of_three([]).after(:decide(late)).after(:decide(early)))
   screen = desk.save("5r\r{erase}1500\rm\r15k\r겨울 캠프\r")
   expect screen.words().filter(word => word.ends_with(":00")) == ["17:00", "15:00", "13:00"]
@@ -499,22 +499,22 @@ test "the Pupils page shows the selected pupil's latest regrade" {
   book = class_of_three([])
     .after(:decide(regrade_at("16:00", mina, "17k")))
     .after(:decide(regrade_at("15:00", mina, "15k")))
-    .after(:decide(handicap_at("17:00", bo, mina, 2)))
+    .after(:decide(handicap_at("17:00", hana, mina, 2)))
 
   var desk = Desk(book)
   expect not desk.press("2").contains("Regraded")
   expect desk.press(end).contains("Regraded   17k on 2027-01-04 16:00")
 }
 
-// Mina and Bo start at 20k, and Jun at 23k.
+// Mina and Hana start at 20k, and Jun at 23k.
 fn uneven_class(changes: [Change] = []) -> Book {
   var book = class_of_three([]).after(:amend(jun, Profile { name: "Jun", starting_rank: 7 }))
   for change in changes { book = book.after(change) }
   book
 }
 
-fn three_wins_over_bo() -> List<Change> {
-  ["13:00", "14:00", "15:00"].map(clock => Change.record(game_at(clock, mina, bo, :black)))
+fn three_wins_over_hana() -> List<Change> {
+  wins_over(hana, ["13:00", "14:00", "15:00"]).map(slip => Change.record(slip))
 }
 
 fn rest_of_row(screen: Str, start: Str) -> Str? {
@@ -534,10 +534,10 @@ fn head_start_on(screen: Str) -> Text {
 
 test "an even game's head start is filled in, and Enter accepts it" {
   var desk = Desk.after_lesson(uneven_class())
-  screen = desk.press("n\r1300\rMina\rBo\r")
+  screen = desk.press("n\r1300\rMina\rHana\r")
   expect head_start_on(screen) == "0, 6.5, even" and screen.contains("Enter accepts")
   expect not desk.save("\r\rw\rb\r").contains("*")
-  expect saved_book().history.slips == [game_at("13:00", mina, bo, :black)]
+  expect saved_book().history.slips == [game_at("13:00", mina, hana, :black)]
 }
 
 test "the running score, the winner and the margin use a filled-in komi" {
@@ -550,10 +550,10 @@ test "the running score, the winner and the margin use a filled-in komi" {
 }
 
 test "a filled-in head start follows the date, the time and the players, even after Enter" {
-  var desk = Desk.after_lesson(uneven_class(three_wins_over_bo()))
-  expect head_start_on(desk.press("n\r1600\rBo\rMina\r\r\r")) == "0, 0.5, Bo takes Black"
+  var desk = Desk.after_lesson(uneven_class(three_wins_over_hana()))
+  expect head_start_on(desk.press("n\r1600\rHana\rMina\r\r\r")) == "0, 0.5, Hana takes Black"
   expect head_start_on(desk.press("{up.repeat(6)}{erase}2027-01-03")) == "0, 6.5, even"
-  expect head_start_on(desk.press("{backspace}4")) == "0, 0.5, Bo takes Black"
+  expect head_start_on(desk.press("{backspace}4")) == "0, 0.5, Hana takes Black"
   expect head_start_on(desk.press("\r{erase}1430")) == "0, 6.5, even"
   expect head_start_on(desk.press("\r{erase}Jun")) == "3, 0.5, Jun takes 3 stones"
 }
@@ -592,7 +592,7 @@ test "a typed value stays when the players change, until it's erased" {
   var desk = Desk.after_lesson(uneven_class())
   expect head_start_on(desk.press("n\r1300\rJun\rMina\r\r0.5")) == "3, 0.5, Jun takes 3 stones"
   expect head_start_on(desk.press("{up.repeat(3)}{erase}")) == "____, 0.5, nothing due"
-  expect head_start_on(desk.press("Bo")) == "0, 0.5, even"
+  expect head_start_on(desk.press("Hana")) == "0, 0.5, even"
   expect head_start_on(desk.press("\r\r\r{erase}")) == "0, 6.5, even"
 }
 
@@ -616,24 +616,24 @@ test "nothing is due while the time or a player is wrong, and filling in saves n
 }
 
 test "nothing is due in a minute when a player has another game, and the form says why" {
-  var desk = Desk.after_lesson(uneven_class(three_wins_over_bo()))
+  var desk = Desk.after_lesson(uneven_class(three_wins_over_hana()))
   screen = desk.press("n\r1400\rJun\rMina")
   expect head_start_on(screen) == "____, ____, nothing due"
   expect screen.contains("a player already has a game then")
 }
 
 test "a correction keeps its recorded head start, and says what was due without that slip" {
-  var desk = Desk.after_lesson(uneven_class(three_wins_over_bo()))
+  var desk = Desk.after_lesson(uneven_class(three_wins_over_hana()))
   expect head_start_on(desk.press("\r\r{erase}1600")) == "0, 6.5, even"
   expect head_start_on(desk.press("\r{erase}Jun")) == "0, 6.5, Jun takes 3 stones"
   _ = desk.save(submit)
-  expect saved_book().history.slips.last() == game_at("16:00", jun, bo, :black)
+  expect saved_book().history.slips.last() == game_at("16:00", jun, hana, :black)
 }
 
 test "what's due is worked out again once the book has changed" {
-  var desk = Desk.after_lesson(uneven_class(three_wins_over_bo()))
-  keys = "n\r1600\rBo\rMina"
-  expect head_start_on(desk.press(keys)) == "0, 0.5, Bo takes Black"
+  var desk = Desk.after_lesson(uneven_class(three_wins_over_hana()))
+  keys = "n\r1600\rHana\rMina"
+  expect head_start_on(desk.press(keys)) == "0, 0.5, Hana takes Black"
   _ = desk.save("{escape}d")
   expect head_start_on(desk.press(keys)) == "0, 6.5, even"
 }
@@ -683,7 +683,9 @@ test "whatever the history, the preview agrees with what the form said and fille
 }
 
 // Mina has won the eight games that earn her 19k.
-fn book_with_eight_wins() -> Book { mina_and_bo([9, 10, 11, 12, 13, 14, 15, 16]) }
+fn book_with_eight_wins() -> Book {
+  mina_and_bo(["09:00", "10:00", "11:00", "12:00", "13:00", "14:00", "15:00", "16:00"])
+}
 
 fn starting_rank_keys(rank: Str) -> Text { "\r\r{erase}{rank}{submit}" }
 
@@ -707,7 +709,7 @@ test "a starting rank above the announced one is shown as held, and a withdrawal
 }
 
 test "a slip that's entered twice is told so, whatever is wrong further down" {
-  var desk = Desk.after_lesson(mina_and_bo([13]))
+  var desk = Desk.after_lesson(mina_and_bo(["13:00"]))
   rest = each("\r\rw\rb", "1\r\rw\rb", "0\r6.5\rw", "0\r6.5\rw\rb")
   expect desk.press("n\r1300\rMina\rBo\r{rest}{submit}")
     .contains("A player already has a slip for that minute: 2027-01-04 13:00 Mina (B) v Bo (W).")
@@ -715,14 +717,14 @@ test "a slip that's entered twice is told so, whatever is wrong further down" {
 }
 
 test "once a clashing slip's time is changed, its head start is filled in" {
-  var desk = Desk.after_lesson(mina_and_bo([13]))
+  var desk = Desk.after_lesson(mina_and_bo(["13:00"]))
   _ = desk.press("n\r1300\rMina\rBo\r\r\rw\rb\r")
   expect head_start_on(desk.press("{erase}1400")) == "0, 6.5, even"
   expect desk.press(submit).contains("Add: 2027-01-04 14:00 Mina (B) v Bo (W), no stones, komi 6.5")
 }
 
 test "a slip that's corrected doesn't clash with itself" {
-  var desk = Desk.after_lesson(mina_and_bo([13]))
+  var desk = Desk.after_lesson(mina_and_bo(["13:00"]))
   expect desk.press("\r{submit}").contains("Now: 2027-01-04 13:00 Mina (B) v Bo (W)")
 }
 
