@@ -7,29 +7,45 @@ import ./samples { book_with_announcement, december, game }
 import ./score { Color }
 import ./slip { Slip }
 
+pub const class_size = 4
+
+pub type Classmate = Int where 0 <= it < class_size
+pub type SeatsAway = Int where 1 <= it < class_size
 pub type Few = Int where 0 <= it <= 3
 pub type FewWins = Int where 1 <= it <= 3
 pub type Day = Int where 1 <= it <= 12
 
-pub data Game { day: Day, black: Few, seats_away: Int where 1 <= it <= 3, winner: Color, step: Few }
+pub data Game { day: Day, black: Classmate, seats_away: SeatsAway, winner: Color, step: Few }
 
-pub type Decided = regrade(Day, pupil: Few, ranks_up: Few) | handicap(Game)
+pub type Decided = regrade(Day, pupil: Classmate, ranks_up: Few) | handicap(Game)
 
 pub type Edit =
   | record(Game)
   | correct(u8, Game)
   | remove(u8)
-  | announce(Few)
-  | withdraw(Few)
+  | announce(Classmate)
+  | withdraw(Classmate)
   | enroll(Name)
-  | amend(pupil: Few, ranks_up: Few, is_attending: Bool)
+  | amend(pupil: Classmate, ranks_up: Few, is_attending: Bool)
   | set_rules(FewWins, FewWins)
   | decide(Decided)
   | correct_decision(u8, Decided)
   | remove_decision(u8)
 
-fn Game.slip(self) -> Slip {
-  game(@day, @black, (@black + @seats_away) % 4, @winner, @step)
+// Counts round the class, so that nobody is their own opponent.
+pub fn opponent_of(pupil: Classmate, seats_away: SeatsAway) -> Classmate {
+  (pupil + seats_away) % class_size
+}
+
+pub fn Game.white(self) -> Classmate { opponent_of(@black, @seats_away) }
+
+fn Game.slip(self) -> Slip { game(@day, @black, @white(), @winner, @step) }
+
+// Turns a generated number into a slip's position. It's none if there's no number, or no slip.
+pub fn chosen_slip(book: Book, choice: u8?) -> Size? {
+  number = try choice
+  count = book.history.slips.size
+  if count == 0 { none } else { Size(number % count) }
 }
 
 fn Decided.decision(self) -> Decision {
@@ -39,7 +55,7 @@ fn Decided.decision(self) -> Decision {
       terms: :regrade(Regrade { pupil, rank: 9 + ranks_up }),
     }
     :handicap(like) => {
-      set = SetHandicap { taker: like.black, giver: like.slip().white, step: like.step }
+      set = SetHandicap { taker: like.black, giver: like.white(), step: like.step }
       Decision { from: december(like.day), terms: :handicap(set) }
     }
   }
@@ -47,13 +63,11 @@ fn Decided.decision(self) -> Decision {
 
 // Returns none if the edit needs a slip or a decision, and the book has none.
 pub fn Edit.change(self, book: Book) -> Change? {
-  slip_count = book.history.slips.size
   decision_count = book.decisions.entries.size
   match self {
-    :correct(_, _) | :remove(_) if slip_count == 0 => none
     :record(played) => :record(played.slip())
-    :correct(index, played) => :correct(index % slip_count, played.slip())
-    :remove(index) => :remove(index % slip_count)
+    :correct(index, played) => :correct(try chosen_slip(book, index), played.slip())
+    :remove(index) => :remove(try chosen_slip(book, index))
     :announce(pupil) => :announce(pupil, december(13).date())
     :withdraw(pupil) => :withdraw(pupil)
     :enroll(name) => :enroll(Profile { name, starting_rank: 10 })
@@ -72,6 +86,10 @@ pub fn Edit.change(self, book: Book) -> Change? {
 pub data Saved { before: Book, change: Change, after: Book }
 
 pub fn saves(edits: [Edit]) -> List<Saved> { saves_from(book_with_announcement(), edits) }
+
+pub fn book_after(edits: [Edit]) -> Book {
+  saves(edits).last()?.after else book_with_announcement()
+}
 
 // Makes each edit in turn, and leaves out those that the book refuses.
 pub fn saves_from(take first: Book, edits: [Edit]) -> List<Saved> {

@@ -1,5 +1,5 @@
 import ./desk { flattened }
-import ./edits { Edit, saves }
+import ./edits { Edit, class_size, saves }
 import ./pupil { Profile }
 import ./rank { rank_text }
 import ./samples {
@@ -32,7 +32,7 @@ test "each section has the handicap of every other pupil who attends" (edits: Li
   for saved in saves(edits) {
     (book, standings) = (saved.after, saved.after.standings())
     sections = render(Academy(book)).split_text("\n\n").map(section => "{section}")
-    for pupil in 0..4 {
+    for pupil in 0..class_size {
       heading = "{book.name(pupil)}, {rank_text(book.held_rank(pupil))}\n"
       found = sections.first_where(section => section.starts_with(heading))
       expect (found is not none) == book.pupils[pupil].profile.is_attending
@@ -40,7 +40,7 @@ test "each section has the handicap of every other pupil who attends" (edits: Li
       own = found else continue
       rows = own.lines()[1..].map(line => flattened(line))
       expect rows.size == book.pupils.count(other => other.profile.is_attending) - 1
-      for opponent in 0..4 {
+      for opponent in 0..class_size {
         if opponent == pupil or not book.pupils[opponent].profile.is_attending { continue }
         step = standings.pairing(pupil, opponent).step
         weaker = book.name(if step < 0 { opponent } else { pupil })

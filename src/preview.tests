@@ -1,5 +1,5 @@
 import ./book { Book }
-import ./edits { Edit, Game, Saved, saves, saves_from }
+import ./edits { Edit, Game, Saved, class_size, saves, saves_from }
 import ./rank { parse_rank }
 import ./samples {
   book_with, book_with_announcement, book_with_streak, class_of_three, december, game, game_at,
@@ -129,7 +129,7 @@ fn check_handicap_lines(edits: [Edit]) {
       (had_met, have_met) =
         (before.have_played(pupil, opponent), after.have_played(pupil, opponent))
       both_attend = [pupil, opponent].all(id => saved.after.pupils[id].profile.is_attending)
-      newcomers = saved.after.pupils[4..]
+      newcomers = saved.after.pupils[class_size..]
       found = lines.find_where(line => {
         line.starts_with("{one} and {other}: ")
           and not newcomers.any(added => line.starts_with("{one} and {added.profile.name}: "))
@@ -191,7 +191,7 @@ test "a rank's second date isn't taken for a change to its first" {
 
 fn check_promotion_lines(edits: [Edit]) {
   for saved in saves(edits) + saves_from(book_with_rank_earned_twice(), edits) {
-    for pupil in 0..4 {
+    for pupil in 0..class_size {
       name = saved.after.name(pupil)
       shown = promotion_lines(saved.before, saved.change, name)
       check_each_is_named_once(saved, pupil, shown)
@@ -418,7 +418,7 @@ test "a preview says what really supports an announced rank, just when it stops 
 
 fn check_support_lines(saved: Saved) {
   lines = previewed(saved.before, saved.change).lines()
-  for pupil in 0..4 {
+  for pupil in 0..class_size {
     held = saved.before.held_rank(pupil)
     is_made_up = saved.after.held_rank(pupil) == held
       and saved.before.standings().progress[pupil].rank < held

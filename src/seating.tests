@@ -1,7 +1,7 @@
-import ./edits { Day, Edit, Few, saves }
+import ./edits { Classmate, Day, Edit, book_after, chosen_slip, class_size }
 import ./samples {
-  book_with_announcement, class_of_three, december, decisions_of, hana, handicap_at, history_of,
-  jun, lesson_time, mina, regrade_at,
+  class_of_three, december, decisions_of, hana, handicap_at, history_of, jun, lesson_time, mina,
+  regrade_at,
 }
 import ./standings { Standings }
 
@@ -59,13 +59,12 @@ fn model_due(seating: Seating, book: Book) -> Step? {
 test "what's due is the pair's handicap as it stood at that minute" (
   edits: List<Edit>,
   day: Day,
-  black: Few,
+  black: Classmate,
   corrected: u8?,
 ) {
-  book = saves(edits).last()?.after else book_with_announcement()
-  count = book.history.slips.size
-  correcting = if corrected is some(at) and count > 0 { Size.of(at % count) } else { none }
-  for white in 0..4 {
+  book = book_after(edits)
+  correcting = chosen_slip(book, corrected)
+  for white in 0..class_size {
     if white == black { continue }
     seating = Seating { played: december(day), black, white, correcting }
     expect seating.due(book) == model_due(seating, book)

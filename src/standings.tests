@@ -1,4 +1,5 @@
 import ./decision { Decision, SetHandicap, TakenStep }
+import ./edits { Classmate, Few, FewWins, SeatsAway, class_size, opponent_of }
 import ./ladder { Promotion }
 import ./samples { december, decisions_of, game, history_of, jun, mina, seoyeon }
 import ./score { Color, Count, HeadStart, Tally }
@@ -84,16 +85,10 @@ test "there's no promotion past 9 dan" {
   expect series("W".repeat(9), 0, [38, 38]).progress[mina] == Progress { rank: 38 }
 }
 
-const class_size = 4
-
-type Classmate = Int where 0 <= it < class_size
-type SeatsAway = Int where 1 <= it < class_size
-type FewWins = Int where 1 <= it <= 3
-type FewRanks = Int where 0 <= it <= 3
 type Nudge = Int where -2 <= it <= 2
 
 // Pupils start close together, about nine stones apart, close to 9d, or anywhere.
-type Start = beginner(FewRanks) | far_ahead(FewRanks) | near_top(FewRanks) | anywhere(Rank)
+type Start = beginner(Few) | far_ahead(Few) | near_top(Few) | anywhere(Rank)
 
 // The nudge is in half points of komi, so that games fall on both sides of each limit.
 type Setup = at_step(Step) | near_handicap(Nudge) | near_ranks(Nudge) | unusual(HeadStart)
@@ -141,7 +136,7 @@ fn Model.due(self, pupil: Int, opponent: Int) -> Int {
 }
 
 fn Model.slip(self, day: Int, played: Played) -> Slip {
-  (black, white) = (played.black, (played.black + played.seats_away) % class_size)
+  (black, white) = (played.black, opponent_of(played.black, played.seats_away))
   color = played.winner else return drawn(game(day, black, white, :black))
   head_start = match played.setup {
     :at_step(step) => nudged(step, 0)
@@ -216,7 +211,7 @@ fn Model.decide(edit self, day: Int, minute: Minute) -> List<Decision> {
   @regrade(ranks)
 
   for (taker, seats_away, step) in minute.handicaps {
-    giver = (taker + seats_away) % class_size
+    giver = opponent_of(taker, seats_away)
     if pairs.has((taker, giver)) or pairs.has((giver, taker)) { continue }
     pairs.add((taker, giver))
     made.push(:handicap(SetHandicap { taker, giver, step }))

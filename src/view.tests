@@ -7,7 +7,7 @@ import ./decision { Decision }
 import ./desk {
   Desk, backspace, down, end, erase, escape, flattened, left, printed_list, submit, up,
 }
-import ./edits { Edit, Game, saves }
+import ./edits { Edit, Game, book_after, chosen_slip }
 import ./handicap_list
 import ./ladder { Rules }
 import ./pupil { Profile }
@@ -659,8 +659,8 @@ test "whatever the history, the preview agrees with what the form said and fille
   played: Game,
   is_correction: Bool,
 ) {
-  book = saves(edits).last()?.after else book_with_streak()
-  (black, white) = (book.name(played.black), book.name((played.black + played.seats_away) % 4))
+  book = book_after(edits)
+  (black, white) = (book.name(played.black), book.name(played.white()))
   opening = if is_correction and not book.history.slips.is_empty() { "\r" } else { "n" }
   fields = ["{december(played.day).date()}", "1600", "{black}", "{white}", "", ""]
 
@@ -734,10 +734,9 @@ test "with a valid time and players, a form reports a clash just when there is o
   corrected: u8?,
   rest: SlipForm,
 ) {
-  book = saves(edits).last()?.after else book_with_streak()
-  count = book.history.slips.size
-  correcting = if corrected is some(at) and count > 0 { Size.of(at % count) } else { none }
-  (black, white) = (played.black, (played.black + played.seats_away) % 4)
+  book = book_after(edits)
+  correcting = chosen_slip(book, corrected)
+  (black, white) = (played.black, played.white())
   for day in 1..=12 {
     var app = App(Folder("."), Academy(book))
     date = "{december(day).date()}"
