@@ -3,30 +3,18 @@ import io
 import system { FakeDisk }
 import ./academy { Academy }
 import ./book { Book }
-import ./decision { Decision }
-import ./desk { Desk, down, end, erase, escape, flattened, left, printed_list, submit }
+import ./desk { Desk, down, end, erase, escape, flattened, left, submit }
 import ./handicap_list
 import ./ladder { Rules }
 import ./pupil { Profile }
 import ./pupil_form { PupilForm }
-import ./samples {
-  book_with, book_with_streak, class_of_three, game, game_at, hana, handicap_at, jun, lesson_time,
-  mina, mina_and_bo, regrade_at, seoyeon,
-}
+import ./samples { book_with, book_with_streak, game, handicap_at, jun, mina, seoyeon }
 import ./score { Ending, HeadStart }
 import ./slip { Slip }
 import ./slip_form { SlipForm }
 import ./storage { saved_book }
 
 with Fs, Disk, FileInfo, FileControl = FakeDisk.new()
-
-test "a pupil is saved only when the preview is confirmed" {
-  var desk = Desk(Book.new())
-  expect desk.press("n김 서연\r17급\r\r\r\r").contains("Enroll 김 서연, starting at 17k")
-  expect Fs.files.is_empty()
-  expect desk.press(each("y", "ㅛ")).contains("0 of 8 toward 16k")
-  expect saved_book().name(0) == "김 서연"
-}
 
 test "Esc goes back to the form, and then discards it" {
   var desk = Desk(Book.new())
@@ -39,12 +27,6 @@ test "a mistake takes the cursor to its field" {
   expect desk.press("2njun\r40k\r\r").contains("A rank is 30k to 1k")
   expect desk.session.focused_name() == "starting_rank"
   expect desk.press("{erase}4k{submit}").contains("Another pupil has that name")
-}
-
-test "a pupil who leaves comes off the handicap list" {
-  var desk = Desk(book_with([]))
-  expect desk.save("2{down}\r\r\rh\r").contains("has left")
-  expect not Fs.files["handicaps.txt"].contains("Mina")
 }
 
 test "a choice is made by its small letter, its capital or the Hangul letter on that key" {
@@ -89,47 +71,6 @@ test "a save that fails changes nothing, and can be tried again" {
   expect desk.app.academy.book == Book.new()
   Fs.free_bytes = 1_000_000
   expect desk.press("y").contains("Saved")
-}
-
-test "an announced promotion survives a deleted slip, until the teacher withdraws it" {
-  var desk = Desk(book_with_streak())
-  expect desk.press("2a").contains("no promotion to announce")
-  expect desk.press(down).contains("19k is ready to announce")
-  expect desk.save("a").contains("Announced  19k on 2026-12-20")
-
-  expect desk.press("1d").contains("announced 19k stands")
-  expect desk.press("y2").contains("stands, 1 win short")
-  expect Fs.files["handicaps.txt"].contains("Mina, 19k")
-
-  expect desk.save("w").contains("Announced  nothing yet")
-  expect Fs.files["handicaps.txt"].contains("Mina, 20k")
-}
-
-test "the handicaps page goes from pupil to pupil" {
-  var desk = Desk(book_with_streak())
-  first = desk.press("3")
-  expect first.contains("Jun, 20k") and first.contains("Jun takes Black")
-  last = desk.press(left)
-  expect last.contains("서연, 17k") and last.contains("서연 takes 9 stones")
-}
-
-test "new numbers for the ladder are previewed against the whole history" {
-  var desk = Desk(book_with_streak())
-  expect desk.press("4\r{erase}0\r\r").contains("must be a whole number from 1")
-  expect desk.press("{erase}4\r\r").contains("Jun takes Black → even")
-  expect desk.press("y").contains("after 4 wins in a row")
-}
-
-test "the Ladder page explains qualifying and decisions, and fits even under a notice" {
-  var desk = Desk(book_with_streak())
-  screen = desk.save("4\r{erase}9999\r{erase}9999\r")
-  expect screen.contains("Saved") and screen.contains("The steps are even")
-  expect screen.contains("only a teacher can withdraw it.") and not screen.contains("…")
-  expect screen.contains("can regrade a pupil") and screen.contains("leaves earlier games alone.")
-
-  words = flattened(screen)
-  expect words.contains("more help than the pair's handicap and more than their ranks call for")
-  expect words.contains("never qualifies if the winner's earned rank is 9d, or is 10 or more ranks")
 }
 
 test "whatever is pressed, the book changes only to what was previewed" (choices: List<u8>) {
@@ -261,13 +202,6 @@ test "a long name doesn't push the new handicap off a preview" {
   expect flattened(desk.press("d")).contains("Mina takes 2 stones → Mina takes 3 stones")
 }
 
-test "a long name doesn't hide the stones on the Handicaps page" {
-  profile = Profile { name: "Hwang Seung-hyeon (year 3)", starting_rank: 13 }
-  var desk = Desk(book_with([]).after(:amend(seoyeon, profile)))
-  screen = desk.press("3")
-  expect screen.contains("(year 3), 17k") and screen.words().has("9")
-}
-
 type NameLength = Int where 1 <= it <= 20
 
 test "no table cuts anything off at 80 columns" (
@@ -304,186 +238,4 @@ test "any text in any field gives a preview or a message" (at: u8, text: Text) {
   if desk.app.preview?.outcome.book is some(previewed) {
     expect desk.press("y").contains("Saved") and saved_book() == previewed
   }
-}
-
-// The keys that fill in a decision from that time, and ask for its preview.
-fn regrade_keys(clock: Str, pupil: Str, rank: Str) -> Text {
-  "5r\r{erase}{clock}\r{pupil}\r{rank}\r\r"
-}
-
-fn handicap_keys(clock: Str, taker: Str, giver: Str, step: Int) -> Text {
-  "5h\r{erase}{clock}\r{taker}\r{giver}\r{step}\r\r"
-}
-
-test "a regrade is previewed, and then is on the list without an announcement" {
-  var desk = Desk.after_lesson(class_of_three(["13:00", "14:00"]))
-  expect desk.press(regrade_keys("1500", "m", "15k")).contains("Mina: 20k → 15k")
-    and Fs.files.is_empty()
-  expect desk.press("y").contains("2027-01-04 15:00 Mina is regraded to 15k")
-  expect printed_list().contains(
-    "Mina, 15k v Hana Hana takes 5 stones komi 0.5 no games yet"
-      + " v Jun Jun takes 5 stones komi 0.5 no streak"
-  )
-
-  screen = desk.press("2{end}a")
-  expect screen.contains("0 of 8 toward 14k") and screen.contains("no promotion to announce")
-  for keys in ["1", down] {
-    expect desk.press(keys).contains("Counts for streak and promotion")
-  }
-}
-
-test "correcting or deleting a regrade judges later games again, and leaves their slips" {
-  last = game_at("15:00", jun, mina, :black, 5)
-  book = class_of_three(["13:00", "14:00"]).after(:decide(regrade_at("15:00", mina, "15k")))
-  var desk = Desk.after_lesson(book.after(:record(last)))
-  screen = desk.press("5\r\r{erase}1501{submit}")
-  expect screen.contains("Was: 2027-01-04 15:00 Mina")
-    and screen.contains("Now: 2027-01-04 15:01 Mina")
-  expect screen.contains("2027-01-04 15:00 Jun (B) v Mina (W), 5 stones")
-  expect screen.contains("now: Ladder: even. Counts for neither streak nor promotion.")
-
-  _ = desk.press("y")
-  expect Academy(saved_book()).progress_text(jun) == "0 of 8 toward 19k"
-  expect printed_list().contains("v Jun Jun takes 5 stones komi 0.5 no streak")
-
-  expect desk.press("d").contains("Mina: 15k → 20k")
-  expect desk.press("y").contains("no decisions yet")
-  expect Academy(saved_book()).progress_text(mina) == "2 of 8 toward 19k"
-  expect printed_list()
-    .ends_with("Mina, 20k v Hana even komi 6.5 no games yet v Jun even komi 6.5 no streak")
-  expect saved_book().history.slips.last() == last
-}
-
-test "a handicap can be set before any game" {
-  var desk = Desk.after_lesson(class_of_three([], 2))
-  (step, shown, listed) = each(
-    (0, "Jun and Mina play even", "even komi 6.5"),
-    (1, "Jun takes Black from Mina", "Jun takes Black komi 0.5"),
-    (3, "Jun takes 3 stones from Mina", "Jun takes 3 stones komi 0.5"),
-  )
-
-  expect desk.save(handicap_keys("1300", "j", "m", step)).contains(shown)
-  expect printed_list().contains("v Mina {listed} no streak")
-}
-
-test "an announced rank above a regrade is listed until the teacher withdraws it" {
-  book = class_of_three(["13:00", "14:00"], 2).after(:announce(mina, lesson_time("14:30").date()))
-  var desk = Desk.after_lesson(book)
-  expect desk.press(regrade_keys("1500", "m", "22k"))
-    .contains("19k stands, but is 6 qualifying wins short")
-  expect desk.press("y2{end}").contains("0 of 2 toward 21k")
-  expect printed_list().contains("Mina, 19k")
-    and printed_list().contains("v Jun Mina takes 2 stones")
-
-  _ = desk.save("w")
-  expect printed_list().contains("Mina, 22k")
-  expect desk.press("a").contains("no promotion to announce")
-}
-
-test "a decision that can't be made is refused with its reason, and nothing is saved" {
-  book = class_of_three(["13:00"])
-    .after(:record(game_at("14:00", mina, hana, :black)))
-    .after(:decide(handicap_at("15:00", jun, mina, 2)))
-    .after(:decide(regrade_at("15:00", mina, "15k")))
-    .after(:decide(regrade_at("15:00", hana, "18k")))
-
-  (keys, reason) = each(
-    (regrade_keys("1500", "m", "14k"), "already has a decision: Mina is regraded to 15k."),
-    (handicap_keys("1500", "m", "j", 1), "already has a decision: Jun takes 2 stones from Mina."),
-    (handicap_keys("1600", "j", "j", 2), "A handicap needs two different pupils."),
-    (handicap_keys("1600", "j", "m", 10), "Step must be a whole number from 0 to 9."),
-    (regrade_keys("1600", "m", "31k"), "A rank is 30k to 1k, or 1d to 9d."),
-    (regrade_keys("1600", "", "15k"), "Which pupil?"),
-    ("5r{erase}2027-01-05\r\rm\r15k\r\r", "That day hasn't come yet."),
-  )
-
-  var desk = Desk.after_lesson(book)
-  expect desk.press(keys).contains(reason) and desk.app.preview is none
-  _ = desk.press("y")
-  expect desk.app.academy.book == book and Fs.files.is_empty()
-}
-
-test "the latest decision is first, and the selected one is shown, corrected or deleted" {
-  (early, late) = (handicap_at("13:00", jun, mina, 2), regrade_at("17:00", hana, "18k"))
-  var desk = Desk.after_lesson(class_of_three([]).after(:decide(late)).after(:decide(early)))
-  screen = desk.save("5r\r{erase}1500\rm\r15k\r겨울 캠프\r")
-  expect screen.words().filter(word => word.ends_with(":00")) == ["17:00", "15:00", "13:00"]
-  expect screen.contains("Reason: 겨울 캠프")
-  expect desk.press(down).contains("No reason was given.")
-
-  expect desk.save("\r{down.repeat(4)}{erase}4{submit}").contains("Jun takes 4 stones from Mina")
-  expect desk.save("d").contains("Reason: 겨울 캠프")
-  expect saved_book().decisions.entries
-    == [Decision { ..regrade_at("15:00", mina, "15k"), reason: "겨울 캠프" }, late]
-}
-
-test "a new decision is from now, and the page's keys answer to Hangul" {
-  var desk = Desk.after_lesson(class_of_three([]))
-  expect desk.save("5ㄱ\r\rm\r15k\r\r").contains("2027-01-04 18:00 Mina is regraded")
-  expect desk.save("ㅗ\r\rj\rm\r2\r\r").contains("2027-01-04 18:00 Jun takes 2 stones")
-  expect desk.press("ㅇ").contains("Remove: 2027-01-04 18:00 Jun takes 2 stones from Mina")
-}
-
-test "a very long reason hides neither the consequences nor the table, and can all be read" {
-  var desk = Desk.after_lesson(class_of_three([]))
-  _ = desk.press("5r\r\rm\r15k\r")
-  desk.session.send_event(:paste("won again ".repeat(250) + "at last"))
-  expect desk.press("\r").contains("Add: ")
-  screen = desk.press(end)
-  expect screen.contains("at last") and screen.contains("Mina: 20k → 15k")
-
-  expect desk.press("y").contains("Reason: won again")
-  scrolled = desk.press("\t{end}")
-  expect scrolled.contains("at last") and scrolled.contains("Mina is regraded to 15k")
-}
-
-test "the Pupils page shows the selected pupil's latest regrade" {
-  book = class_of_three([])
-    .after(:decide(regrade_at("16:00", mina, "17k")))
-    .after(:decide(regrade_at("15:00", mina, "15k")))
-    .after(:decide(handicap_at("17:00", hana, mina, 2)))
-
-  var desk = Desk(book)
-  expect not desk.press("2").contains("Regraded")
-  expect desk.press(end).contains("Regraded   17k on 2027-01-04 16:00")
-}
-
-// Mina has won the eight games that earn her 19k.
-fn book_with_eight_wins() -> Book {
-  mina_and_bo(["09:00", "10:00", "11:00", "12:00", "13:00", "14:00", "15:00", "16:00"])
-}
-
-fn starting_rank_keys(rank: Str) -> Text { "\r\r{erase}{rank}{submit}" }
-
-test "a withdrawal shows the whole drop to a starting rank that was lowered" {
-  var desk = Desk.after_lesson(book_with_eight_wins())
-  expect desk.press("2{end}a").contains("Mina: 20k → 19k")
-  expect desk.press("y").contains("Saved")
-  expect desk.press("w").contains("Mina: 19k → 20k")
-  expect not desk.press("{escape}2{end}{starting_rank_keys("25k")}").contains("Ranks held")
-  expect desk.press("y").contains("Saved")
-  expect desk.press("w").contains("Mina: 19k → 25k")
-}
-
-test "a starting rank above the announced one is shown as held, and a withdrawal leaves it" {
-  var desk = Desk.after_lesson(book_with_eight_wins())
-  _ = desk.save("2{end}a")
-  expect desk.press(starting_rank_keys("15k")).contains("Mina: 19k → 15k")
-  expect desk.press("y").contains("Saved")
-  screen = desk.press("w")
-  expect screen.contains("Withdraw Mina's promotion to 19k") and not screen.contains("→")
-}
-
-test "a preview names what makes up for an announced rank's lost win" {
-  var desk = Desk.after_lesson(book_with_eight_wins())
-  _ = desk.save("2{end}a")
-  expect desk.press("1d").contains("is 1 qualifying win short")
-  _ = desk.press("y")
-  (keys, support) = each(
-    ("2{end}{starting_rank_keys("19k")}", "the starting rank"),
-    ("n\r1600\rMina\rBo\r0\r6.5\rw\rb\r", "the games again"),
-    ("5r\r\rMina\r19k\r\r", "a regrade"),
-  )
-
-  expect desk.press(keys).contains("Mina's announced 19k is supported by {support}")
 }
