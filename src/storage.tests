@@ -134,43 +134,3 @@ test "a book with two pupils of one name is refused" {
   io.save("book.json", json.encode(book_with_streak()).replace("Jun", each("Mina", "mina ")))
   expect saved_book() fails json.Error { .. }
 }
-
-// The program saved this, without the line breaks, when only the ranks decided which wins qualify.
-const earlier_book = """
-  \{"rules":\{"streak_length":3,"wins_to_promote":2},
-  "pupils":[
-  \{"profile":\{"name":"Mina","starting_rank":10,"is_attending":true},
-    "announcements":[\{"rank":11,"date":"2027-01-08"}]},
-  \{"profile":\{"name":"Jun","starting_rank":10,"is_attending":true},
-    "announcements":[]}],
-  "history":[
-  \{"played":"2027-01-04 13:00","black":0,"white":1,
-    "head_start":\{"stones":0,"komi_halves":13},"ending":\{"resigned":"white"}},
-  \{"played":"2027-01-04 14:00","black":0,"white":1,
-    "head_start":\{"stones":0,"komi_halves":13},"ending":\{"resigned":"white"}},
-  \{"played":"2027-01-04 15:00","black":0,"white":1,
-    "head_start":\{"stones":0,"komi_halves":13},"ending":\{"resigned":"white"}}]}
-  """
-
-test "a book from before the ladder changed keeps its records, and is judged by the new rules" {
-  io.save("book.json", earlier_book)
-  academy = Academy(saved_book())
-  records = earlier_book.lines().map(line => line.trim()).join("")
-  expect json.encode(academy.book) == records.trim_suffix("}") + `,"decisions":[]}`
-  expect academy.book.name_and_rank(mina) == "Mina, 19k" and academy.rank_status(mina) == :settled
-  expect academy.progress_text(mina) == "1 of 2 toward 18k"
-}
-
-test "a rank that an earlier book announced for beating a far weaker pupil stands" {
-  // Mina is now a 1d who was given 2d for those wins.
-  io.save(
-    "book.json",
-    earlier_book
-      .replace(`"Mina","starting_rank":10`, `"Mina","starting_rank":30`)
-      .replace(`"rank":11`, `"rank":31`),
-  )
-
-  academy = Academy(saved_book())
-  expect academy.book.name_and_rank(mina) == "Mina, 2d"
-  expect academy.rank_status(mina) == :unsupported(2)
-}

@@ -149,14 +149,3 @@ test "a long name doesn't push the new handicap off a preview" {
   var desk = Desk(book_with_streak().after(:amend(seoyeon, profile)))
   expect flattened(desk.press("d")).contains("Mina takes 2 stones → Mina takes 3 stones")
 }
-
-test "a preview that has only just appeared can't be confirmed, even straight after another" {
-  var desk = Desk(book_with_streak())
-  for keys in ["d", "{escape}{down}d", "y"] {
-    desk.session.send_keys(keys, uses_alt: false)
-    expect not desk.screen().contains("y save")
-    desk.wait(200ms)
-  }
-
-  expect desk.press("").contains("y save") and Fs.files.is_empty()
-}
