@@ -2,8 +2,11 @@
 import system { FakeDisk }
 import ./academy { Academy }
 import ./decision { Decision }
-import ./desk { Desk, down, end, erase, printed_list, submit }
-import ./samples { class_of_three, game_at, hana, handicap_at, jun, lesson_time, mina, regrade_at }
+import ./desk { Desk, down, end, erase, flattened, printed_list, submit }
+import ./pupil { Profile }
+import ./samples {
+  class_of_three, game_at, hana, handicap_at, jun, lesson_time, mina, mina_and_bo, regrade_at,
+}
 import ./storage { saved_book }
 
 with Fs, Disk, FileInfo, FileControl = FakeDisk.new()
@@ -32,6 +35,19 @@ test "a regrade is previewed, and then is on the list without an announcement" {
   for keys in ["1", down] {
     expect desk.press(keys).contains("Counts for streak and promotion")
   }
+}
+
+test "a pupil who has left is regraded by their full name, and stays off the list" {
+  gone = Profile { name: "Mina", starting_rank: 10, is_attending: false }
+  var desk = Desk.after_lesson(mina_and_bo(["13:00"]).after(:amend(mina, gone)))
+  expect desk.press(regrade_keys("1500", "Mi", "15k")).contains("No pupil is called Mi.")
+  expect desk.app.notice?.text == "No pupil is called Mi."
+
+  screen = desk.press("{erase}Mina{submit}")
+  expect screen.contains("Mina: 20k → 15k")
+  expect screen.contains("Mina and Bo: even → Bo takes 5 stones")
+  expect flattened(desk.press("y2")).contains("Bo 20k 0 of 8 toward 19k Mina 15k has left")
+  expect printed_list() == "HANDICAP LIST Includes games up to 2027-01-04 13:00 Bo, 20k"
 }
 
 test "a handicap can be set before any game" {

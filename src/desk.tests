@@ -19,6 +19,9 @@ pub const submit = "\x13"
 pub const erase = "\x15"
 pub const backspace = "\x7f"
 
+// From the Slips page, these keys preview Mina's even win over Bo at that time in the lesson.
+pub fn win_keys(clock: Str) -> Text { "n{erase}2027-01-04\r{clock}\rMina\rBo\r0\r6.5\rw\rb\r" }
+
 pub type Desk {
   pub app: App,
   pub session: ui.Session,

@@ -1,9 +1,10 @@
 // The Pupils page and the pupil's form, by their keys.
 import system { FakeDisk }
 import ./book { Book }
-import ./desk { Desk, down, end, erase, escape, submit }
+import ./desk { Desk, down, end, erase, escape, flattened, submit, win_keys }
 import ./samples {
-  book_with, book_with_streak, class_of_three, hana, handicap_at, mina, mina_and_bo, regrade_at,
+  book_with, book_with_streak, class_of, class_of_three, hana, handicap_at, mina, mina_and_bo,
+  regrade_at,
 }
 import ./storage { saved_book }
 
@@ -17,6 +18,14 @@ test "a pupil is saved only when the preview is confirmed" {
   expect Fs.files.is_empty()
   expect desk.press(each("y", "ㅛ")).contains("0 of 8 toward 16k")
   expect saved_book().name(0) == "김 서연"
+}
+
+test "a name can't be just spaces, and loses its extra ones" {
+  var desk = Desk(Book.new())
+  expect desk.press("n   \r20k\r\r").contains("A pupil needs a name that can be printed.")
+  expect desk.press("{erase}  Kim   Min {submit}")
+    .contains("Enroll Kim Min, starting at 20k, attending")
+  expect desk.press("y").contains("Saved") and saved_book().name(0) == "Kim Min"
 }
 
 test "a pupil who leaves comes off the handicap list" {
@@ -36,6 +45,33 @@ test "the Pupils page shows the selected pupil's latest regrade" {
   var desk = Desk(book)
   expect not desk.press("2").contains("Regraded")
   expect desk.press(end).contains("Regraded   17k on 2027-01-04 16:00")
+}
+
+test "two promotions are announced one at a time, and a withdrawn one is ready again" {
+  var desk = Desk.after_lesson(mina_and_bo(["13:00", "14:00"], 1))
+  expect flattened(desk.press("2{end}"))
+    .contains("Mina 20k 0 of 1 toward 17k 19k is ready to announce")
+  expect desk.press("a").contains("Mina: 20k → 19k")
+  expect desk.press("y").contains("18k is ready to announce")
+  expect desk.press("a").contains("Mina: 19k → 18k")
+  expect desk.press("y").contains("Saved")
+  expect desk.press("a").contains("This pupil has no promotion to announce.")
+  expect desk.press("w").contains("Mina: 18k → 19k")
+  expect desk.press("y").contains("18k is ready to announce")
+}
+
+test "a pupil who has earned 9d is at the top rank, even before it's announced" {
+  var desk = Desk.after_lesson(class_of([("Mina", "8d"), ("Bo", "8d")], [], 1))
+  first = desk.press(win_keys("13:00"))
+  expect first.contains("Mina: 0 of 1 toward 9d → top rank")
+  expect first.contains("Mina earns 9d on 2027-01-04 13:00")
+  expect desk.press("y").contains("Saved")
+
+  second = desk.press(win_keys("14:00"))
+  expect second.contains("Ladder: even. Counts for streak, not promotion.")
+  expect not second.contains("Promotions")
+  expect desk.press("y").contains("Saved")
+  expect flattened(desk.press("2")).contains("Mina 8d top rank 9d is ready to announce")
 }
 
 test "an announced promotion survives a deleted slip, until the teacher withdraws it" {
@@ -85,7 +121,7 @@ test "a preview names what makes up for an announced rank's lost win" {
   _ = desk.press("y")
   (keys, support) = each(
     ("2{end}{starting_rank_keys("19k")}", "the starting rank"),
-    ("n\r1600\rMina\rBo\r0\r6.5\rw\rb\r", "the games again"),
+    (win_keys("16:00"), "the games again"),
     ("5r\r\rMina\r19k\r\r", "a regrade"),
   )
 

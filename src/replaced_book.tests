@@ -6,6 +6,7 @@ import server/scenarios {
   HostProcess, main_host, read_file, remove_file, set_disk_fault, write_file,
 }
 import ./book { Book }
+import ./desk { win_keys }
 import ./machine { book_path, folder_has, list_path, press, put_book, screen, start, start_with }
 import ./main { on_machine }
 import ./pupil { Profile }
@@ -13,9 +14,7 @@ import ./samples { bo, game_at, lesson_time, mina, mina_and_bo }
 
 const book_changed = "The book has changed on disk, so nothing was saved. Quit and start again."
 
-fn preview_win(program: HostProcess, clock: Str) {
-  press(program, "n\x152027-01-04\r{clock}\rMina\rBo\r0\r6.5\rw\rb\r", "y save")
-}
+fn preview_win(program: HostProcess, clock: Str) { press(program, win_keys(clock), "y save") }
 
 fn save_win(program: HostProcess, clock: Str) {
   preview_win(program, clock)
@@ -62,6 +61,21 @@ test "a book that's moved into a newly opened folder isn't overwritten" with sce
     put_book(mina_and_bo(["13:00"]))
     press(program, "nJun\r20k\r\r", "y save")
     expect_refusal(program)
+  })
+}
+
+test "an added line break is a change, and the same preview saves once it's gone" with scenarios {
+  opened = mina_and_bo(["13:00"])
+  on_machine(() => {
+    program = start_with(opened)
+    write_file(book_path, json.encode(opened) + "\n")
+    preview_win(program, "14:00")
+    expect_refusal(program)
+    expect screen(program).contains("Preview: nothing is saved yet")
+
+    put_book(opened)
+    press(program, "y", "Saved")
+    expect folder_has(mina_and_bo(["13:00", "14:00"]))
   })
 }
 

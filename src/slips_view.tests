@@ -25,6 +25,14 @@ test "a counted slip is added up as it's typed, and its winner is checked" {
   expect Fs.files["handicaps.txt"].contains("Jun 1 of 3")
 }
 
+test "a negative komi goes to Black, and is recorded as it was played" {
+  var desk = Desk.after_lesson(mina_and_bo([]))
+  screen = desk.press("n\r1300\rMina\rBo\r0\r-5.5\r\r40\r2\r44\r3\rb\r0.5\r")
+  expect screen.contains("no stones, komi -5.5, B+0.5")
+  expect screen.contains("Ladder: even. Counts for neither streak nor promotion.")
+  expect screen.contains("The head start isn't the ladder's. It's recorded as it was played.")
+}
+
 test "a drawn game is entered as one, and ends the streak" {
   var desk = Desk(book_with([game(1, mina, jun, :black)]))
   screen = desk.press("n\r1530\rmina\rj\r0\r6\r\r45\r5\r41\r3\rd\r\r")

@@ -15,6 +15,19 @@ with Fs, Disk, FileInfo, FileControl = FakeDisk.new()
 
 // Every page
 
+test "a page with nothing to show says what it needs" {
+  needs_two = "A game needs two pupils. Press 2 to enroll them."
+  var desk = Desk(Book.new())
+  expect desk.press("1").contains(needs_two)
+  for key in ["3", "5"] {
+    expect desk.press(key).contains("Nobody is enrolled yet. Press 2 to add pupils.")
+  }
+
+  expect desk.save("2nKim Min\r20k\r\r").contains("Saved")
+  expect desk.press("1").contains(needs_two)
+  expect desk.press("5").contains("There are no decisions yet.")
+}
+
 test "the pages' letter keys answer to Hangul" {
   var desk = Desk(book_with_streak())
   expect desk.press("ㅜ").contains("New slip")
