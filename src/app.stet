@@ -10,6 +10,7 @@ import ./seating { Due }
 import ./seoul_time { SeoulTime }
 import ./slip_form { SlipForm }
 import ./storage { Folder }
+import ./wait { Wait }
 
 pub table Page | title: Str  | key: Char {
   slips        | "Slips"     | '1'
@@ -21,18 +22,14 @@ pub table Page | title: Str  | key: Char {
 
 pub type OpenForm = slip(SlipForm) | pupil(PupilForm) | rules(RulesForm) | decision(DecisionForm)
 
-// Nobody reads a preview this quickly, so a `y` that comes sooner was typed without seeing it.
-const time_to_notice = 300ms
+// A change that the teacher is being asked to confirm.
+pub data Proposal { preview: Preview, wait: Wait = :not_begun }
 
 pub type App {
   folder: Folder,
   // The state is copied at each key, so the large part is shared.
   pub readonly academy: Frozen<Academy>,
-  pub readonly preview: Preview? = none,
-  // Keys can arrive faster than the screen is drawn, so an open preview may not have been shown.
-  pub readonly is_preview_shown: Bool = false,
-  // The first quiet moment with this preview on screen.
-  preview_drawn_at: MonotonicTime? = none,
+  pub readonly proposal: Proposal? = none,
   pub page: Page,
   pub form: OpenForm? = none,
   // What the slip's form last asked for, so that the history isn't replayed at every key.
@@ -47,23 +44,24 @@ pub type App {
   pub decision_row: Size = 0,
 }
   // An open preview is never stale: it's the one that its change gives on the current book.
-  claim if @preview is some(shown) {
-    Preview(@academy.value, shown.change) returns fresh and identical(shown, fresh)
+  claim if @proposal is some(open) {
+    Preview(@academy.value, open.preview.change) returns fresh and identical(open.preview, fresh)
   }
   // Nor is the handicap that a slip's form is told was due.
   claim if @last_due is some(due) { due.step == due.seating.due(@academy.book) }
   // Only confirming changes the book, so a save can't carry anything that wasn't previewed.
   claim every method except [confirm] { identical(@academy, old @academy) }
-  // Showing one preview never counts as showing another.
+  // Waiting for one preview never counts as waiting for another.
   claim every method {
-    if (@is_preview_shown or @preview_drawn_at is not none) and @preview is not none {
-      identical(@preview, old @preview)
+    if @proposal is some(open) and open.wait is not :not_begun {
+      old @proposal is some(earlier) and identical(open.preview, earlier.preview)
     }
   }
-  // Nothing else marks a preview as shown, or starts its wait.
+  // Nothing else begins or ends a preview's wait.
   claim every method except [watch_preview] {
-    (old @is_preview_shown or not @is_preview_shown)
-      and (@preview_drawn_at is none or @preview_drawn_at == old @preview_drawn_at)
+    if @proposal is some(open) and open.wait is not :not_begun {
+      identical(@proposal, old @proposal)
+    }
   }
 
 pub fn App.new(take folder: Folder, take academy: Academy) -> App {
@@ -150,48 +148,52 @@ pub fn App.submit(edit self, now: SeoulTime) -> Field? {
 }
 
 pub fn App.propose(edit self, take change: Change) {
-  claim if old @preview is none and @preview is some(shown) { shown.change == change }
+  claim if old @proposal is none and @proposal is some(open) { open.preview.change == change }
 
   // Whatever the book accepts is previewed.
   claim if @academy.book.after(change) succeeds {
-    @preview is some(shown) and shown.change == change
+    @proposal is some(open) and open.preview.change == change
   }
 
-  (@is_preview_shown, @preview_drawn_at) = (false, none)
-  @preview = Preview(@academy.value, change) catch refusal {
+  preview = Preview(@academy.value, change) catch refusal {
     return @warn(refusal_text(refusal, @academy.value))
   }
+
+  @proposal = Proposal { preview }
 }
 
-// At a quiet moment the preview is on screen, and every key that was pressed earlier has been
-// handled. So once two are far enough apart, no `y` that came too soon is still to be read.
 pub fn App.watch_preview(edit self, quiet_at: MonotonicTime) {
-  claim @preview_drawn_at == (old @preview_drawn_at else quiet_at)
-  claim @is_preview_shown == (old @preview_drawn_at is some(drawn) and quiet_at - drawn >= 300ms)
+  // The wait begins at the first quiet moment, and ends at one that's 0.3 seconds or more later.
+  claim @proposal?.wait == match old @proposal?.wait {
+    some(:not_begun) => some(Wait.begun(quiet_at))
+    some(:begun(first)) if quiet_at - first >= 300ms => some(Wait.over)
+    else => old @proposal?.wait
+  }
 
-  drawn_at = @preview_drawn_at else quiet_at
-  @preview_drawn_at = drawn_at
-  @is_preview_shown = quiet_at - drawn_at >= time_to_notice
+  edit open = @proposal else panic("only an open preview is watched")
+  open.wait = open.wait.after(quiet_at)
 }
 
-pub fn App.close_preview(edit self) { @preview = none }
+pub fn App.can_confirm(self) -> Bool { @proposal?.wait is some(:over) }
+
+pub fn App.close_preview(edit self) { @proposal = none }
 
 // If the book can't be saved, the preview stays open so that the teacher can try again.
 pub fn App.confirm(edit self) {
-  proved require @is_preview_shown
+  proved require @proposal?.wait is some(:over)
 
   claim before Folder.save(_, saved) {
-    old @preview is some(shown) and identical(saved, shown.outcome.value)
+    old @proposal is some(open) and identical(saved, open.preview.outcome.value)
   }
 
   // The screens move on to the previewed book just when it has been saved.
   claim if Folder.save returned :book_changed or Folder.save returned :book_failed(_) {
-    identical(@academy, old @academy) and identical(@preview, old @preview)
+    identical(@academy, old @academy) and identical(@proposal, old @proposal)
   } else {
-    Folder.save called and old @preview is some(shown) and identical(@academy, shown.outcome)
+    Folder.save called and old @proposal is some(open) and identical(@academy, open.preview.outcome)
   }
 
-  preview = @preview else panic("only an open preview is confirmed")
+  preview = @proposal?.preview else panic("only an open preview is confirmed")
   match @folder.save(preview.outcome.value) {
     :saved => @notice = Line { text: "Saved, with the new handicap list.", tone: :good }
     :list_failed(reason) => @warn("Saved, but the handicap list is out of date: {reason}")
@@ -203,7 +205,7 @@ pub fn App.confirm(edit self) {
   }
 
   @academy = preview.outcome
-  @preview = none
+  @proposal = none
   @form = none
   @last_due = none
   @select_subject(preview.change)

@@ -13,7 +13,7 @@ test "whatever is pressed, the book changes only to what was previewed" (choices
   var desk = Desk.saved(book_with_streak())
   _ = desk.press("")
   for choice in choices.first_items(60) {
-    (book, previewed) = (desk.app.academy.book, desk.app.preview?.outcome.book)
+    (book, previewed) = (desk.app.academy.book, desk.app.proposal?.preview.outcome.book)
     events = desk.session.active_events()
     desk.session.send_event(events[choice % events.size])
     _ = desk.press("")
@@ -41,7 +41,7 @@ test "however keys are bunched, only the preview on screen is saved" (bursts: Li
   var desk = Desk(book_with_streak())
   var screen = desk.press("2{down}")
   for burst in bursts.first_items(10) {
-    (book, shown) = (desk.app.academy.book, desk.app.preview?.outcome.book)
+    (book, shown) = (desk.app.academy.book, desk.app.proposal?.preview.outcome.book)
     expect (shown is not none) == screen.contains("Preview: nothing is saved yet")
     screen = desk.press(burst.first_items(4).map(gesture => gesture.keys).join(""))
     if burst.first() == some(:save) and shown is not none {

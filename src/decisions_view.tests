@@ -87,7 +87,7 @@ test "a decision that can't be made is refused with its reason, and nothing is s
   )
 
   var desk = Desk.after_lesson(book)
-  expect desk.press(keys).contains(reason) and desk.app.preview is none
+  expect desk.press(keys).contains(reason) and desk.app.proposal is none
   _ = desk.press("y")
   expect desk.app.academy.book == book and Fs.files.is_empty()
 }

@@ -8,7 +8,7 @@ import terminal
 import extra/term_ui as ui
 import ./academy { Academy }
 import ./app { App }
-import ./quiet { Listener, Lull, Quiet }
+import ./quiet { Quiet, QuietScreenIo, QuietState }
 import ./seoul_time { SeoulTime }
 import ./storage { Folder }
 import ./view
@@ -31,7 +31,9 @@ fn run_on_screen(edit app: App) -> ui.Ending {
   claim never uses files except [App.confirm]
 
   (ending, received) = terminal.full_screen(time_to_stop, screen => with ScreenIo = screen.io() {
-    with Quiet = Lull(), ScreenIo = Listener {} {
+    // This second ScreenIo wraps the terminal's own, to which it passes every call. Only the reads
+    // that ui.run makes can tell when no key is waiting.
+    with Quiet = QuietState(), ScreenIo = QuietScreenIo {} {
       ui.run(edit app, (edit draft, edit provider) => with ui.View = edit provider {
         view.show(edit draft, SeoulTime.at(Clock.now()), Quiet.latest())
       })

@@ -1,28 +1,29 @@
-// Finds the moments when the program has caught up with the teacher. A timer can't, since it runs
-// on while a preview is worked out, a book is saved or the terminal is slow to take a frame, and a
-// key doesn't say when it was pressed.
+// Finds the quiet moments, when the program has caught up with the teacher. A timer can't, since it
+// runs on while a preview is worked out, a book is saved or the terminal is slow to take a frame,
+// and a key doesn't say when it was pressed.
 import screen_io { ScreenIo }
 
-pub shared port Quiet = Lull { latest, note, leave_out }
+// QuietScreenIo notes the moments and the view asks for them, so the two share them through a port.
+pub shared port Quiet = QuietState { latest, note, leave_out }
 
-pub type Lull { at: MonotonicTime? = none, suspended: Duration = 0s }
+pub type QuietState { at: MonotonicTime? = none, suspended: Duration = 0s }
 
-pub fn Lull.new() -> Lull { Lull {} }
+pub fn QuietState.new() -> QuietState { QuietState {} }
 
 // Returns the latest moment at which the terminal had been given the effect of every key, and no
 // other was waiting. It's none if there hasn't been one since the last key.
-fn Lull.latest(self) -> MonotonicTime? { @at }
+fn QuietState.latest(self) -> MonotonicTime? { @at }
 
-fn Lull.note(edit self, at: MonotonicTime?) { @at = at.map(moment => moment - @suspended) }
+fn QuietState.note(edit self, at: MonotonicTime?) { @at = at.map(moment => moment - @suspended) }
 
 // Nothing is on screen after Ctrl-Z, so the clock of these moments stands still.
-fn Lull.leave_out(edit self, suspended: Duration) { @suspended += suspended }
+fn QuietState.leave_out(edit self, suspended: Duration) { @suspended += suspended }
 
 // Goes between the interface and the terminal. The interface asks for keys only once its frame has
 // been drawn, so a read that finds none began at a quiet moment.
-pub data Listener {}
+pub data QuietScreenIo {}
 
-pub Listener is ScreenIo {
+pub QuietScreenIo is ScreenIo {
   forward size, palette, is_full_screen, hold, release, draw, write, wait_for_resize
 
   fn read(self, max_bytes: Size) -> ScreenIo.read {

@@ -20,7 +20,7 @@ Untouched is ScreenIo {
 
 test "time spent suspended isn't time on screen" {
   sim.set_max_delay(0ms)
-  with ScreenIo = Untouched {}, Quiet = Lull(), ScreenIo = Listener {} {
+  with ScreenIo = Untouched {}, Quiet = QuietState(), ScreenIo = QuietScreenIo {} {
     _ = ScreenIo.read(1)
     before = Quiet.latest() else panic("no key was waiting")
     _ = ScreenIo.suspend()

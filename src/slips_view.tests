@@ -255,7 +255,7 @@ test "nothing is due in a minute when a player has another game, and the form sa
 test "the second player's copy of a slip is refused" {
   var desk = Desk(book_with_streak())
   screen = desk.press("n{erase}2026-12-03\r1600\rmina\rj\r0\r6.5\rw\rb\r")
-  expect screen.contains("already has a slip for that minute") and desk.app.preview is none
+  expect screen.contains("already has a slip for that minute") and desk.app.proposal is none
 }
 
 test "a slip that's entered twice is told so, whatever is wrong further down" {
@@ -263,7 +263,7 @@ test "a slip that's entered twice is told so, whatever is wrong further down" {
   rest = each("\r\rw\rb", "1\r\rw\rb", "0\r6.5\rw", "0\r6.5\rw\rb")
   expect desk.press("n\r1300\rMina\rBo\r{rest}{submit}")
     .contains("A player already has a slip for that minute: 2027-01-04 13:00 Mina (B) v Bo (W).")
-  expect desk.session.focused_name() == "clock" and desk.app.preview is none
+  expect desk.session.focused_name() == "clock" and desk.app.proposal is none
 }
 
 test "once a clashing slip's time is changed, its head start is filled in" {
@@ -313,6 +313,6 @@ test "with a valid time and players, a form reports a clash just when there is o
     }
 
     expect (blamed == :clock) == not answers.is_empty()
-    if answers.first() is some(first) { expect app.notice?.text == first and app.preview is none }
+    if answers.first() is some(first) { expect app.notice?.text == first and app.proposal is none }
   }
 }

@@ -22,7 +22,7 @@ pub fn show(edit app: App, now: SeoulTime, quiet_at: MonotonicTime?) {
 
   header(app)
   ui.panel(title(app), height: :fill, padding: (1, 0), () => {
-    if app.preview is not none { return preview(edit app, quiet_at) }
+    if app.proposal is not none { return preview(edit app, quiet_at) }
     if app.form is not none { return form(edit app, now) }
     page(edit app, now)
   })
@@ -30,7 +30,7 @@ pub fn show(edit app: App, now: SeoulTime, quiet_at: MonotonicTime?) {
   if app.notice is some(notice) { widgets.line(notice) }
   ui.row(gap: 2, () => {
     // The library's help leaves out keys that an input would take.
-    if app.form is not none and app.preview is none { widgets.key_hint("enter", "next") }
+    if app.form is not none and app.proposal is none { widgets.key_hint("enter", "next") }
     ui.key_help()
   })
 }
@@ -46,7 +46,7 @@ fn header(app: App) {
 }
 
 fn title(app: App) -> Text {
-  if app.preview is not none { return "Preview: nothing is saved yet" }
+  if app.proposal is not none { return "Preview: nothing is saved yet" }
   match app.form {
     some(:slip(typed)) => if typed.correcting is none { "New slip" } else { "Correct a slip" }
     some(:pupil(_)) => "Pupil"
@@ -87,16 +87,16 @@ fn form(edit app: App, now: SeoulTime) {
 }
 
 fn preview(edit app: App, quiet_at: MonotonicTime?) {
-  lines = app.preview?.lines else return
+  lines = app.proposal?.preview.lines else return
   ui.scroll_list("preview", lines.value.size, row => widgets.line(lines.value[row]))
 
-  if not app.is_preview_shown
+  if not app.can_confirm()
       and ui.every("preview", time_between_looks)
       and quiet_at is some(moment) {
     app.watch_preview(moment)
   }
 
   // This isn't Enter, since one press too many at the end of a form would then skip the preview.
-  if app.is_preview_shown and widgets.is_pressed(:save, "save") { app.confirm() }
+  if app.can_confirm() and widgets.is_pressed(:save, "save") { app.confirm() }
   if ui.is_pressed(:escape, help: "go back") { app.close_preview() }
 }

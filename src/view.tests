@@ -123,8 +123,8 @@ test "any text in any field gives a preview or a message" (at: u8, text: Text) {
   _ = desk.press(down.repeat(at % 13) + erase)
   desk.session.send_event(:paste(text))
   _ = desk.press(submit)
-  expect (desk.app.preview is none) == (desk.app.notice is not none)
-  if desk.app.preview?.outcome.book is some(previewed) {
+  expect (desk.app.proposal is none) == (desk.app.notice is not none)
+  if desk.app.proposal?.preview.outcome.book is some(previewed) {
     expect desk.press("y").contains("Saved") and saved_book() == previewed
   }
 }
@@ -145,7 +145,7 @@ test "every line of a long preview can be scrolled to" {
   var desk = Desk(crowded_book())
   var seen = desk.press("d")
   expect not seen.contains("Pupil 40")
-  lines = desk.app.preview?.lines else panic("there's no preview")
+  lines = desk.app.proposal?.preview.lines else panic("there's no preview")
   for _ in lines.value { seen += desk.press(down) }
   for line in lines.value { expect seen.contains(line.text) }
 }
