@@ -4,7 +4,7 @@ import ./book { Book }
 import ./decision { Terms }
 import ./handicap { head_start_for, step_text }
 import ./rank { Rank, rank_text, top_rank }
-import ./slip { PupilId, Slip }
+import ./slip { PupilId }
 import ./standings { Standings }
 
 pub type Academy { pub readonly book: Book, pub readonly standings: Standings }
@@ -59,10 +59,6 @@ pub fn Academy.streak_text(self, pupil: PupilId, opponent: PupilId) -> Text {
   if streak == 0 { return "no streak" }
   leader = if streak > 0 { pupil } else { opponent }
   "{@book.name(leader)} {streak.abs()} of {@book.rules.streak_length}"
-}
-
-pub fn Academy.game_text(self, slip: Slip) -> Text {
-  "{slip.played} {@book.name(slip.black)} (B) v {@book.name(slip.white)} (W)"
 }
 
 pub fn Academy.terms_text(self, terms: Terms) -> Text {

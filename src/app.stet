@@ -6,9 +6,9 @@ import ./form { Field }
 import ./preview { Line, Preview }
 import ./pupil_form { PupilForm }
 import ./rules_form { RulesForm }
-import ./seating { Due }
+import ./seating { Lookup }
 import ./seoul_time { SeoulTime }
-import ./slip_form { SlipForm }
+import ./slip_form { SlipForm, clash_text }
 import ./storage { Folder }
 import ./wait { Wait }
 
@@ -33,7 +33,7 @@ pub type App {
   pub page: Page,
   pub form: OpenForm? = none,
   // What the slip's form last asked for, so that the history isn't replayed at every key.
-  last_due: Due? = none,
+  last_lookup: Lookup? = none,
   pub notice: Line? = none,
   // A position in the history, counted back from the latest game.
   pub slip_row: Size = 0,
@@ -47,8 +47,10 @@ pub type App {
   claim if @proposal is some(open) {
     Preview(@academy.value, open.preview.change) returns fresh and identical(open.preview, fresh)
   }
-  // Nor is the handicap that a slip's form is told was due.
-  claim if @last_due is some(due) { due.step == due.seating.due(@academy.book) }
+  // Nor is the handicap, or the clash, that a slip's form is told of.
+  claim if @last_lookup is some(lookup) {
+    lookup.seating.due(@academy.book) returns _ and lookup.due == lookup.seating.due(@academy.book)
+  }
   // Only confirming changes the book, so a save can't carry anything that wasn't previewed.
   claim every method except [confirm] { identical(@academy, old @academy) }
   // Waiting for one preview never counts as waiting for another.
@@ -70,20 +72,20 @@ pub fn App.new(take folder: Folder, take academy: Academy) -> App {
 }
 
 // Returns none unless a slip's form is open, with a time and two players.
-pub fn App.look_up_due(edit self, now: SeoulTime) -> Due? {
-  claim identical(self, App { ..old self, last_due: @last_due })
+pub fn App.look_up_due(edit self, now: SeoulTime) -> Lookup? {
+  claim identical(self, App { ..old self, last_lookup: @last_lookup })
   claim if @form is some(:slip(typed)) {
     result?.seating == typed.seating(@academy.book, now)
-      and result?.step == typed.due(@academy.book, now)
+      and result?.due == typed.due(@academy.book, now)
   }
 
   some(:slip(typed)) = @form else return none
   seating = try typed.seating(@academy.book, now)
-  if @last_due?.seating != seating {
-    @last_due = Due { seating, step: seating.due(@academy.book) }
+  if @last_lookup?.seating != seating {
+    @last_lookup = Lookup { seating, due: seating.due(@academy.book) }
   }
 
-  @last_due
+  @last_lookup
 }
 
 // Previews the open form's change. If a field is wrong, this returns it instead.
@@ -98,7 +100,7 @@ pub fn App.submit(edit self, now: SeoulTime) -> Field? {
 
   // A slip that passes its checks isn't dropped.
   claim if old @form is some(:slip(typed))
-      and typed.seating(old @academy.book, now)?.clash(old @academy.book) is none
+      and typed.due(old @academy.book, now) is not some(:clash(_))
       and typed.filled_in(typed.due(old @academy.book, now))
         .to_change(old @academy.book, now) succeeds {
     App.propose called
@@ -124,17 +126,10 @@ pub fn App.submit(edit self, now: SeoulTime) -> Field? {
     }
   }
 
-  due = @look_up_due(now)
-
-  // A clash leaves the head start unfilled, so it's reported before the fields below the players.
-  if due?.seating.clash(@academy.book) is some(recorded) {
-    @warn(refusal_text(:clash(recorded), @academy.value))
-    return :clock
-  }
-
+  lookup = @look_up_due(now)
   form = @form else panic("only an open form is submitted")
   change = match form {
-    :slip(slip) => slip.filled_in(due?.step).to_change(@academy.book, now)
+    :slip(slip) => slip.to_filled_change(lookup?.due, @academy.book, now)
     :pupil(pupil) => pupil.to_change()
     :rules(rules) => rules.to_change()
     :decision(decision) => decision.to_change(@academy.book, now)
@@ -207,7 +202,7 @@ pub fn App.confirm(edit self) {
   @academy = preview.outcome
   @proposal = none
   @form = none
-  @last_due = none
+  @last_lookup = none
   @select_subject(preview.change)
 }
 
@@ -239,7 +234,7 @@ fn refusal_text(refusal: Refusal, academy: Academy) -> Text {
   match refusal {
     :name_taken => "Another pupil has that name. Add something to tell them apart."
     :unknown_pupil => "Both players have to be enrolled."
-    :clash(slip) => "A player already has a slip for that minute: {academy.game_text(slip)}."
+    :clash(slip) => clash_text(slip, academy.book)
     :already_decided(decision) =>
       "That minute already has a decision: {academy.terms_text(decision.terms)}."
     :not_earned => "This pupil has no promotion to announce."

@@ -86,6 +86,10 @@ pub fn Book.name_and_rank(self, pupil: PupilId) -> Text {
   "{@name(pupil)}, {rank_text(@held_rank(pupil))}"
 }
 
+pub fn Book.game_text(self, slip: Slip) -> Text {
+  "{slip.played} {@name(slip.black)} (B) v {@name(slip.white)} (W)"
+}
+
 pub fn Book.find_pupil(self, name: Str) -> PupilId? {
   claim match result {
     some(id) =>
@@ -186,6 +190,13 @@ pub fn Book.after(self, change: Change) -> Book fails Refusal {
   // Nor is a correction, which can clash only with the other slips.
   claim if change is :correct(index, slip) and max(slip.black, slip.white) < @pupils.size {
     fails == any at, recorded in @history.slips { at != index and recorded.clashes_with(slip) }
+  }
+
+  // Either way, the refusal says that it's a clash.
+  claim if fails
+      and change.new_slip() is some(slip)
+      and max(slip.black, slip.white) < @pupils.size {
+    fails :clash(_)
   }
 
   // A decision stays too, unless the change is to correct or remove it, and then it's gone.

@@ -126,7 +126,7 @@ fn profile_text(profile: Profile) -> Text {
 }
 
 fn slip_text(academy: Academy, slip: Slip) -> Text {
-  "{academy.game_text(slip)}, {slip.head_start.text()}, {slip.notation()}"
+  "{academy.book.game_text(slip)}, {slip.head_start.text()}, {slip.notation()}"
 }
 
 fn decision_texts(label: Str, academy: Academy, decision: Decision) -> List<Text> {

@@ -15,43 +15,38 @@ pub data Seating {
   correcting: Size? = none,
 } where black != white
 
-// A seating, with the answer that `Seating.due` gave for it.
-pub data Due { seating: Seating, step: Step? }
+pub type Due =
+  // The help that Black is due.
+  | handicap(Step)
+  // Nothing is due, since a player has this other game in that minute.
+  | clash(Slip)
 
-// Returns the help that Black is due, or none if the book would refuse the game. This replays the
-// history, so it's too slow to call at every key.
-pub fn Seating.due(self, book: Book) -> Step? {
-  // Nothing is due just when the book would refuse the game's slip.
+// A seating, with the answer that `Seating.due` gave for it.
+pub data Lookup { seating: Seating, due: Due }
+
+// This replays the history, so it's too slow to call at every key.
+pub fn Seating.due(self, book: Book) -> Due {
+  // There's a clash just when the book would refuse the game's slip.
   claim every slip: Slip {
-    if @is_for(slip) { (result is none) == (book.after(@change(slip)) fails) }
+    if @is_for(slip) { (result is :clash(_)) == (book.after(@change(slip)) fails) }
   }
 
-  trial = @trial_slip()
-  tried = book.after(@change(trial)) catch _ { return none }
-  index = tried.history.find(trial) else panic("the change recorded this slip")
-  tried.standings().rulings[index].due
-}
-
-// Returns the first slip that has one of these players in another game in this minute.
-pub fn Seating.clash(self, book: Book) -> Slip? {
+  // That's just when a player has another game in this minute, and it names one of those games.
   claim match result {
-    some(found) => any index, slip in book.history.slips {
+    :clash(found) => any index, slip in book.history.slips {
       slip == found and @is_taken_by(index, slip)
     }
-    none => every index, slip in book.history.slips { not @is_taken_by(index, slip) }
-  }
-
-  // A game that the book would accept never clashes.
-  claim every slip: Slip {
-    if @is_for(slip) and book.after(@change(slip)) returns _ { result is none }
+    :handicap(_) => every index, slip in book.history.slips { not @is_taken_by(index, slip) }
   }
 
   trial = @trial_slip()
-  for index, slip in book.history.slips {
-    if @correcting != index and slip.clashes_with(trial) { return slip }
+  tried = book.after(@change(trial)) catch refusal {
+    :clash(recorded) = refusal else panic("a form seats only pupils who are enrolled")
+    return :clash(recorded)
   }
 
-  none
+  index = tried.history.find(trial) else panic("the change recorded this slip")
+  :handicap(tried.standings().rulings[index].due)
 }
 
 // What's due doesn't depend on how the game then goes, so any slip can stand in for the real one.
@@ -84,7 +79,7 @@ pub spec fn Seating.is_taken_by(self, index: Size, slip: Slip) -> Bool {
 pub proof fn games_are_judged_by_what_was_due(
   seating: Seating,
   book: Book,
-  due: Step?,
+  due: Due,
   slip: Slip,
   after: Academy,
   index: Size,
@@ -103,10 +98,10 @@ pub proof fn games_are_judged_by_what_was_due(
     timeline_of(tried.history, tried.decisions) returns _
   }
 
-  claim due is some(step) and after.standings.rulings.get(index)?.due == some(step)
+  claim due is :handicap(step) and after.standings.rulings.get(index)?.due == some(step)
 
   // The slip has no `*` if it has the head start that would be filled in.
-  claim if due is some(step) and step >= 0 and slip.head_start == head_start_for(step) {
+  claim if due is :handicap(step) and step >= 0 and slip.head_start == head_start_for(step) {
     after.followed_ladder(index)
   }
 

@@ -1,12 +1,12 @@
 // A slip as the teacher types it, and the checks that it has to pass.
 import ./book { Book, Change }
 import ./form { Field, Problem, names, read_number, read_player, read_time, spells, spells_time }
-import ./handicap { Step, head_start_for }
+import ./handicap { head_start_for }
 import ./pupil { Profile }
 import ./score {
   Color, Count, Ending, HeadStart, Komi, Stones, Tally, parse_points, points_text, written_halves,
 }
-import ./seating { Seating }
+import ./seating { Due, Seating }
 import ./seoul_time { SeoulTime }
 import ./slip { PupilId, Slip }
 
@@ -91,8 +91,8 @@ pub fn SlipForm.seating(self, book: Book, now: SeoulTime) -> Seating? {
   Seating { played, black, white, correcting: @correcting }
 }
 
-// The help that Black is due. The screens get this from `App.look_up_due`, which remembers it.
-pub fn SlipForm.due(self, book: Book, now: SeoulTime) -> Step? {
+// The screens get this from `App.look_up_due`, which remembers it.
+pub fn SlipForm.due(self, book: Book, now: SeoulTime) -> Due? {
   (try @seating(book, now)).due(book)
 }
 
@@ -106,13 +106,13 @@ spec fn SlipForm.has_seating(self, seating: Seating, book: Book, now: SeoulTime)
 
 // Returns the form with the head start that Black is due, wherever nothing is typed. If White is
 // due the help, no head start with these colors is the ladder's.
-pub fn SlipForm.filled_in(self, due: Step?) -> SlipForm {
+pub fn SlipForm.filled_in(self, due: Due?) -> SlipForm {
   // Nothing that was typed or recorded is replaced, and the players aren't swapped.
   claim result == SlipForm { ..self, stones: result.stones, komi: result.komi }
   claim @stones.is_empty() or result.stones == @stones
   claim @komi.is_empty() or result.komi == @komi
 
-  claim if due is some(step) and step >= 0 {
+  claim if due is some(:handicap(step)) and step >= 0 {
     listed = head_start_for(step)
     (not @stones.is_empty() or spells(result.stones, listed.stones))
       and (not @komi.is_empty() or written_halves(result.komi.trim()) == some(listed.komi_halves))
@@ -121,13 +121,27 @@ pub fn SlipForm.filled_in(self, due: Step?) -> SlipForm {
   }
 
   var form = copy self
-  if due is some(step) and step >= 0 {
+  if due is some(:handicap(step)) and step >= 0 {
     head_start = head_start_for(step)
     if @stones.is_empty() { form.stones = "{head_start.stones}" }
     if @komi.is_empty() { form.komi = points_text(head_start.komi_halves) }
   }
 
   form
+}
+
+// Checks the form as the teacher sees it, with what's due filled in. A clash leaves the head start
+// unfilled, so it's reported before the fields below the players.
+pub fn SlipForm.to_filled_change(self, due: Due?, book: Book, now: SeoulTime) -> Change {
+  if due is some(:clash(recorded)) {
+    fail Problem { field: :clock, message: clash_text(recorded, book) }
+  }
+
+  @filled_in(due).to_change(book, now)
+}
+
+pub fn clash_text(recorded: Slip, book: Book) -> Text {
+  "A player already has a slip for that minute: {book.game_text(recorded)}."
 }
 
 pub fn SlipForm.to_change(self, book: Book, now: SeoulTime) -> Change {
@@ -152,7 +166,7 @@ pub proof fn slips_have_what_was_filled_in(
   typed: SlipForm,
   book: Book,
   now: SeoulTime,
-  due: Step?,
+  due: Due?,
   change: Change,
   slip: Slip,
 ) {
@@ -163,7 +177,7 @@ pub proof fn slips_have_what_was_filled_in(
     and seating.is_for(slip)
     and change == seating.change(slip)
 
-  claim if due is some(step) and step >= 0 {
+  claim if due is some(:handicap(step)) and step >= 0 {
     (not typed.stones.is_empty() or slip.head_start.stones == head_start_for(step).stones)
       and (not typed.komi.is_empty()
         or slip.head_start.komi_halves == head_start_for(step).komi_halves)

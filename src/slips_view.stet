@@ -6,7 +6,7 @@ import ./book { Book }
 import ./form { Field }
 import ./handicap { step_text }
 import ./score { points_text }
-import ./seating { Due }
+import ./seating { Due, Lookup }
 import ./seoul_time { SeoulTime }
 import ./slip_form { EndingChoice, SlipForm, WinnerChoice }
 import ./widgets { choice_field, player_field, text_field }
@@ -58,15 +58,15 @@ fn cell(academy: Academy, index: Size, column: Size) -> Text {
 }
 
 // Returns true when the form is submitted.
-pub fn show_form(edit typed: SlipForm, book: Book, due: Due?) -> Bool {
-  filled = typed.filled_in(due?.step)
+pub fn show_form(edit typed: SlipForm, book: Book, lookup: Lookup?) -> Bool {
+  filled = typed.filled_in(lookup?.due)
   text_field(:date, edit typed.date, "of the game, even if the slip is late")
-  text_field(:clock, edit typed.clock, clock_hint(due))
+  text_field(:clock, edit typed.clock, clock_hint(lookup?.due))
   player_field(:black, edit typed.black, book)
   player_field(:white, edit typed.white, book)
   head_start_field(:stones, edit typed.stones, filled.stones, "actually placed: 0, or 2 to 9")
   head_start_field(:komi, edit typed.komi, filled.komi, "to White, or negative if to Black")
-  if due is some(Due { seating, step: some(step) }) {
+  if lookup is some(Lookup { seating, due: :handicap(step) }) {
     help = step_text(step, book.name(seating.black), book.name(seating.white))
     ui.text("Ladder: {help}", style: widgets.accent)
   }
@@ -106,10 +106,8 @@ pub fn show_form(edit typed: SlipForm, book: Book, due: Due?) -> Bool {
   widgets.navigate(fields)
 }
 
-// A clash is the only reason that a form with a time and two players has nothing due.
 fn clock_hint(due: Due?) -> Str {
-  is_clash = due is some(Due { step: none, .. })
-  if is_clash { "a player already has a game then" } else { "as in 16:30 or 1630" }
+  if due is some(:clash(_)) { "a player already has a game then" } else { "as in 16:30 or 1630" }
 }
 
 // A filled-in value is shown as the field's placeholder, so whatever is typed replaces it.

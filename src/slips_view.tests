@@ -306,9 +306,7 @@ test "with a valid time and players, a form reports a clash just when there is o
       if correcting != index
           and slip.played == december(day)
           and (slip.involves(black) or slip.involves(white)) {
-        answers.push(
-          "A player already has a slip for that minute: {app.academy.value.game_text(slip)}."
-        )
+        answers.push("A player already has a slip for that minute: {book.game_text(slip)}.")
       }
     }
 

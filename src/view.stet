@@ -73,10 +73,10 @@ fn page(edit app: App, now: SeoulTime) {
 }
 
 fn form(edit app: App, now: SeoulTime) {
-  due = app.look_up_due(now)
+  lookup = app.look_up_due(now)
   edit open = app.form else return
   is_submitted = match edit open {
-    :slip(typed) => slips_view.show_form(edit typed, app.academy.book, due)
+    :slip(typed) => slips_view.show_form(edit typed, app.academy.book, lookup)
     :pupil(typed) => pupils_view.show_form(edit typed)
     :rules(typed) => ladder_view.show_form(edit typed)
     :decision(typed) => decisions_view.show_form(edit typed, app.academy.book)
