@@ -3,7 +3,8 @@ import ./academy { Academy }
 import ./book { Change, Refusal }
 import ./decision_form { DecisionForm }
 import ./form { Field }
-import ./preview { Line, Preview }
+import ./line { Line }
+import ./preview { Preview }
 import ./pupil_form { PupilForm }
 import ./rules_form { RulesForm }
 import ./seating { Lookup }

@@ -1,5 +1,8 @@
 import ./book { Book }
+import ./decision { Decision }
 import ./edits { Edit, Game, Saved, class_size, saves, saves_from }
+import ./ladder { Rules }
+import ./pupil { Profile }
 import ./rank { parse_rank }
 import ./samples {
   book_with, book_with_announcement, book_with_streak, class_of_three, december, game, game_at,

@@ -2,7 +2,7 @@
 import extra/term_ui as ui
 import ./academy { Academy }
 import ./app { App }
-import ./preview { Line }
+import ./line { Line }
 import ./pupil_form { PupilForm }
 import ./rank { rank_text }
 import ./seoul_time { SeoulTime }

@@ -3,7 +3,7 @@ import extra/term_ui as ui
 import extra/tui { Run, Style }
 import ./book { Book }
 import ./form { Field, read_player }
-import ./preview { Line, Tone }
+import ./line { Line, Tone }
 
 pub const muted = Style { dim: true }
 pub const accent = Style { color: :cyan, bold: true }
