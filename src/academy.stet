@@ -54,7 +54,7 @@ pub fn Academy.handicap_text(self, pupil: PupilId, opponent: PupilId) -> Text {
 }
 
 pub fn Academy.streak_text(self, pupil: PupilId, opponent: PupilId) -> Text {
-  if not @standings.have_played(pupil, opponent) { return "no games yet" }
+  if not @standings.is_established(pupil, opponent) { return "no games yet" }
   streak = @standings.pairing(pupil, opponent).streak
   if streak == 0 { return "no streak" }
   leader = if streak > 0 { pupil } else { opponent }

@@ -49,7 +49,7 @@ pub spec fn qualifies(
 // A pair of pupils as the first of them sees it. A negative streak is the opponent's.
 pub spec data Pair { step: Int, streak: Int }
 
-// A pair that hasn't played.
+// A pair that isn't established yet.
 spec fn Pair.new(own: Earned, opponent: Earned) -> Pair {
   Pair { step: rank_gap(own.rank, opponent.rank), streak: 0 }
 }
@@ -104,7 +104,7 @@ pub spec fn Record.earned(self, pupil: Int, count: Int) -> Earned {
     :decision(decision) => was.after_decision(decision.terms, pupil)
     :game(game) => {
       (black, white) = (@earned(game.black, count - 1), @earned(game.white, count - 1))
-      pair = @played_pair(game.black, game.white, count - 1) else Pair.new(black, white)
+      pair = @established_pair(game.black, game.white, count - 1) else Pair.new(black, white)
       if not qualifies(game, pupil, black.rank, white.rank, pair.step) { return was }
       was.after_win(game, @rules)
     }
@@ -112,12 +112,12 @@ pub spec fn Record.earned(self, pupil: Int, count: Int) -> Earned {
 }
 
 // Returns none for a pair that hasn't played, and hasn't had its handicap set.
-pub spec fn Record.played_pair(self, pupil: Int, opponent: Int, count: Int) -> Pair? {
+pub spec fn Record.established_pair(self, pupil: Int, opponent: Int, count: Int) -> Pair? {
   decreases max(count, 0)
   claim if result is some(pair) { -9 <= pair.step <= 9 }
 
   event = try @events.get(count - 1)
-  was = @played_pair(pupil, opponent, count - 1)
+  was = @established_pair(pupil, opponent, count - 1)
   (own, other) = (@earned(pupil, count - 1), @earned(opponent, count - 1))
   match event {
     :decision(decision) => decided_pair(decision.terms, pupil, opponent, was, own, other)
@@ -159,7 +159,7 @@ spec fn concerns(terms: Terms, pupil: Int, opponent: Int) -> Bool {
 }
 
 pub spec fn Record.pair(self, pupil: Int, opponent: Int, count: Int) -> Pair {
-  @played_pair(pupil, opponent, count)
+  @established_pair(pupil, opponent, count)
     else Pair.new(@earned(pupil, count), @earned(opponent, count))
 }
 
@@ -221,8 +221,8 @@ pub proof fn ranks_move_by_promotions(record: Record, pupil: Int, start: Int, co
 proof fn pairs_are_mirrored(record: Record, pupil: Int, opponent: Int, count: Int) {
   require 0 <= count <= record.events.size
 
-  spec other_side = record.played_pair(opponent, pupil, count)
-  claim match record.played_pair(pupil, opponent, count) {
+  spec other_side = record.established_pair(opponent, pupil, count)
+  claim match record.established_pair(pupil, opponent, count) {
     some(pair) => other_side == some(Pair { step: -pair.step, streak: -pair.streak })
     none => other_side is none
   }
@@ -297,7 +297,8 @@ proof fn streaks_are_won(record: Record, pupil: Int, opponent: Int, count: Int) 
 // From a pair's first game on, their handicap moves only by a decision that concerns them, or else
 // by one step, against a pupil who has just won a full streak of games against the other.
 pub proof fn handicaps_move_by_streaks(record: Record, pupil: Int, opponent: Int, count: Int) {
-  require 0 < count <= record.events.size and record.played_pair(pupil, opponent, count) is not none
+  require 0 < count <= record.events.size
+    and record.established_pair(pupil, opponent, count) is not none
 
   spec moved =
     record.pair(pupil, opponent, count).step - record.pair(pupil, opponent, count - 1).step
@@ -327,7 +328,7 @@ pub proof fn decisions_take_effect(record: Record, decision: Decision, count: In
   }
 
   claim if decision.terms is :handicap(set) {
-    record.played_pair(set.taker, set.giver, count) == some(Pair { step: set.step, streak: 0 })
+    record.established_pair(set.taker, set.giver, count) == some(Pair { step: set.step, streak: 0 })
       and every pupil: Int {
         record.earned(pupil, count) == record.earned(pupil, count - 1)
       }
@@ -343,7 +344,7 @@ proof fn only_the_past_counts(one: Record, other: Record, count: Int) {
   claim every pupil: Int { one.earned(pupil, count) == other.earned(pupil, count) }
   claim every pupil: Int {
     every opponent: Int {
-      one.played_pair(pupil, opponent, count) == other.played_pair(pupil, opponent, count)
+      one.established_pair(pupil, opponent, count) == other.established_pair(pupil, opponent, count)
     }
   }
 

@@ -4,8 +4,8 @@ import ./book { Change }
 import ./line { Line }
 import ./preview_change { describe, ruling_changes }
 import ./preview_handicaps {
-  attends, first_game_changes, first_game_line, handicap_changes, handicap_line, handicap_moves,
-  have_played,
+  attends, first_game_line, handicap_changes, handicap_line, handicap_moves,
+  is_established_in_either,
 }
 import ./preview_ranks { held_changes, held_line, promotion_changes, pupil_changes }
 
@@ -43,7 +43,7 @@ fn consequences(change: Change, before: Academy, after: Academy) -> List<Line> {
   claim every pupil in 0..before.book.pupils.size {
     every opponent in pupil + 1..before.book.pupils.size {
       if handicap_moves(before, after, pupil, opponent) {
-        if have_played(before, after, pupil, opponent) {
+        if is_established_in_either(before, after, pupil, opponent) {
           result.has(handicap_line(before, after, pupil, opponent))
         } else if attends(after, pupil) and attends(after, opponent) {
           result.has(first_game_line(before, after, pupil, opponent))
@@ -64,12 +64,14 @@ fn consequences(change: Change, before: Academy, after: Academy) -> List<Line> {
     }
   }
 
+  // A promotion changes the first games of many pairs, so those come last.
+  handicaps = handicap_changes(before, after)
   section("Change", describe(change, before, after))
     + section("Ranks held", held_changes(before, after))
     + section("Promotions", promotion_changes(before, after))
-    + section("Handicaps", handicap_changes(before, after))
+    + section("Handicaps", handicaps.established)
     + section("Other games, judged again", ruling_changes(before, after))
-    + section("Pairs that haven't played yet", first_game_changes(before, after))
+    + section("Pairs that haven't played yet", handicaps.first_games)
 }
 
 fn section(title: Str, take lines: List<Line>) -> List<Line> {

@@ -16,60 +16,48 @@ pub spec fn attends(academy: Academy, id: PupilId) -> Bool {
   academy.book.pupils.get(id) is some(pupil) and pupil.profile.is_attending
 }
 
-pub fn handicap_changes(before: Academy, after: Academy) -> List<Line> {
-  claim every pupil in 0..before.book.pupils.size {
-    every opponent in pupil + 1..before.book.pupils.size {
-      if handicap_moves(before, after, pupil, opponent)
-          and have_played(before, after, pupil, opponent) {
-        result.has(handicap_line(before, after, pupil, opponent))
-      }
-    }
-  }
-
-  var lines = List<Line>()
-  for (pupil, opponent) in changed_pairs(before, after) {
-    if not have_played(before, after, pupil, opponent) { continue }
-    lines.push(handicap_line(before, after, pupil, opponent))
-    (was, now) = (before.streak_text(pupil, opponent), after.streak_text(pupil, opponent))
-    if was != now { lines.push(Line { text: "  streak: {was} → {now}" }) }
-  }
-
-  lines
+pub data HandicapLines {
+  established: List<Line>,
+  // For the pairs that still go by their ranks.
+  first_games: List<Line>,
 }
 
-// A promotion changes many of these, so they come last.
-pub fn first_game_changes(before: Academy, after: Academy) -> List<Line> {
+pub fn handicap_changes(before: Academy, after: Academy) -> HandicapLines {
   claim every pupil in 0..before.book.pupils.size {
     every opponent in pupil + 1..before.book.pupils.size {
-      if handicap_moves(before, after, pupil, opponent)
-          and not have_played(before, after, pupil, opponent)
-          and attends(after, pupil)
-          and attends(after, opponent) {
-        result.has(first_game_line(before, after, pupil, opponent))
+      if handicap_moves(before, after, pupil, opponent) {
+        if is_established_in_either(before, after, pupil, opponent) {
+          result.established.has(handicap_line(before, after, pupil, opponent))
+        } else if attends(after, pupil) and attends(after, opponent) {
+          result.first_games.has(first_game_line(before, after, pupil, opponent))
+        }
       }
     }
   }
 
-  var lines = List<Line>()
+  var established = List<Line>(), first_games = List<Line>()
   pairs = changed_pairs(before, after)
   for at, (pupil, opponent) in pairs {
     // Each pair so far has its line, if it needs one.
     invariant every done in pairs[..at] {
       (one, other) = done
-      if attends(after, one)
-          and attends(after, other)
-          and not have_played(before, after, one, other) {
-        lines.has(first_game_line(before, after, one, other))
+      if is_established_in_either(before, after, one, other) {
+        established.has(handicap_line(before, after, one, other))
+      } else if attends(after, one) and attends(after, other) {
+        first_games.has(first_game_line(before, after, one, other))
       }
     }
 
-    is_listed = [pupil, opponent].all(id => after.book.pupils[id].profile.is_attending)
-    if is_listed and not have_played(before, after, pupil, opponent) {
-      lines.push(first_game_line(before, after, pupil, opponent))
+    if is_established_in_either(before, after, pupil, opponent) {
+      established.push(handicap_line(before, after, pupil, opponent))
+      (was, now) = (before.streak_text(pupil, opponent), after.streak_text(pupil, opponent))
+      if was != now { established.push(Line { text: "  streak: {was} → {now}" }) }
+    } else if [pupil, opponent].all(id => after.book.pupils[id].profile.is_attending) {
+      first_games.push(first_game_line(before, after, pupil, opponent))
     }
   }
 
-  lines
+  HandicapLines { established, first_games }
 }
 
 fn changed_pairs(before: Academy, after: Academy) -> List<(PupilId, PupilId)> {
@@ -93,7 +81,7 @@ fn changed_pairs(before: Academy, after: Academy) -> List<(PupilId, PupilId)> {
       }
 
       has_changed = was.pairing(pupil, opponent) != now.pairing(pupil, opponent)
-        or was.have_played(pupil, opponent) != now.have_played(pupil, opponent)
+        or was.is_established(pupil, opponent) != now.is_established(pupil, opponent)
 
       if has_changed { pairs.push((pupil, opponent)) }
     }
@@ -102,12 +90,19 @@ fn changed_pairs(before: Academy, after: Academy) -> List<(PupilId, PupilId)> {
   pairs
 }
 
-pub fn have_played(before: Academy, after: Academy, pupil: PupilId, opponent: PupilId) -> Bool {
+pub fn is_established_in_either(
+  before: Academy,
+  after: Academy,
+  pupil: PupilId,
+  opponent: PupilId,
+) -> Bool {
   // This includes a pair whose only game is being added or removed.
-  claim result
-    == any academy in [before, after] { academy.standings.played_pair(pupil, opponent) is not none }
+  claim result == any academy in [before, after] {
+    academy.standings.established_pair(pupil, opponent) is not none
+  }
 
-  before.standings.have_played(pupil, opponent) or after.standings.have_played(pupil, opponent)
+  before.standings.is_established(pupil, opponent)
+    or after.standings.is_established(pupil, opponent)
 }
 
 pub fn handicap_line(before: Academy, after: Academy, pupil: PupilId, opponent: PupilId) -> Line {

@@ -30,7 +30,7 @@ fn handicap_words(step: Int, pupil: Str, opponent: Str) -> Text {
 }
 
 fn streak_words(book: Book, pupil: PupilId, opponent: PupilId) -> Text {
-  if not book.standings().have_played(pupil, opponent) { return "no games yet" }
+  if not book.standings().is_established(pupil, opponent) { return "no games yet" }
   streak = book.standings().pairing(pupil, opponent).streak
   if streak < 0 { return streak_words(book, opponent, pupil) }
   if streak == 0 {
@@ -47,8 +47,8 @@ fn check_handicap_lines(edits: [Edit]) {
     for (pupil, opponent) in [(0, 1), (0, 2), (0, 3), (1, 2), (1, 3), (2, 3)] {
       (one, other) = (saved.after.name(pupil), saved.after.name(opponent))
       (was, now) = (before.pairing(pupil, opponent), after.pairing(pupil, opponent))
-      (had_met, have_met) =
-        (before.have_played(pupil, opponent), after.have_played(pupil, opponent))
+      (was_established, is_established) =
+        (before.is_established(pupil, opponent), after.is_established(pupil, opponent))
       both_attend = [pupil, opponent].all(id => saved.after.pupils[id].profile.is_attending)
       newcomers = saved.after.pupils[class_size..]
       found = lines.find_where(line => {
@@ -57,7 +57,7 @@ fn check_handicap_lines(edits: [Edit]) {
       })
 
       expect (found is not none)
-        == (had_met != have_met or (was != now and (have_met or both_attend)))
+        == (was_established != is_established or (was != now and (is_established or both_attend)))
 
       at = found else continue
       (from, to) = (handicap_words(was.step, one, other), handicap_words(now.step, one, other))

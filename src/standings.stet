@@ -26,7 +26,7 @@ pub type Standings {
   pub readonly progress: List<Progress>,
   // One for each slip, in the history's order.
   pub readonly rulings: List<Ruling> = [],
-  // Each pair that has played or had its handicap set, as the pupil with the lower id sees it.
+  // Each established pair, as the pupil with the lower id sees it.
   pairings: Map<(PupilId, PupilId), Pairing> = Map(),
 }
 
@@ -107,7 +107,7 @@ pub spec fn Standings.follow(self, record: Record, count: Int) -> Bool {
     and (every pupil in 0..@progress.size { @earned(pupil) == record.earned(pupil, count) })
     and every pupil in 0..@progress.size {
       every opponent in 0..@progress.size {
-        @played_pair(pupil, opponent) == record.played_pair(pupil, opponent, count)
+        @established_pair(pupil, opponent) == record.established_pair(pupil, opponent, count)
       }
     }
 }
@@ -127,24 +127,25 @@ pub spec fn Standings.earned(self, pupil: Int) -> Earned {
   Earned { rank: progress.rank, wins: progress.wins, promotions }
 }
 
-pub spec fn Standings.played_pair(self, pupil: PupilId, opponent: PupilId) -> Pair? {
+pub spec fn Standings.established_pair(self, pupil: PupilId, opponent: PupilId) -> Pair? {
   stored = @pairings.get((min(pupil, opponent), max(pupil, opponent))) else return none
   if pupil < opponent { return Pair { step: stored.step, streak: stored.streak } }
   Pair { step: -stored.step, streak: -stored.streak }
 }
 
 pub spec fn Standings.pair(self, pupil: PupilId, opponent: PupilId) -> Pair {
-  @played_pair(pupil, opponent)
+  @established_pair(pupil, opponent)
     else Pair { step: rank_gap(@earned(pupil).rank, @earned(opponent).rank), streak: 0 }
 }
 
-pub fn Standings.have_played(self, pupil: PupilId, opponent: PupilId) -> Bool {
-  claim result == (@played_pair(pupil, opponent) is not none)
+// A pair is established once it has played, or has had its handicap set.
+pub fn Standings.is_established(self, pupil: PupilId, opponent: PupilId) -> Bool {
+  claim result == (@established_pair(pupil, opponent) is not none)
 
   @pairings.has((min(pupil, opponent), max(pupil, opponent)))
 }
 
-// Until a pair has played, its handicap follows the two ranks.
+// Until a pair is established, its handicap follows the two ranks.
 pub fn Standings.pairing(self, pupil: PupilId, opponent: PupilId) -> Pairing {
   claim @pair(pupil, opponent) == Pair { step: result.step, streak: result.streak }
 
@@ -207,14 +208,14 @@ fn Standings.play(edit self, slip: Slip, rules: Rules) {
       }
   }
 
-  // The game moves its own pair, and no other that has played, even if it promotes one of them.
+  // The game moves its own pair, and no other established one, even if it promotes one of them.
   claim every pupil in 0..@progress.size {
     every opponent in 0..@progress.size {
-      @played_pair(pupil, opponent)
+      @established_pair(pupil, opponent)
         == if is_between(slip, pupil, opponent) {
           some(was.pair(pupil, opponent).after(slip, pupil, opponent, rules))
         } else {
-          was.played_pair(pupil, opponent)
+          was.established_pair(pupil, opponent)
         }
     }
   }
@@ -241,8 +242,8 @@ fn Standings.decide(edit self, terms: Terms) {
 
   claim every pupil in 0..@progress.size {
     every opponent in 0..@progress.size {
-      pair = was.played_pair(pupil, opponent)
-      @played_pair(pupil, opponent)
+      pair = was.established_pair(pupil, opponent)
+      @established_pair(pupil, opponent)
         == decided_pair(terms, pupil, opponent, pair, was.earned(pupil), was.earned(opponent))
     }
   }
@@ -257,11 +258,11 @@ fn Standings.regrade(edit self, regrade: Regrade) {
   spec was = old self
   claim every one in 0..@progress.size {
     every other in 0..@progress.size {
-      @played_pair(one, other)
+      @established_pair(one, other)
         == if one == regrade.pupil or other == regrade.pupil {
           @reset_pair(was, one, other)
         } else {
-          was.played_pair(one, other)
+          was.established_pair(one, other)
         }
     }
   }
@@ -273,19 +274,19 @@ fn Standings.regrade(edit self, regrade: Regrade) {
     invariant every one in 0..@progress.size {
       every other in 0..@progress.size {
         is_done = (one == pupil and other < opponent) or (other == pupil and one < opponent)
-        @played_pair(one, other)
-          == if is_done { @reset_pair(was, one, other) } else { was.played_pair(one, other) }
+        @established_pair(one, other)
+          == if is_done { @reset_pair(was, one, other) } else { was.established_pair(one, other) }
       }
     }
 
-    if @have_played(pupil, opponent) {
+    if @is_established(pupil, opponent) {
       @set_pairing(pupil, opponent, Pairing { step: @rank_step(pupil, opponent) })
     }
   }
 }
 
-// A pair at the step that its ranks now call for, if it had played.
+// A pair at the step that its ranks now call for, if it was established.
 spec fn Standings.reset_pair(self, was: Standings, pupil: PupilId, opponent: PupilId) -> Pair? {
-  if was.played_pair(pupil, opponent) is none { return none }
+  if was.established_pair(pupil, opponent) is none { return none }
   Pair { step: rank_gap(@earned(pupil).rank, @earned(opponent).rank), streak: 0 }
 }

@@ -267,7 +267,7 @@ fn check_replay(starts: [Start], rules: Rules, minutes: [Minute]) {
       streak = model.in_a_row[pupil][opponent] - model.in_a_row[opponent][pupil]
       expect standings.pairing(pupil, opponent)
         == Pairing { step: model.due(pupil, opponent), streak }
-      expect standings.have_played(pupil, opponent) == (model.help[pupil][opponent] is not none)
+      expect standings.is_established(pupil, opponent) == (model.help[pupil][opponent] is not none)
     }
   }
 }
