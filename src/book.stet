@@ -60,9 +60,15 @@ pub fn Book.new() -> Book { Book { rules: Rules {}, pupils: [], history: History
 
 pub fn Book.name(self, pupil: PupilId) -> Str { @pupils[pupil].profile.name }
 
-pub fn Book.regraded_rank(self, pupil: PupilId) -> Rank? {
-  latest = try @decisions.latest_regrade(pupil)
-  latest.rank_for(pupil)
+// The rank that a pupil's games take them up from.
+pub data BaseRank { rank: Rank, is_from_regrade: Bool }
+
+// Returns the rank of the pupil's latest regrade, or their starting rank if they have none.
+pub fn Book.base_rank(self, pupil: PupilId) -> BaseRank {
+  match @decisions.latest_regrade(pupil)?.rank_for(pupil) {
+    some(rank) => BaseRank { rank, is_from_regrade: true }
+    none => BaseRank { rank: @pupils[pupil].profile.starting_rank, is_from_regrade: false }
+  }
 }
 
 pub fn Book.held_rank(self, pupil: PupilId) -> Rank {
@@ -79,7 +85,7 @@ pub fn Book.held_rank(self, pupil: PupilId) -> Rank {
     none => result == max(announced, @pupils[pupil].profile.starting_rank)
   }
 
-  @pupils[pupil].rank(@regraded_rank(pupil))
+  @pupils[pupil].rank(@base_rank(pupil).rank)
 }
 
 pub fn Book.name_and_rank(self, pupil: PupilId) -> Text {
@@ -307,8 +313,8 @@ fn Book.decide(edit self, decision: Decision) {
 fn Book.announce(edit self, id: PupilId, date: time.Date) {
   earned = @standings().progress[id].rank
   if earned <= @held_rank(id) { fail Refusal.not_earned }
-  regraded = @regraded_rank(id)
-  @pupils[id].announce_next(regraded, earned, date)
+  base = @base_rank(id).rank
+  @pupils[id].announce_next(base, earned, date)
 }
 
 fn Book.withdraw(edit self, id: PupilId) {

@@ -184,14 +184,10 @@ fn support_change(before: Academy, after: Academy, pupil: PupilId) -> Line? {
   none
 }
 
-// Games take a pupil up from their latest regrade, or from their starting rank if they have none.
 fn support_text(academy: Academy, pupil: PupilId) -> Str {
-  held = academy.book.held_rank(pupil)
-  match academy.book.regraded_rank(pupil) {
-    some(regraded) if regraded == held => "a regrade"
-    none if academy.book.pupils[pupil].profile.starting_rank == held => "the starting rank"
-    else => "the games again"
-  }
+  base = academy.book.base_rank(pupil)
+  if base.rank != academy.book.held_rank(pupil) { return "the games again" }
+  if base.is_from_regrade { "a regrade" } else { "the starting rank" }
 }
 
 fn shortfall_line(academy: Academy, pupil: PupilId, wins_short: Int) -> Line {

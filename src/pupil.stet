@@ -21,23 +21,21 @@ pub Pupil is Json
 
 pub fn Pupil.new(take profile: Profile) -> Pupil { Pupil { profile } }
 
-// The rank that the academy has given the pupil, where `regraded` is that of their latest regrade.
+// The rank that the academy has given the pupil, where `base` is the one from `Book.base_rank`.
 // Their games may have earned more, or less.
-pub fn Pupil.rank(self, regraded: Rank?) -> Rank {
-  spec placed = regraded else @profile.starting_rank
+pub fn Pupil.rank(self, base: Rank) -> Rank {
   claim every announcement in @announcements { result >= announcement.rank }
-  claim result >= placed
-  claim result == placed or any announcement in @announcements { result == announcement.rank }
+  claim result >= base
+  claim result == base or any announcement in @announcements { result == announcement.rank }
 
-  base = regraded else @profile.starting_rank
   latest = @announcements.last() else return base
   max(latest.rank, base)
 }
 
-pub fn Pupil.announce_next(edit self, regraded: Rank?, earned: Rank, date: time.Date) {
-  require @rank(regraded) < earned
+pub fn Pupil.announce_next(edit self, base: Rank, earned: Rank, date: time.Date) {
+  require @rank(base) < earned
 
-  @announcements.push(Announcement { rank: @rank(regraded) + 1, date })
+  @announcements.push(Announcement { rank: @rank(base) + 1, date })
 }
 
 pub fn Pupil.withdraw_latest(edit self) {
