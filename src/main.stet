@@ -23,7 +23,7 @@ const time_to_stop = 5s
 
 // The book is written only by confirming a preview, and nothing else is written but its list.
 claim never uses Folder.save except [App.confirm]
-claim never uses files except [files.read, lock_folder, Folder.save, storage.save_handicap_list]
+claim never uses files except [files.read, Folder.lock, Folder.save, Folder.save_list]
 
 // Takes over the terminal, runs the view until it ends, and then puts the terminal back.
 fn run_on_screen(edit app: App) -> ui.Ending {
@@ -45,16 +45,10 @@ fn run_on_screen(edit app: App) -> ui.Ending {
   ending
 }
 
-// A second copy of the program would preview against an old book, and have its saves refused.
-fn lock_folder(folder: Path) -> io.Lock {
-  io.make_folders(folder)
-  io.lock("{folder}/", 0s)
-}
-
 fn main() -> u8 {
   options = cli.read<Options>("slips") catch e { return cli.report(e) }
-  path = options.folder.path()
-  _lock = lock_folder(path) catch e {
+  var folder = Folder(options.folder.path())
+  _lock = folder.lock() catch e {
     if e.reason is :busy {
       return io.report(1, "slips: that folder is open in another window")
     }
@@ -62,13 +56,12 @@ fn main() -> u8 {
     return io.report(1, "slips: can't open the folder: {e}")
   }
 
-  var folder = Folder(path)
   book = folder.load_book() catch e { return io.report(1, "slips: can't read the book: {e}") }
 
   academy = Academy(book)
 
   // The last run may have stopped between saving the book and saving the list.
-  storage.save_handicap_list(path, academy) catch e {
+  folder.save_list(academy) catch e {
     return io.report(1, "slips: can't write the handicap list: {e}")
   }
 

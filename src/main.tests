@@ -42,7 +42,10 @@ test "if the book has gone missing, its handicap list isn't wiped" with scenario
     write_file(list_path, list_for(book_with_streak()))
     result = run_command("academy")
     expect read_file(list_path) == list_for(book_with_streak())
-    expect result.exit_code == 1 and result.stderr.contains("book.json is missing")
+    expect result.exit_code == 1
+    expect result.stderr
+      == "slips: can't read the book: book.json is missing."
+        + " Put it back, or move handicaps.txt away to start a new academy\n"
   })
 }
 

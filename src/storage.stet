@@ -7,10 +7,14 @@ import ./academy { Academy }
 import ./book { Book }
 import ./handicap_list
 
+const book_file = "book.json"
+const list_file = "handicaps.txt"
+
 pub data LostBook {}
 
 pub LostBook is Shown {
   fn text(self) -> LogLine {
+    // The names are written out, since a LogLine may put quotes around what's interpolated.
     "book.json is missing. Put it back, or move handicaps.txt away to start a new academy"
   }
 }
@@ -19,16 +23,26 @@ pub LostBook is Shown {
 // on a copy of the folder, so each save first looks at the book that it would replace.
 pub type Folder {
   path: Path,
-  // What book.json held when this window last read or wrote it, if it ever has. A failed save that
-  // couldn't be read back may or may not be in place, so it's kept here too.
+  // What the book's file held when this window last read or wrote it, if it ever has. A failed save
+  // that couldn't be read back may or may not be in place, so it's kept here too.
   known: List<Frozen<List<u8>>> = [],
 }
 
 pub fn Folder.new(take path: Path) -> Folder { Folder { path } }
 
+fn Folder.book_path(self) -> Path { "{@path}/{book_file}" }
+fn Folder.list_path(self) -> Path { "{@path}/{list_file}" }
+
+// Makes the folder if it's missing, and keeps out a second copy of the program, which would preview
+// against an old book and have its saves refused.
+pub fn Folder.lock(self) -> io.Lock {
+  io.make_folders(@path)
+  io.lock("{@path}/", 0s)
+}
+
 pub fn Folder.load_book(edit self) -> Book {
-  saved = io.read("{@path}/book.json") catch io.Error { reason: :missing, .. } {
-    if has_used_list(@path) { fail LostBook {} }
+  saved = io.read(@book_path()) catch io.Error { reason: :missing, .. } {
+    if @has_used_list() { fail LostBook {} }
     return Book.new()
   }
 
@@ -38,16 +52,16 @@ pub fn Folder.load_book(edit self) -> Book {
 }
 
 // A folder in which nothing was ever confirmed has no list, or just the blank one.
-fn has_used_list(folder: Path) -> Bool {
-  list = io.read("{folder}/handicaps.txt") catch io.Error { reason: :missing, .. } { return false }
+fn Folder.has_used_list(self) -> Bool {
+  list = io.read(@list_path()) catch io.Error { reason: :missing, .. } { return false }
   list != handicap_list.render(Academy(Book.new())).bytes
 }
 
-pub fn save_handicap_list(folder: Path, academy: Academy) {
+pub fn Folder.save_list(self, academy: Academy) {
   claim before io.save(_, written, _) { written == handicap_list.render(academy).bytes }
   claim if succeeds { io.save returned _ }
 
-  io.save("{folder}/handicaps.txt", handicap_list.render(academy))
+  io.save(@list_path(), handicap_list.render(academy))
 }
 
 pub type SaveResult =
@@ -63,18 +77,18 @@ pub fn Folder.save(edit self, academy: Academy) -> SaveResult {
   spec encoded = json.encode(academy.book).bytes
 
   // The list is never ahead of the book.
-  claim before save_handicap_list(_, _) { Folder.replace_book returned true }
+  claim before Folder.save_list(_, _) { Folder.replace_book returned true }
 
   // Both files are made from this academy, and a failure is never passed off as a save.
   claim before Folder.replace_book(folder, written) {
     identical(folder, old self) and written == encoded
   }
 
-  claim before save_handicap_list(_, listed) { identical(listed, academy) }
+  claim before Folder.save_list(_, listed) { identical(listed, academy) }
   claim (result is :saved | :list_failed(_)) == Folder.replace_book returned true
   claim (result is :book_changed) == Folder.replace_book returned false
   claim (result is :book_unsynced(_)) == Folder.holds returned true
-  claim (result is :saved) == save_handicap_list returned _
+  claim (result is :saved) == Folder.save_list returned _
 
   // The window knows its own save, and a refusal doesn't make the other book known.
   claim every found: List<u8> {
@@ -86,22 +100,23 @@ pub fn Folder.save(edit self, academy: Academy) -> SaveResult {
   }
 
   contents = Frozen.of(json.encode(academy.book).into_bytes())
-  is_replaced = @replace_book(contents.value) catch e {
-    // A save's last step comes after it has replaced the file.
-    is_in_place = @holds(contents.value) catch _ {
-      @known.push(contents)
-      false
-    }
-
-    if not is_in_place { return :book_failed("{e}") }
-    @known = [contents]
-    return :book_unsynced("{e}")
-  }
-
+  is_replaced = @replace_book(contents.value) catch e { return @recover(contents, "{e}") }
   if not is_replaced { return :book_changed }
   @known = [contents]
-  save_handicap_list(@path, academy) catch e { return :list_failed("{e}") }
+  @save_list(academy) catch e { return :list_failed("{e}") }
   :saved
+}
+
+// Finds out what a failed write left, since its last step comes after it has replaced the file.
+fn Folder.recover(edit self, take contents: Frozen<List<u8>>, take reason: Text) -> SaveResult {
+  is_in_place = @holds(contents.value) catch _ {
+    @known.push(contents)
+    return :book_failed(reason)
+  }
+
+  if not is_in_place { return :book_failed(reason) }
+  @known = [contents]
+  :book_unsynced(reason)
 }
 
 // Returns false, and writes nothing, if the folder has a book that this window doesn't know.
@@ -120,14 +135,11 @@ fn Folder.replace_book(self, contents: [u8]) -> Bool {
   }
 
   loop {
-    current = snapshot("{@path}/book.json")
+    current = snapshot(@book_path())
     if current.bytes is some(found) and not @knows(found) { return false }
 
     // If the file changes while the new one is written, it may only have gone missing.
-    current.replace_if_unchanged(
-      "{@path}/book.json",
-      contents,
-    ) catch io.Error { reason: :changed, .. } {
+    current.replace_if_unchanged(@book_path(), contents) catch io.Error { reason: :changed, .. } {
       continue
     }
 
@@ -138,7 +150,7 @@ fn Folder.replace_book(self, contents: [u8]) -> Bool {
 fn Folder.knows(self, found: [u8]) -> Bool { @known.any(contents => contents.value == found) }
 
 fn Folder.holds(self, contents: [u8]) -> Bool {
-  snapshot("{@path}/book.json").bytes is some(found) and found == contents
+  snapshot(@book_path()).bytes is some(found) and found == contents
 }
 
 // No slip, head start or announcement is lost or altered by the book's format.
