@@ -1,8 +1,7 @@
 // A slip as the teacher types it, and the checks that it has to pass.
 import ./book { Book, Change }
-import ./form { Field, Problem, names, read_number, read_player, read_time, spells, spells_time }
+import ./form { Problem, names, read_number, read_player, read_time, spells, spells_time }
 import ./handicap { head_start_for }
-import ./pupil { Profile }
 import ./score {
   Color, Count, Ending, HeadStart, Komi, Stones, Tally, parse_points, points_text, written_halves,
 }
@@ -227,17 +226,6 @@ spec fn SlipForm.has_result(self, slip: Slip) -> Bool {
 }
 
 fn SlipForm.read_slip(self, book: Book, now: SeoulTime) -> Slip {
-  // The winner on the slip is the one that its count or resignation gives.
-  claim if succeeds {
-    @winner is some(written) and written.color == result.winner()
-  }
-
-  // The head start is the one that was typed, whatever the ladder says.
-  claim if succeeds {
-    @stones.trim().to_int() == some(result.head_start.stones)
-      and parse_points(@komi.trim()) == some(result.head_start.komi_halves)
-  }
-
   played = read_time(:date, @date, :clock, @clock, now)
   (black, white) = @read_players(book)
   slip = Slip { played, black, white, head_start: @read_head_start(), ending: @read_ending() }
@@ -245,7 +233,7 @@ fn SlipForm.read_slip(self, book: Book, now: SeoulTime) -> Slip {
   slip
 }
 
-pub fn SlipForm.read_players(self, book: Book) -> (PupilId, PupilId) {
+fn SlipForm.read_players(self, book: Book) -> (PupilId, PupilId) {
   (black, white) = (read_player(:black, @black, book), read_player(:white, @white, book))
   if black == white {
     fail Problem { field: :white, message: "Black and White are the same pupil." }

@@ -1,3 +1,5 @@
+import ./form { Field }
+import ./pupil { Profile }
 import ./samples { book_with, december, game, jun, mina, minho, seoyeon }
 
 // White wins by half a point.

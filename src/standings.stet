@@ -7,7 +7,7 @@ import ./history { History, entry_order_is_forgotten }
 import ./ladder { Pairing, Progress, Rules, can_qualify }
 import ./ladder_spec {
   Earned, Pair, Record, Verdict, decided_pair, later_decisions_leave_verdicts, is_between,
-  qualifies, rank_gap, won, won_within,
+  qualifies, rank_gap, won_within,
 }
 import ./rank { Rank }
 import ./slip { PupilId, Slip }
