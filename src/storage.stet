@@ -7,14 +7,10 @@ import ./academy { Academy }
 import ./book { Book }
 import ./handicap_list
 
-const book_file = "book.json"
-const list_file = "handicaps.txt"
-
 pub data LostBook {}
 
 pub LostBook is Shown {
   fn text(self) -> LogLine {
-    // The names are written out, since a LogLine may put quotes around what's interpolated.
     "book.json is missing. Put it back, or move handicaps.txt away to start a new academy"
   }
 }
@@ -30,8 +26,10 @@ pub type Folder {
 
 pub fn Folder.new(take path: Path) -> Folder { Folder { path } }
 
-fn Folder.book_path(self) -> Path { "{@path}/{book_file}" }
-fn Folder.list_path(self) -> Path { "{@path}/{list_file}" }
+// The names aren't constants, since one that's interpolated counts as data, and then a file that's
+// a link couldn't be saved.
+fn Folder.book_path(self) -> Path { "{@path}/book.json" }
+fn Folder.list_path(self) -> Path { "{@path}/handicaps.txt" }
 
 // Makes the folder if it's missing, and keeps out a second copy of the program, which would preview
 // against an old book and have its saves refused.

@@ -1,3 +1,4 @@
+import file_details
 import system { FakeDisk }
 import ./edits { Edit, saves }
 import ./samples {
@@ -37,6 +38,15 @@ test "any slip reads back" (played: SeoulTime, head_start: HeadStart, ending: En
   slip = Slip { played, black: seoyeon, white: mina, head_start, ending }
   expect folder.save(Academy(book_with([slip]))) == :saved
   expect saved_book().history.slips == [slip]
+}
+
+test "a book that's a link to another file in the folder is saved through that link" {
+  io.save("2026.json", json.encode(book_with_streak()))
+  file_details.make_symlink("2026.json", "book.json")
+  var folder = Folder(".")
+  expect folder.load_book() == book_with_streak()
+  expect folder.save(Academy(book_with_announcement())) == :saved
+  expect io.read_text("2026.json") == json.encode(book_with_announcement())
 }
 
 test "a full disk leaves the old book and list" {
