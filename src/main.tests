@@ -2,14 +2,45 @@
 import json
 import server/scenarios { read_file, run_command, write_file }
 import ./book { Book }
+import ./desk { erase }
 import ./handicap_list
-import ./machine { book_path, list_path, press, start }
+import ./machine { book_path, list_path, press, screen, start }
 import ./samples { book_with_streak }
 
 // The other helpers are in machine.tests, which can't see main.
 pub fn on_machine(scene: fn()) { scenarios.run(main, autostart: false, scene) }
 
 fn list_for(book: Book) -> Text { handicap_list.render(Academy(book)) }
+
+test "README.md's example goes from an empty folder to a printed list" with scenarios {
+  on_machine(() => {
+    program = start()
+    for name in ["Mina", "Jun"] {
+      press(program, "n{name}\r20k\r\r", "y save")
+      expect screen(program).contains("Enroll {name}, starting at 20k, attending")
+      press(program, "y", "Saved")
+    }
+
+    press(program, "1n{erase}2027-01-04\r1600\rMina\rJun\r\r\r\r45\r5\r41\r3\rw\r0.5\r", "y save")
+    shown = screen(program)
+    expect shown.contains("Add: 2027-01-04 16:00 Mina (B) v Jun (W), no stones, komi 6.5, W+0.5")
+    expect shown.contains("Jun: 0 of 8 toward 19k → 1 of 8 toward 19k")
+    press(program, "y", "Saved")
+    program.type_text("q")
+    expect program.wait_for_exit(5s) == 0
+    expect read_file(list_path) == """
+      HANDICAP LIST
+      Includes games up to 2027-01-04 16:00
+
+      Jun, 20k
+        v Mina  even  komi 6.5  Jun 1 of 3
+
+      Mina, 20k
+        v Jun  even  komi 6.5  Jun 1 of 3
+
+      """
+  })
+}
 
 test "it says so if there's no terminal" with scenarios {
   on_machine(() => {
